@@ -1,6 +1,54 @@
-// One country that the carrier's customers visit.
-import ./name { Name }
+// One country: its networks, its regions, and its preference list in each month.
+import ./amounts { Demand }
+import ./month { Month, MonthCount }
+import ./name { Name, NameError }
 
-pub type Country { pub name: Name }
+// A position in a country's `networks`. It isn't a rank, and doesn't change with the lists.
+pub type NetworkId = Size
 
-pub fn Country.new(name: Name) -> Country { Country { name } }
+// `deal` is a position in the plan's deals. There's just one, so no traffic is billed twice, and
+// none is free for want of a deal.
+pub data Network { name: Name, deal: Size }
+
+// An area in which the same networks can be reached everywhere.
+pub data Region {
+  name: Name,
+  demand: [Demand; 12] = [0; 12],
+  covered_by: [List<NetworkId>; 12] = [[]; 12],
+}
+
+pub data Country {
+  name: Name,
+  networks: List<Network> = [],
+  regions: List<Region> = [],
+  // The most preferred network comes first. An open month lists each network once. A closed month
+  // lacks those that were added after it closed.
+  lists: [List<NetworkId>; 12] = [[]; 12],
+}
+
+// The new network goes to the bottom of each open month's list, and covers nothing yet.
+pub fn Country.add_network(edit self, network: Network, closed: MonthCount) {
+  if @networks.any(other => other.name.matches(network.name)) { fail NameError.taken }
+  for month in closed..12 { @lists[month].push(@networks.size) }
+  @networks.push(network)
+}
+
+pub fn Country.add_region(edit self, name: Name) {
+  if @regions.any(other => other.name.matches(name)) { fail NameError.taken }
+  @regions.push(Region { name })
+}
+
+// Sets the demand of consecutive months.
+pub fn Region.set_demand(edit self, start: Month, demand: [Demand]) {
+  require start + demand.size <= 12
+
+  for offset, volume in demand { @demand[start + offset] = volume }
+}
+
+// Sets whether a network covers the region, from `start` to the end of the year.
+pub fn Region.set_coverage(edit self, start: Month, network: NetworkId, is_covered: Bool) {
+  for month in start..12 {
+    edit covering = @covered_by[month]
+    if is_covered { covering.push_unique(network) } else { covering.retain(id => id != network) }
+  }
+}

@@ -9,5 +9,5 @@ pub fn Plan.new() -> Plan { Plan {} }
 
 pub fn Plan.add_country(edit self, name: Name) {
   if @countries.any(country => country.name.matches(name)) { fail NameError.taken }
-  @countries.push(Frozen.of(Country(name)))
+  @countries.push(Frozen.of(Country { name }))
 }
