@@ -33,6 +33,11 @@ pub fn Country.add_network(edit self, network: Network, closed: MonthCount) {
   @networks.push(network)
 }
 
+// Puts the networks that a month's list lacks at its bottom.
+pub fn Country.complete_list(edit self, month: Month) {
+  for network in 0..@networks.size { @lists[month].push_unique(network) }
+}
+
 pub fn Country.add_region(edit self, name: Name) {
   if @regions.any(other => other.name.matches(name)) { fail NameError.taken }
   @regions.push(Region { name })

@@ -1,13 +1,86 @@
-// Everything that the manager has entered for one year, and the ways in which it can change.
-import ./country { Country }
+// Everything that the manager has entered for one year, and the ways in which it can change. A
+// change that's refused leaves the plan as it was.
+//
+// Countries, regions, networks and deals are given by their positions.
+import ./amounts { Demand }
+import ./country { Country, Network, NetworkId }
+import ./deal { Deal }
+import ./month { Month, MonthCount }
 import ./name { Name, NameError }
 
-// The countries are frozen so that copies of a plan share those that haven't changed.
-pub type Plan { pub readonly countries: List<Frozen<Country>> = [] }
+pub type Plan {
+  // These are frozen so that copies of a plan share the countries that haven't changed.
+  pub readonly countries: List<Frozen<Country>> = [],
+  pub readonly deals: List<Deal> = [],
+  // Months close in order, so this many are closed, starting with January.
+  pub readonly closed: MonthCount = 0,
+}
+
+pub table Refusal | message: Str {
+  month_closed    | "That month is closed."
+  past_december   | "Those figures run past December."
+  all_closed      | "Every month is closed."
+  none_closed     | "No month is closed."
+}
 
 pub fn Plan.new() -> Plan { Plan {} }
 
+pub fn Plan.is_closed(self, month: Month) -> Bool { month < @closed }
+
+pub fn Plan.close_month(edit self) {
+  @closed = MonthCount.of(@closed + 1) else fail Refusal.all_closed
+}
+
+pub fn Plan.reopen_month(edit self) {
+  month = Month.of(@closed - 1) else fail Refusal.none_closed
+  for edit country in @countries {
+    country.edit_value(reopened => reopened.complete_list(month))
+  }
+
+  @closed = month
+}
+
+pub fn Plan.add_deal(edit self, deal: Deal) {
+  if @deals.any(other => other.name.matches(deal.name)) { fail NameError.taken }
+  @deals.push(deal)
+}
+
 pub fn Plan.add_country(edit self, name: Name) {
-  if @countries.any(country => country.name.matches(name)) { fail NameError.taken }
+  if @countries.any(other => other.name.matches(name)) { fail NameError.taken }
   @countries.push(Frozen.of(Country { name }))
+}
+
+pub fn Plan.add_network(edit self, country: Size, network: Network) {
+  require network.deal < @deals.size
+
+  closed = @closed
+  @countries[country].edit_value(changed => changed.add_network(network, closed))
+}
+
+pub fn Plan.add_region(edit self, country: Size, name: Name) {
+  @countries[country].edit_value(changed => changed.add_region(name))
+}
+
+// Sets a region's demand in consecutive months.
+pub fn Plan.set_demand(edit self, country: Size, region: Size, start: Month, demand: [Demand]) {
+  if @is_closed(start) { fail Refusal.month_closed }
+  if demand.size > 12 - start { fail Refusal.past_december }
+  @countries[country].edit_value(changed => changed.regions[region].set_demand(start, demand))
+}
+
+// Sets whether a network covers a region, from `start` to the end of the year.
+pub fn Plan.set_coverage(
+  edit self,
+  country: Size,
+  region: Size,
+  start: Month,
+  network: NetworkId,
+  is_covered: Bool,
+) {
+  require network < @countries[country].networks.size
+
+  if @is_closed(start) { fail Refusal.month_closed }
+  @countries[country].edit_value(changed => {
+    changed.regions[region].set_coverage(start, network, is_covered)
+  })
 }
