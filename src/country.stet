@@ -26,6 +26,9 @@ pub data Country {
   lists: [List<NetworkId>; 12] = [[]; 12],
 }
 
+// A reorder that puts one network ahead of another.
+pub data Swap { rising: NetworkId, falling: NetworkId }
+
 // The new network goes to the bottom of each open month's list, and covers nothing yet.
 pub fn Country.add_network(edit self, network: Network, closed: MonthCount) {
   if @networks.any(other => other.name.matches(network.name)) { fail NameError.taken }
@@ -41,6 +44,37 @@ pub fn Country.complete_list(edit self, month: Month) {
 pub fn Country.add_region(edit self, name: Name) {
   if @regions.any(other => other.name.matches(name)) { fail NameError.taken }
   @regions.push(Region { name })
+}
+
+// Whether both networks are listed, and the rising one is still behind.
+pub spec fn is_pending(swap: Swap, list: [NetworkId]) -> Bool {
+  list.find(swap.rising) is some(lower) and list.find(swap.falling) is some(upper) and upper < lower
+}
+
+// Has the two networks trade places, unless the rising one is ahead already.
+fn put_ahead(edit list: List<NetworkId>, swap: Swap) {
+  claim not is_pending(swap, list)
+  claim is_permutation(list, old list)
+
+  // No other network moves.
+  claim every rank, network in old list {
+    network == swap.rising or network == swap.falling or list[rank] == network
+  }
+
+  lower = list.find(swap.rising) else return
+  upper = list.find(swap.falling) else return
+  if upper < lower { list.swap(upper, lower) }
+}
+
+// Makes a swap from `start` to the end of the year. Other changes that are planned for those months
+// are kept.
+pub fn Country.reorder(edit self, swap: Swap, start: Month) {
+  claim self == Country { ..old self, lists: @lists }
+  claim every month in 0..start { @lists[month] == (old @lists)[month] }
+  claim every month in start..12 { not is_pending(swap, @lists[month]) }
+  claim every month in 0..12 { is_permutation(@lists[month], (old @lists)[month]) }
+
+  for month in start..12 { put_ahead(edit @lists[month], swap) }
 }
 
 // Sets the demand of consecutive months.

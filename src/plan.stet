@@ -3,7 +3,7 @@
 //
 // Countries, regions, networks and deals are given by their positions.
 import ./amounts { Demand }
-import ./country { Country, Network, NetworkId }
+import ./country { Country, Network, NetworkId, Swap, is_pending }
 import ./deal { Deal }
 import ./month { Month, MonthCount }
 import ./name { Name, NameError }
@@ -83,4 +83,38 @@ pub fn Plan.set_coverage(
   @countries[country].edit_value(changed => {
     changed.regions[region].set_coverage(start, network, is_covered)
   })
+}
+
+// Reorders a country's list from `start` to the end of the year.
+pub fn Plan.reorder(edit self, country: Size, swap: Swap, start: Month) {
+  claim fails == (start < old @closed)
+  claim if fails { self == old self }
+  claim @closed == old @closed and @deals == old @deals and @countries.size == old @countries.size
+  claim every at, before in old @countries {
+    after = @countries[at]
+    if at == country {
+      after.value == Country { ..before.value, lists: after.lists }
+    } else {
+      after == before
+    }
+  }
+
+  // Closed months keep their lists, and so do the open ones before `start`.
+  claim every at, before in old @countries {
+    every month in 0..max(start, @closed) { @countries[at].lists[month] == before.lists[month] }
+  }
+
+  // No network is dropped from a list, so no traveler loses service.
+  claim every at, before in old @countries {
+    every month in 0..12 {
+      is_permutation(@countries[at].lists[month], before.lists[month])
+    }
+  }
+
+  claim if succeeds {
+    every month in start..12 { not is_pending(swap, @countries[country].lists[month]) }
+  }
+
+  if @is_closed(start) { fail Refusal.month_closed }
+  @countries[country].edit_value(changed => changed.reorder(swap, start))
 }

@@ -47,3 +47,21 @@ test "there are twelve months to close and reopen" {
   expect open.reopen_month() fails Refusal.none_closed
   expect closed.close_month() fails Refusal.all_closed
 }
+
+test "a reorder applies from the chosen month, which has to be open" {
+  var plan = closed_for(2)
+  expect plan.reorder(0, Swap { rising: 1, falling: 0 }, 1) fails Refusal.month_closed
+  plan.reorder(0, Swap { rising: 1, falling: 0 }, 3)
+  expect plan.countries[0].lists.map(list => list[0]) == [0, 0, 0, 1, 1, 1, 1, 1, 1, 1, 1, 1]
+  expect plan.countries[1] == two_countries().countries[1]
+}
+
+test "a reorder keeps the changes that are planned for later" {
+  var plan = two_countries()
+  plan.add_network(0, Network { name: Name("Omega"), deal: 1 })
+  plan.reorder(0, Swap { rising: 1, falling: 0 }, 6)
+  plan.reorder(0, Swap { rising: 2, falling: 0 }, 9)
+  plan.reorder(0, Swap { rising: 1, falling: 0 }, 3)
+  expect [2, 3, 6, 9].map(month => plan.countries[0].lists[month])
+    == [[0, 1, 2], [1, 0, 2], [1, 0, 2], [1, 2, 0]]
+}
