@@ -20,7 +20,12 @@ pub fn landing(list: [NetworkId], region: Region, month: Month) -> NetworkId? {
 }
 
 // The demand of those regions that land on a network, or with none, of those that are uncovered.
-spec fn landing_on(network: NetworkId?, list: [NetworkId], regions: [Region], month: Month) -> Int {
+pub spec fn landing_on(
+  network: NetworkId?,
+  list: [NetworkId],
+  regions: [Region],
+  month: Month,
+) -> Int {
   regions.sum(region => if landing(list, region, month) == network {
     region.demand[month]
   } else {

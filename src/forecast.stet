@@ -1,0 +1,119 @@
+// What a plan comes to over the year: each deal's volume and bill, and the demand that's uncovered.
+import ./amounts { Cents }
+import ./country { Country }
+import ./month { Month }
+import ./plan { Plan }
+import ./traffic { landing_on, route }
+
+// One month's GB in all countries. `by_deal` is in the order of the plan's deals.
+pub data Volumes { by_deal: List<Size>, uncovered: Size }
+
+// One deal's year. `shortfall` is the GB by which its promise is missed.
+pub data Outcome { volume: Size, bill: Cents, shortfall: Size }
+
+pub data Forecast { months: List<Volumes>, deals: List<Outcome> }
+
+// What the first `count` networks of a country carry for a deal.
+spec fn carried_for(deal: Int, country: Country, count: Int, month: Month) -> Int {
+  if count <= 0 or count > country.networks.size { return 0 }
+  carried_for(deal, country, count - 1, month)
+    + if country.networks[count - 1].deal == deal {
+      landing_on(count - 1, country.lists[month], country.regions, month)
+    } else {
+      0
+    }
+}
+
+spec fn counted_for(deal: Int, countries: [Frozen<Country>], month: Month) -> Int {
+  countries.sum(country => carried_for(deal, country.value, country.networks.size, month))
+}
+
+spec fn uncovered_in(countries: [Frozen<Country>], month: Month) -> Int {
+  countries.sum(country => landing_on(none, country.lists[month], country.regions, month))
+}
+
+spec fn demand_in(countries: [Frozen<Country>], month: Month) -> Int {
+  countries.sum(country => country.regions.sum(region => region.demand[month]))
+}
+
+fn Volumes.add(edit self, country: Country, month: Month) {
+  claim @by_deal.size == old @by_deal.size
+  claim @by_deal.sum() + @uncovered
+    == (old @by_deal).sum() + old @uncovered + country.regions.sum(region => region.demand[month])
+  claim every deal in 0..@by_deal.size {
+    @by_deal[deal]
+      == (old @by_deal)[deal] + carried_for(deal, country, country.networks.size, month)
+  }
+
+  claim @uncovered
+    == old @uncovered + landing_on(none, country.lists[month], country.regions, month)
+
+  traffic = route(country, month)
+  for id, network in country.networks {
+    invariant @by_deal.size == old @by_deal.size
+    invariant @by_deal.sum() == (old @by_deal).sum() + traffic.carried[..id].sum()
+    invariant every deal in 0..@by_deal.size {
+      @by_deal[deal] == (old @by_deal)[deal] + carried_for(deal, country, id, month)
+    }
+
+    @by_deal[network.deal] += traffic.carried[id]
+  }
+
+  @uncovered += traffic.uncovered
+}
+
+spec fn is_counted(volumes: Volumes, plan: Plan, month: Month) -> Bool {
+  volumes.by_deal.size == plan.deals.size
+    and volumes.by_deal.sum() + volumes.uncovered == demand_in(plan.countries, month)
+    and volumes.uncovered == uncovered_in(plan.countries, month)
+    and every deal in 0..plan.deals.size {
+      volumes.by_deal[deal] == counted_for(deal, plan.countries, month)
+    }
+}
+
+fn month_volumes(plan: Plan, month: Month) -> Volumes {
+  claim is_counted(result, plan, month)
+
+  var volumes = Volumes { by_deal: List.filled(plan.deals.size, 0), uncovered: 0 }
+  for at, country in plan.countries {
+    invariant volumes.by_deal.size == plan.deals.size
+    invariant volumes.by_deal.sum() + volumes.uncovered == demand_in(plan.countries[..at], month)
+    invariant volumes.uncovered == uncovered_in(plan.countries[..at], month)
+    invariant every deal in 0..plan.deals.size {
+      volumes.by_deal[deal] == counted_for(deal, plan.countries[..at], month)
+    }
+
+    volumes.add(country.value, month)
+  }
+
+  volumes
+}
+
+pub fn Forecast.new(plan: Plan) -> Forecast {
+  claim result.months.size == 12 and result.deals.size == plan.deals.size
+
+  // In each month, every GB is counted for its own network's deal and no other, or as uncovered.
+  claim every month in 0..12 { is_counted(result.months[month], plan, month) }
+
+  // A deal is priced once, on the whole year's traffic from all of its countries.
+  claim every at, outcome in result.deals {
+    outcome.volume == result.months.sum(month => month.by_deal.get(at) else 0)
+      and outcome.bill == plan.deals[at].terms.bill(outcome.volume)
+      and outcome.shortfall == max(plan.deals[at].terms.promise - outcome.volume, 0)
+  }
+
+  months = List.filled_by(12, month => month_volumes(plan, month))
+  deals = List.filled_by(plan.deals.size, at => {
+    terms = plan.deals[at].terms
+    volume = months.sum(month => month.by_deal[at])
+    Outcome { volume, bill: terms.bill(volume), shortfall: terms.shortfall(volume) }
+  })
+
+  Forecast { months, deals }
+}
+
+pub fn Forecast.bill(self) -> Cents { @deals.sum(outcome => outcome.bill) }
+
+pub fn Forecast.missed_promises(self) -> Size { @deals.count(outcome => outcome.shortfall > 0) }
+
+pub fn Forecast.uncovered(self) -> Size { @months.sum(month => month.uncovered) }
