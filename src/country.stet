@@ -29,11 +29,40 @@ pub data Country {
 // A reorder that puts one network ahead of another.
 pub data Swap { rising: NetworkId, falling: NetworkId }
 
+pub fn Country.find_network(self, name: Name) -> NetworkId? {
+  @networks.find_where(network => network.name.matches(name))
+}
+
+pub fn Country.find_region(self, name: Name) -> Size? {
+  @regions.find_where(region => region.name.matches(name))
+}
+
 // The new network goes to the bottom of each open month's list, and covers nothing yet.
 pub fn Country.add_network(edit self, network: Network, closed: MonthCount) {
-  if @networks.any(other => other.name.matches(network.name)) { fail NameError.taken }
+  if @find_network(network.name) is not none { fail NameError.taken }
   for month in closed..12 { @lists[month].push(@networks.size) }
   @networks.push(network)
+}
+
+pub fn Country.replace_network(edit self, id: NetworkId, network: Network) {
+  if @find_network(network.name) is some(other) and other != id { fail NameError.taken }
+  @networks[id] = network
+}
+
+pub fn Country.remove_network(edit self, id: NetworkId) {
+  _ = @networks.remove(id)
+  for edit list in @lists { remove_id(edit list, id) }
+  for edit region in @regions {
+    for edit covering in region.covered_by { remove_id(edit covering, id) }
+  }
+}
+
+// The networks after a removed one move down, so their ids do too.
+fn remove_id(edit ids: List<NetworkId>, removed: NetworkId) {
+  ids.retain(id => id != removed)
+  for edit id in ids {
+    if id > removed { id -= 1 }
+  }
 }
 
 // Puts the networks that a month's list lacks at its bottom.
@@ -42,8 +71,13 @@ pub fn Country.complete_list(edit self, month: Month) {
 }
 
 pub fn Country.add_region(edit self, name: Name) {
-  if @regions.any(other => other.name.matches(name)) { fail NameError.taken }
+  if @find_region(name) is not none { fail NameError.taken }
   @regions.push(Region { name })
+}
+
+pub fn Country.rename_region(edit self, region: Size, name: Name) {
+  if @find_region(name) is some(other) and other != region { fail NameError.taken }
+  @regions[region].name = name
 }
 
 // Whether both networks are listed, and the rising one is still behind.
@@ -75,6 +109,10 @@ pub fn Country.reorder(edit self, swap: Swap, start: Month) {
   claim every month in 0..12 { is_permutation(@lists[month], (old @lists)[month]) }
 
   for month in start..12 { put_ahead(edit @lists[month], swap) }
+}
+
+pub fn Region.has_closed_demand(self, closed: MonthCount) -> Bool {
+  @demand[..closed].any(volume => volume > 0)
 }
 
 // Sets the demand of consecutive months.

@@ -18,6 +18,8 @@ pub type Plan {
 
 pub table Refusal | message: Str {
   month_closed    | "That month is closed."
+  in_closed_month | "That's part of a closed month, so it can't be removed."
+  deal_in_use     | "That deal still has networks."
   past_december   | "Those figures run past December."
   all_closed      | "Every month is closed."
   none_closed     | "No month is closed."
@@ -40,14 +42,57 @@ pub fn Plan.reopen_month(edit self) {
   @closed = month
 }
 
+pub fn Plan.find_deal(self, name: Name) -> Size? {
+  @deals.find_where(deal => deal.name.matches(name))
+}
+
 pub fn Plan.add_deal(edit self, deal: Deal) {
-  if @deals.any(other => other.name.matches(deal.name)) { fail NameError.taken }
+  if @find_deal(deal.name) is not none { fail NameError.taken }
   @deals.push(deal)
 }
 
+pub fn Plan.replace_deal(edit self, at: Size, deal: Deal) {
+  if @find_deal(deal.name) is some(other) and other != at { fail NameError.taken }
+  @deals[at] = deal
+}
+
+pub fn Plan.remove_deal(edit self, deal: Size) {
+  if @countries.any(country => country.networks.any(network => network.deal == deal)) {
+    fail Refusal.deal_in_use
+  }
+
+  _ = @deals.remove(deal)
+  for edit country in @countries {
+    country.edit_value(changed => {
+      for edit network in changed.networks {
+        if network.deal > deal { network.deal -= 1 }
+      }
+    })
+  }
+}
+
+fn Plan.find_country(self, name: Name) -> Size? {
+  @countries.find_where(country => country.name.matches(name))
+}
+
 pub fn Plan.add_country(edit self, name: Name) {
-  if @countries.any(other => other.name.matches(name)) { fail NameError.taken }
+  if @find_country(name) is not none { fail NameError.taken }
   @countries.push(Frozen.of(Country { name }))
+}
+
+pub fn Plan.rename_country(edit self, country: Size, name: Name) {
+  if @find_country(name) is some(other) and other != country { fail NameError.taken }
+  @countries[country].edit_value(changed => changed.name = name)
+}
+
+pub fn Plan.remove_country(edit self, country: Size) {
+  removed = @countries[country]
+  if removed.lists[..@closed].any(list => not list.is_empty())
+      or removed.regions.any(region => region.has_closed_demand(@closed)) {
+    fail Refusal.in_closed_month
+  }
+
+  _ = @countries.remove(country)
 }
 
 pub fn Plan.add_network(edit self, country: Size, network: Network) {
@@ -57,8 +102,28 @@ pub fn Plan.add_network(edit self, country: Size, network: Network) {
   @countries[country].edit_value(changed => changed.add_network(network, closed))
 }
 
+pub fn Plan.replace_network(edit self, country: Size, id: NetworkId, network: Network) {
+  require network.deal < @deals.size
+
+  @countries[country].edit_value(changed => changed.replace_network(id, network))
+}
+
+pub fn Plan.remove_network(edit self, country: Size, id: NetworkId) {
+  if @countries[country].lists[..@closed].any(list => list.has(id)) { fail Refusal.in_closed_month }
+  @countries[country].edit_value(changed => changed.remove_network(id))
+}
+
 pub fn Plan.add_region(edit self, country: Size, name: Name) {
   @countries[country].edit_value(changed => changed.add_region(name))
+}
+
+pub fn Plan.rename_region(edit self, country: Size, region: Size, name: Name) {
+  @countries[country].edit_value(changed => changed.rename_region(region, name))
+}
+
+pub fn Plan.remove_region(edit self, country: Size, region: Size) {
+  if @countries[country].regions[region].has_closed_demand(@closed) { fail Refusal.in_closed_month }
+  @countries[country].edit_value(changed => { _ = changed.regions.remove(region) })
 }
 
 // Sets a region's demand in consecutive months.

@@ -65,3 +65,49 @@ test "a reorder keeps the changes that are planned for later" {
   expect [2, 3, 6, 9].map(month => plan.countries[0].lists[month])
     == [[0, 1, 2], [1, 0, 2], [1, 0, 2], [1, 2, 0]]
 }
+
+test "a name can be respelled, but not changed to another's" {
+  var plan = two_countries()
+  spot = Deal { name: Name("SPOT"), terms: Terms { price: 1 } }
+  beta = Network { name: Name("BETA"), deal: 0 }
+  expect plan.rename_country(0, Name("SPAIN")) fails NameError.taken
+  expect plan.rename_region(0, 0, Name("ALPS")) fails NameError.taken
+  expect plan.replace_network(0, 0, beta) fails NameError.taken
+  expect plan.replace_deal(0, spot) fails NameError.taken
+  expect plan == two_countries()
+
+  plan.rename_country(1, Name("SPAIN"))
+  plan.rename_region(0, 1, Name("ALPS"))
+  plan.replace_network(0, 1, beta)
+  plan.replace_deal(1, spot)
+  expect plan.countries[1].name.text == "SPAIN" and plan.countries[0].regions[1].name.text == "ALPS"
+  expect plan.countries[0].networks[1] == beta and plan.deals[1] == spot
+}
+
+test "what a closed month holds can't be removed" {
+  var plan = closed_for(1)
+  expect plan.remove_country(0) fails Refusal.in_closed_month
+  expect plan.remove_network(0, 1) fails Refusal.in_closed_month
+  expect plan.remove_region(1, 1) fails Refusal.in_closed_month
+
+  plan.add_country(Name("Italy"))
+  plan.add_network(0, Network { name: Name("Omega"), deal: 0 })
+  plan.add_region(0, Name("Corsica"))
+  plan.remove_country(2)
+  plan.remove_network(0, 2)
+  plan.remove_region(0, 2)
+  expect plan == closed_for(1)
+}
+
+test "the networks that remain keep their coverage and their deals" {
+  var plan = two_countries()
+  plan.remove_network(0, 0)
+  expect plan.remove_deal(0) fails Refusal.deal_in_use
+  plan.remove_network(1, 1)
+  plan.remove_deal(0)
+
+  france = plan.countries[0]
+  expect france.networks == [Network { name: Name("Beta"), deal: 0 }]
+  expect france.lists[0] == [0] and france.regions.all(region => region.covered_by[0] == [0])
+  expect plan.deals.map(deal => deal.name.text) == ["Spot"]
+}
