@@ -14,6 +14,7 @@ pub data Network { name: Name, deal: Size }
 pub data Region {
   name: Name,
   demand: [Demand; 12] = [0; 12],
+  // Each month's are sorted, so that the same coverage compares equal.
   covered_by: [List<NetworkId>; 12] = [[]; 12],
 }
 
@@ -127,5 +128,26 @@ pub fn Region.set_coverage(edit self, start: Month, network: NetworkId, is_cover
   for month in start..12 {
     edit covering = @covered_by[month]
     if is_covered { covering.push_unique(network) } else { covering.retain(id => id != network) }
+    covering.sort()
   }
+}
+
+// A run of months that have the same list, or the same coverage.
+pub data Period { first: Month, last: Month, networks: List<NetworkId> }
+
+pub fn periods(months: [List<NetworkId>; 12]) -> List<Period> {
+  var runs = List<Period>()
+  for month, networks in months {
+    if month > 0 and networks == months[month - 1] {
+      runs[runs.size - 1].last = month
+    } else {
+      runs.push(Period { first: month, last: month, networks })
+    }
+  }
+
+  runs
+}
+
+pub fn Country.network_names(self, ids: [NetworkId]) -> List<Text> {
+  ids.map(id => @networks[id].name.text)
 }

@@ -75,9 +75,14 @@ fn Plan.find_country(self, name: Name) -> Size? {
   @countries.find_where(country => country.name.matches(name))
 }
 
-pub fn Plan.add_country(edit self, name: Name) {
-  if @find_country(name) is not none { fail NameError.taken }
-  @countries.push(Frozen.of(Country { name }))
+pub fn Plan.add_country(edit self, name: Name) { @restore_country(Country { name }) }
+
+// Adds a country with all that it holds, as read from a file.
+pub fn Plan.restore_country(edit self, take country: Country) {
+  require country.networks.all(network => network.deal < @deals.size)
+
+  if @find_country(country.name) is not none { fail NameError.taken }
+  @countries.push(Frozen.of(country))
 }
 
 pub fn Plan.rename_country(edit self, country: Size, name: Name) {
