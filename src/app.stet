@@ -1,28 +1,148 @@
-// The state of the interface. There are no ports here.
-import ./name { Name }
-import ./plan { Plan }
+// The state of the interface, and what the manager can do to it. There are no ports here.
+import ./amounts { AmountError, Cents, money_change }
+import ./country { Country }
+import ./forecast { Forecast }
+import ./forms { Form }
+import ./month { Month, month_names }
+import ./name { NameError }
+import ./plan { Plan, Refusal }
 
-pub data App {
-  plan: Plan,
-  country: Size = 0,
-  // The name of a new country, while it's being typed.
-  draft: Text? = none,
-  problem: Text = "",
+// What the manager is asked to confirm.
+pub type Question = close_month | reopen_month | remove
+
+pub type Dialog = form(Form) | confirm(Question)
+
+// What came of the last action.
+pub data Notice { text: Text = "", is_problem: Bool = false }
+
+pub type App {
+  // These change together, and only in `adopt`.
+  pub readonly plan: Frozen<Plan>,
+  pub readonly year: Frozen<Forecast>,
+  pub readonly revision: Int = 0,
+  pub readonly opening_bill: Cents,
+  earlier_plans: List<Frozen<Plan>> = [],
+  // The selection. A position is 0 if there's nothing to select.
+  pub month: Month,
+  pub country: Size = 0,
+  pub dialog: Dialog? = none,
+  pub notice: Notice = Notice {},
 }
 
-pub fn App.new(plan: Plan) -> App { App { plan } }
+// Starts at the first open month.
+pub fn App.new(take plan: Plan) -> App {
+  year = Forecast(plan)
+  month = Month.of(plan.closed) else 11
+  App { plan: Frozen.of(plan), opening_bill: year.bill(), year: Frozen.of(year), month }
+}
 
-pub fn App.add_country(edit self, typed: Str) {
-  @plan.add_country(Name(typed)) catch e {
-    @problem = e.message
-    return
+pub fn App.selected_country(self) -> read Country? {
+  if @plan.countries.is_empty() { none } else { @plan.countries[@country].value }
+}
+
+pub fn App.move_month(edit self, by: Int) {
+  if Month.of(@month + by) is some(month) { @month = month }
+}
+
+pub fn App.open(edit self, take dialog: Dialog) {
+  @notice = Notice {}
+  @dialog = dialog
+}
+
+pub fn App.cancel(edit self) {
+  @notice = Notice {}
+  @dialog = none
+}
+
+fn App.refuse(edit self, reason: Str) { @notice = Notice { text: reason, is_problem: true } }
+
+// Shows another plan, and says what was done and what that does to the bill.
+fn App.adopt(edit self, take plan: Frozen<Plan>, done: Str) {
+  year = Forecast(plan.value)
+  difference = year.bill() - @year.bill()
+  effect = if difference == 0 { "" } else { " Year's bill {money_change(difference)}." }
+  @notice = Notice { text: "{done}.{effect}" }
+  @plan = plan
+  @year = Frozen.of(year)
+  @revision += 1
+  @country = nearest_row(@country, @plan.countries.size)
+}
+
+fn nearest_row(row: Size, count: Size) -> Size { min(row, max(count - 1, 0)) }
+
+// Makes a change that can be undone. If it's refused, this shows why and returns false.
+fn App.change(
+  edit self,
+  done: Str,
+  action: fn(edit Plan) fails NameError | AmountError | Refusal,
+) -> Bool {
+  var changed = copy @plan.value
+  action(edit changed) catch problem {
+    @refuse(match problem {
+      NameError(error) => error.message
+      AmountError(error) => error.message
+      Refusal(refusal) => refusal.message
+    })
+
+    return false
   }
 
-  @country = @plan.countries.size - 1
-  @close_dialog()
+  if changed == @plan.value {
+    @notice = Notice { text: "Nothing changed." }
+    return true
+  }
+
+  // Undo stops where a month was closed or reopened, so it never changes a closed month.
+  if changed.closed == @plan.closed { @earlier_plans.push(@plan) } else { @earlier_plans.clear() }
+  @adopt(Frozen.of(changed), done)
+  true
 }
 
-pub fn App.close_dialog(edit self) {
-  @draft = none
-  @problem.clear()
+pub fn App.undo(edit self) {
+  earlier = @earlier_plans.pop() else return @refuse("There's nothing to undo.")
+  @adopt(earlier, "Undone")
+}
+
+// A form that's refused stays open, to be corrected.
+pub fn App.submit(edit self, form: Form) {
+  if not @change("Entered", (edit plan) => form.apply(edit plan)) { return }
+  @dialog = none
+  match form {
+    :country(at, _) => @country = at else @plan.countries.size - 1
+  }
+}
+
+pub fn App.ask_to_close(edit self) {
+  if @plan.closed == 12 { return @refuse(Refusal.all_closed.message) }
+  @open(:confirm(:close_month))
+}
+
+pub fn App.ask_to_reopen(edit self) {
+  if @plan.closed == 0 { return @refuse(Refusal.none_closed.message) }
+  @open(:confirm(:reopen_month))
+}
+
+pub fn App.wording(self, question: Question) -> Text {
+  match question {
+    :close_month => "Close {month_names[@plan.closed]}, and fix its lists, demand and coverage?"
+    :reopen_month => "Reopen {month_names[@plan.closed - 1]}, so that it can be changed?"
+    :remove => "Remove {@plan.countries[@country].name.text}, with its networks and regions?"
+  }
+}
+
+pub fn App.confirm(edit self, question: Question) {
+  @dialog = none
+  closed = @plan.closed
+  country = @country
+  match question {
+    :close_month => {
+      _ = @change("{month_names[closed]} is closed", (edit plan) => plan.close_month())
+      @month = Month.of(@plan.closed) else 11
+    }
+    :reopen_month => {
+      _ = @change("{month_names[closed - 1]} is open", (edit plan) => plan.reopen_month())
+      @month = @plan.closed
+    }
+    :remove => _ = @change("Removed", (edit plan) => plan.remove_country(country))
+  }
 }

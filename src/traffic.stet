@@ -63,3 +63,7 @@ pub fn route(country: Country, month: Month) -> Traffic {
 
   Traffic { carried, uncovered }
 }
+
+pub fn route_year(country: Country) -> List<Traffic> {
+  List.filled_by(12, month => route(country, month))
+}

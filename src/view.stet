@@ -1,27 +1,69 @@
-// What the screen shows, and what each key does.
+// The frame around every screen: the months, the year's totals, and the keys that always work.
 import extra/term_ui as ui
+import extra/tui { Run }
+import ./amounts { money, money_change }
 import ./app { App }
+import ./month { month_names, short_name }
+import ./screens/countries
+import ./screens/dialogs
+import ./screens/widgets { bad, good, muted, plain, selected, strong, uncovered_style }
 
 // This runs again after every key or timer, so change the state only inside a handler, such as
 // `if ui.is_pressed(…)` or `if ui.every(…)`.
 pub fn show(edit app: App) {
-  ui.panel("Countries", height: :fill, () => {
-    app.country = ui.list("countries", app.plan.countries.size, app.country, row => {
-      ui.label(app.plan.countries[row].name.text)
-    })
-  })
-
-  if ui.is_pressed(:char('a'), help: "add") { app.draft = "" }
-  if ui.is_pressed(:char('q'), help: "quit") { ui.quit() }
+  month_bar(app)
+  totals(app)
+  countries.show(edit app)
+  notice = if app.dialog is some(:form(_)) { "" } else { app.notice.text[..] }
+  ui.label(notice, style: if app.notice.is_problem { bad } else { good })
   ui.key_help()
-  if app.draft is not none { country_dialog(edit app) }
+  shared_keys(edit app)
+  dialogs.show(edit app)
 }
 
-fn country_dialog(edit app: App) {
-  ui.dialog("country", "New country", () => {
-    edit draft = app.draft else return
-    if ui.text_input("name", edit draft) { app.add_country(copy draft) }
-    ui.text(app.problem)
-    if ui.is_pressed(:escape) { app.close_dialog() }
-  })
+fn month_bar(app: App) {
+  var runs = List<Run>()
+  for month in 0..12 {
+    if month == app.plan.closed and month > 0 { runs.push(Run { text: "│" }) }
+    style = if month == app.month {
+      selected
+    } else if app.plan.is_closed(month) {
+      muted
+    } else {
+      plain
+    }
+
+    runs.push(Run { text: " {short_name(month)} ", style })
+  }
+
+  state = if app.plan.is_closed(app.month) { "closed" } else { "open" }
+  runs.push(Run { text: " {month_names[app.month]}: {state}", style: strong })
+  ui.styled_text(runs, wraps: false)
+}
+
+fn totals(app: App) {
+  bill = app.year.bill()
+  change = if bill == app.opening_bill { "" } else { " ({money_change(bill - app.opening_bill)})" }
+  promised = app.plan.deals.count(deal => deal.terms.promise > 0)
+  missed = app.year.missed_promises()
+  uncovered = app.year.uncovered()
+  ui.styled_text([
+    Run { text: " Year's bill {money(bill)}", style: strong },
+    Run { text: "{change}  " },
+    Run {
+      text: "Promises met {promised - missed}/{promised}  ",
+      style: if missed > 0 { bad } else { good },
+    },
+    Run { text: "Uncovered {uncovered.with_commas()} GB", style: uncovered_style(uncovered) },
+  ])
+}
+
+fn shared_keys(edit app: App) {
+  ui.label("←→ month  c close a month  o reopen  u undo  q quit", style: muted)
+  if ui.is_pressed(:left) { app.move_month(-1) }
+  if ui.is_pressed(:right) { app.move_month(1) }
+  if ui.is_pressed(:char('c')) { app.ask_to_close() }
+  if ui.is_pressed(:char('o')) { app.ask_to_reopen() }
+  if ui.is_pressed(:char('u')) { app.undo() }
+  if ui.is_pressed(:char('q')) { ui.quit() }
 }

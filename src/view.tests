@@ -1,15 +1,52 @@
-// A Session runs the view with no terminal.
+import ./keyboard { Desk, clear, down, escape, left, right }
 import ./plan { Plan }
+import ./samples { closed_for, two_countries }
 
-// Returns the text on the screen after these keys are typed.
-fn screen_after(keys: Str) -> Text {
-  var app = App(Plan()), session = ui.Session.new((80, 24))
-  session.send_keys(keys)
-  frame = session.render((edit provider) => with ui.View = edit provider { show(edit app) })
-  frame.text()
+test "the first screen has the year's totals and each country's list" {
+  desk = Desk(two_countries())
+  expect desk.shows("Year's bill 3,720.00 Promises met 0/1 Uncovered 60 GB")
+  expect desk.shows("France Alpha > Beta 110 1,320 0")
+    and desk.shows("Spain Gamma > Delta 55 660 60")
 }
 
 test "a country is added, but not twice" {
-  expect screen_after("aFrance\r").contains("France")
-  expect screen_after("aFrance\rafrance\r").contains("That name is already in use.")
+  var desk = Desk(Plan())
+  desk.press("aFrance\rafrance\r")
+  expect desk.shows("That name is already in use.")
+  desk.press("{clear}Spain\r")
+  expect desk.app.plan.countries.map(country => country.name.text) == ["France", "Spain"]
+  expect desk.app.country == 1 and desk.app.dialog is none
+}
+
+test "a country is removed only after y, and undo brings it back" {
+  var desk = Desk(two_countries())
+  desk.press("{down}dne{clear}Iberia{escape}")
+  expect desk.app.plan.value == two_countries()
+  desk.press("e{clear}Iberia\rd")
+  expect desk.shows("Remove Iberia")
+  desk.press("y")
+  expect desk.shows("Removed. Year's bill -600.00.") and desk.shows("3,120.00 (-600.00)")
+  desk.press("uu")
+  expect desk.app.plan.value == two_countries() and desk.shows("3,720.00")
+}
+
+test "the months stop at each end of the year" {
+  var desk = Desk(closed_for(1))
+  expect desk.shows("February: open")
+  desk.press(left.repeat(3))
+  expect desk.shows("January: closed")
+  desk.press(right.repeat(14))
+  expect desk.shows("December: open")
+}
+
+test "undo can't reach back into a month that has been closed" {
+  var desk = Desk(two_countries())
+  desk.press("dycyu")
+  expect desk.shows("There's nothing to undo.") and desk.shows("February: open")
+  desk.press("oy")
+  expect desk.shows("January: open")
+  desk.press("o")
+  expect desk.shows("No month is closed.")
+  desk.press("cy".repeat(12) + "c")
+  expect desk.shows("Every month is closed.") and desk.shows("December: closed")
 }

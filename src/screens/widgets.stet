@@ -1,0 +1,38 @@
+// Styles and small pieces that the screens share.
+import extra/term_ui as ui
+import extra/tui { Style }
+import /src/country { Country, NetworkId }
+
+pub const plain = Style {}
+pub const strong = Style { bold: true }
+pub const muted = Style { dim: true }
+pub const selected = Style { reverse: true, bold: true }
+pub const good = Style { color: :green }
+pub const warning = Style { color: :yellow }
+pub const bad = Style { color: :red, bold: true }
+
+pub fn text_column(title: Str, share: u16 = 1) -> ui.TableColumn {
+  ui.TableColumn { title, width: :weighted(share) }
+}
+
+// A number is never cut short to make room for a name.
+pub fn number_column(title: Str) -> ui.TableColumn {
+  ui.TableColumn { title, width: :fit, align: :right }
+}
+
+pub fn number(amount: Int, style: Style = plain) {
+  ui.label(amount.with_commas(), style: style, align: :right)
+}
+
+pub fn uncovered_style(gb: Int) -> Style {
+  if gb > 0 { warning } else { plain }
+}
+
+pub fn list_text(country: Country, list: [NetworkId]) -> Text {
+  if list.is_empty() { "no networks" } else { country.network_names(list).join(" > ") }
+}
+
+// Stands in for a table that has no rows.
+pub fn hint(text: Str) {
+  ui.column(height: :fill, padding: (2, 1), () => ui.text(text))
+}
