@@ -27,6 +27,8 @@ pub type App {
   pub country: Size = 0,
   pub dialog: Dialog? = none,
   pub notice: Notice = Notice {},
+  // Why the last save failed, until one succeeds.
+  pub save_problem: Text? = none,
 }
 
 // Starts at the first open month.

@@ -1,26 +1,59 @@
-// roaming
+// roaming FILE
 //
-// Shows a screen on the terminal until the user quits.
+// Plans which foreign networks carry a year's roaming traffic. FILE is saved after every change.
 import cli
 import io
 import screen_io { ScreenIo }
+import system
 import terminal
 import extra/term_ui as ui
 import ./app { App }
-import ./plan { Plan }
+import ./saved
+import ./storage { OwnContents }
 import ./view
 
-// Plans which foreign networks carry a year's roaming traffic.
-data Options is cli.Cli {}
+// Ranks roaming partners, and keeps the lists and their expected bills in FILE.
+data Options { file: cli.File }
+
+Options is cli.Cli { file as "FILE" }
 
 // How long the program has to finish after a signal such as SIGTERM.
 const time_to_stop = 5s
 
+const save_delay = 100ms
+const retry_delay = 2s
+
+type State { app: App, own: OwnContents, saved_revision: Int = 0 }
+
+fn State.is_saved(self) -> Bool { @saved_revision == @app.revision }
+
+fn State.save(edit self, path: Path) {
+  storage.save(path, @app.plan.value, edit @own)
+  @saved_revision = @app.revision
+  @app.save_problem = none
+}
+
+fn autosave(path: Path, edit state: State) {
+  if state.is_saved() { return }
+  is_due = if state.app.save_problem is none {
+    ui.every("save", save_delay)
+  } else {
+    ui.every("retry", retry_delay)
+  }
+
+  if is_due {
+    state.save(path) catch e { state.app.save_problem = "{e}" }
+  }
+}
+
 // Takes over the terminal, runs the view until it ends, and then puts the terminal back.
-fn run_on_screen(edit app: App) -> ui.Ending {
+fn run_on_screen(path: Path, edit state: State) -> ui.Ending {
+  // No key uses Alt, so Esc and a quick second key are two keys.
+  options = ui.Options { uses_alt: false }
   (ending, received) = terminal.full_screen(time_to_stop, screen => with ScreenIo = screen.io() {
-    ui.run(edit app, (edit draft, edit provider) => with ui.View = edit provider {
-      view.show(edit draft)
+    ui.run(edit state, options, (edit draft, edit provider) => with ui.View = edit provider {
+      autosave(path, edit draft)
+      view.show(edit draft.app)
     })
   })
 
@@ -30,13 +63,28 @@ fn run_on_screen(edit app: App) -> ui.Ending {
 }
 
 fn main() -> u8 {
-  _ = cli.read<Options>("roaming") catch e { return cli.report(e) }
-  var app = App(Plan())
-  ending = run_on_screen(edit app) catch e {
+  options = cli.read<Options>("roaming") catch e { return cli.report(e) }
+  path = options.file.path()
+  (plan, own) = storage.load(path) catch e {
+    return match e {
+      io.Error(problem) => io.report(1, "roaming: can't read the plan: {problem}")
+      saved.Invalid(problem) =>
+        io.report(1, "roaming: that isn't a valid plan: {system.unquoted_line(problem.reason)}")
+    }
+  }
+
+  var state = State { app: App(plan), own }
+  ending = run_on_screen(path, edit state) catch e {
     return io.report(1, "roaming: can't use the terminal: {e}")
   }
 
-  // Save the user's work however it ended, but act on what they chose only after a quit.
+  if not state.is_saved() {
+    state.save(path) catch e {
+      Console.print(saved.encode(state.app.plan.value).trim_end())
+      return io.report(1, "roaming: can't save the plan, so it's printed above: {e}")
+    }
+  }
+
   match ending {
     :quit => 0
     :interrupted => 130  // as a shell reports Ctrl-C

@@ -1,38 +1,141 @@
-// These tests run the real main on a fake terminal. Time is simulated, so waiting takes no time.
-import sockets { FakeSignals }
-import system { FakeEnv, FakeLog, FakeStdin, FakeStdout }
-import unix { FakeTerminal }
+// These tests run the real main on a simulated machine, where waiting takes no time.
+import extra/tui
+import server/scenarios {
+  HostProcess, becomes_true, read_file, remove_file, run_command, set_disk_fault, start_command,
+  wait, write_file,
+}
+import sim
+import ./samples { two_countries }
 
-with Env = FakeEnv.new(),
-  Log = FakeLog.new(),
-  Signals = FakeSignals.new(),
-  Stdin = FakeStdin { input: [], stays_open: true },
-  Stdout, Console = FakeStdout.new(),
-  Terminal = FakeTerminal.new()
+fn with_machine(scene: fn()) { scenarios.run(main, autostart: false, scene) }
 
-test "q quits, and the terminal is put back" {
-  // If the q were lost, the program would rightly keep running.
-  run_as_written()
-  Stdin.after(1s, "aFrance\r")
-  Stdin.after(2s, "q")
-  expect main() == 0 and Terminal.mode is :normal
-  expect Stdout.out.contains("France")
+fn shows(process: HostProcess, text: Str) -> Bool {
+  becomes_true(1s, () => {
+    var pane = tui.Pane.new(80, 24, 0)
+    _ = pane.push(process.terminal_output().bytes)
+    pane.frame(0).text().contains(text)
+  })
 }
 
-test "Ctrl-C isn't a success" {
-  run_as_written()
-  Stdin.after(1s, "\x03")
-  expect main() == 130
+fn open_plan() -> HostProcess {
+  process = start_command("plan.json", has_terminal: true)
+  expect shows(process, "Year's bill")
+  process
 }
 
-test "the terminal is put back after SIGTERM" {
-  run_as_written()  // If the signal were lost, the program would rightly keep running.
-  Signals.after(1s, :term)
-  _ = main()
-  expect Terminal.mode is :normal and Signals.exit_signal == :term
+fn saved_countries() -> List<Text> {
+  contents = read_file("plan.json") else return []
+  plan = saved.decode(contents) catch e { panic("{e.reason}") }
+  plan.countries.map(country => country.name.text)
 }
 
-test "it says so if there's no terminal" {
-  Terminal.attached = false
-  expect main() == 1 and Log.lines.any(line => line.contains("can't use the terminal"))
+test "a change is saved without being asked, and is there the next time" with scenarios {
+  with_machine(() => {
+    first = open_plan()
+    first.type_text("aFrance\r")
+    expect becomes_true(1s, () => saved_countries() == ["France"])
+    first.signal(:kill)
+
+    second = open_plan()
+    expect shows(second, "France")
+    second.type_text("aSpain\rq")
+    expect second.wait_for_exit(1s) == 0 and saved_countries() == ["France", "Spain"]
+  })
+}
+
+test "Ctrl-C isn't a success, but it saves" with scenarios {
+  with_machine(() => {
+    process = open_plan()
+    process.type_text("aFrance\r\x03")
+    expect process.wait_for_exit(1s) == 130 and saved_countries() == ["France"]
+  })
+}
+
+test "a signal saves a change that's still waiting" with scenarios {
+  with_machine(() => {
+    process = open_plan()
+    process.type_text("aFrance\r")
+    wait(10ms)
+    process.signal(each(:term, :hup))
+    expect process.wait_for_exit(10s) is not none and saved_countries() == ["France"]
+  })
+}
+
+test "looking at a plan doesn't write it" with scenarios {
+  with_machine(() => {
+    process = open_plan()
+    process.type_text("q")
+    expect process.wait_for_exit(1s) == 0 and read_file("plan.json") is none
+  })
+}
+
+test "two managers at once don't overwrite each other" with scenarios {
+  with_machine(() => {
+    first = open_plan()
+    second = open_plan()
+    first.type_text("aFrance\rq")
+    second.type_text("aSpain\rq")
+    codes = (first.wait_for_exit(5s), second.wait_for_exit(5s))
+    (loser, unsaved) = if codes.0 == 0 { (second, "Spain") } else { (first, "France") }
+    expect (codes, saved_countries()) == ((0, 1), ["France"])
+      or (codes, saved_countries()) == ((1, 0), ["Spain"])
+    expect loser.terminal_output().contains(`"name": "` + unsaved)
+  })
+}
+
+test "saving resumes once somebody else's file is moved away" with scenarios {
+  with_machine(() => {
+    process = open_plan()
+    write_file("plan.json", "somebody else's")
+    process.type_text("aFrance\r")
+    expect shows(process, "Not saved") and read_file("plan.json") == "somebody else's"
+    remove_file("plan.json")
+    expect becomes_true(5s, () => saved_countries() == ["France"])
+    expect not shows(process, "Not saved")
+  })
+}
+
+test "a save that fails at any point is tried again" with scenarios {
+  with_machine(() => {
+    write_file("plan.json", saved.encode(two_countries() catch _ { panic("it's valid") }))
+    process = open_plan()
+    set_disk_fault(:error_after(each(0..6)), optional: true)
+    process.type_text("aItaly\r")
+    wait(1s)
+    set_disk_fault(:ok)
+    process.type_text("aMalta\rq")
+    expect process.wait_for_exit(5s) == 0
+    expect saved_countries() == ["France", "Spain", "Italy", "Malta"]
+  })
+}
+
+test "a power cut leaves the old plan or the new one" with scenarios {
+  with_machine(() => {
+    write_file("plan.json", saved.encode(two_countries() catch _ { panic("it's valid") }))
+    process = open_plan()
+    simulate(() => {
+      process.type_text("aItaly\r")
+      wait(1s)
+    })
+
+    scenarios.power_loss()
+    expect saved_countries() is ["France", "Spain"] | ["France", "Spain", "Italy"]
+  })
+}
+
+test "a file that isn't a plan is left alone" with scenarios {
+  with_machine(() => {
+    write_file("plan.json", "shopping list")
+    result = run_command("plan.json")
+    expect result.exit_code == 1 and result.stderr.contains("that isn't a valid plan")
+    expect read_file("plan.json") == "shopping list"
+  })
+}
+
+test "it needs a file and a terminal" with scenarios {
+  with_machine(() => {
+    expect run_command("").exit_code == 2
+    result = run_command("plan.json")
+    expect result.exit_code == 1 and result.stderr.contains("can't use the terminal")
+  })
 }

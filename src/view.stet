@@ -13,6 +13,7 @@ import ./screens/widgets { bad, good, muted, plain, selected, strong, uncovered_
 pub fn show(edit app: App) {
   month_bar(app)
   totals(app)
+  if app.save_problem is some(problem) { ui.text("Not saved, still trying: {problem}", style: bad) }
   countries.show(edit app)
   notice = if app.dialog is some(:form(_)) { "" } else { app.notice.text[..] }
   ui.label(notice, style: if app.notice.is_problem { bad } else { good })
