@@ -7,8 +7,13 @@ import ./month { Month, month_names }
 import ./name { NameError }
 import ./plan { Plan, Refusal }
 
+pub table Screen | title: Str {
+  countries      | "Countries"
+  deals          | "Deals"
+}
+
 // What the manager is asked to confirm.
-pub type Question = close_month | reopen_month | remove
+pub type Question = close_month | reopen_month | remove_country | remove_deal
 
 pub type Dialog = form(Form) | confirm(Question)
 
@@ -23,8 +28,10 @@ pub type App {
   pub readonly opening_bill: Cents,
   earlier_plans: List<Frozen<Plan>> = [],
   // The selection. A position is 0 if there's nothing to select.
+  pub screen: Screen = :countries,
   pub month: Month,
   pub country: Size = 0,
+  pub deal: Size = 0,
   pub dialog: Dialog? = none,
   pub notice: Notice = Notice {},
   // Why the last save failed, until one succeeds.
@@ -44,6 +51,11 @@ pub fn App.selected_country(self) -> read Country? {
 
 pub fn App.move_month(edit self, by: Int) {
   if Month.of(@month + by) is some(month) { @month = month }
+}
+
+pub fn App.go_to(edit self, screen: Screen) {
+  @notice = Notice {}
+  @screen = screen
 }
 
 pub fn App.open(edit self, take dialog: Dialog) {
@@ -68,6 +80,7 @@ fn App.adopt(edit self, take plan: Frozen<Plan>, done: Str) {
   @year = Frozen.of(year)
   @revision += 1
   @country = nearest_row(@country, @plan.countries.size)
+  @deal = nearest_row(@deal, @plan.deals.size)
 }
 
 fn nearest_row(row: Size, count: Size) -> Size { min(row, max(count - 1, 0)) }
@@ -111,6 +124,7 @@ pub fn App.submit(edit self, form: Form) {
   @dialog = none
   match form {
     :country(at, _) => @country = at else @plan.countries.size - 1
+    :deal(at, _) => @deal = at else @plan.deals.size - 1
   }
 }
 
@@ -128,14 +142,16 @@ pub fn App.wording(self, question: Question) -> Text {
   match question {
     :close_month => "Close {month_names[@plan.closed]}, and fix its lists, demand and coverage?"
     :reopen_month => "Reopen {month_names[@plan.closed - 1]}, so that it can be changed?"
-    :remove => "Remove {@plan.countries[@country].name.text}, with its networks and regions?"
+    :remove_deal => "Remove the deal {@plan.deals[@deal].name.text}?"
+    :remove_country =>
+      "Remove {@plan.countries[@country].name.text}, with its networks and regions?"
   }
 }
 
 pub fn App.confirm(edit self, question: Question) {
   @dialog = none
   closed = @plan.closed
-  country = @country
+  (country, deal) = (@country, @deal)
   match question {
     :close_month => {
       _ = @change("{month_names[closed]} is closed", (edit plan) => plan.close_month())
@@ -145,6 +161,7 @@ pub fn App.confirm(edit self, question: Question) {
       _ = @change("{month_names[closed - 1]} is open", (edit plan) => plan.reopen_month())
       @month = @plan.closed
     }
-    :remove => _ = @change("Removed", (edit plan) => plan.remove_country(country))
+    :remove_deal => _ = @change("Removed", (edit plan) => plan.remove_deal(deal))
+    :remove_country => _ = @change("Removed", (edit plan) => plan.remove_country(country))
   }
 }

@@ -3,7 +3,7 @@ import ./amounts { Cents }
 import ./country { Country }
 import ./month { Month }
 import ./plan { Plan }
-import ./traffic { landing_on, route }
+import ./traffic { landing_on, route, route_year }
 
 // One month's GB in all countries. `by_deal` is in the order of the plan's deals.
 pub data Volumes { by_deal: List<Size>, uncovered: Size }
@@ -117,3 +117,17 @@ pub fn Forecast.bill(self) -> Cents { @deals.sum(outcome => outcome.bill) }
 pub fn Forecast.missed_promises(self) -> Size { @deals.count(outcome => outcome.shortfall > 0) }
 
 pub fn Forecast.uncovered(self) -> Size { @months.sum(month => month.uncovered) }
+
+// The position of each country that a deal spans, and the GB that it adds to the deal's year.
+pub fn volumes_by_country(plan: Plan, deal: Size) -> List<(Size, Size)> {
+  var shares = List<(Size, Size)>()
+  for at, country in plan.countries {
+    members = List
+      .filled_by(country.networks.size, id => id)
+      .filter(id => country.networks[id].deal == deal)
+    if members.is_empty() { continue }
+    shares.push((at, route_year(country.value).sum(month => members.sum(id => month.carried[id]))))
+  }
+
+  shares
+}

@@ -2,24 +2,43 @@
 import extra/term_ui as ui
 import extra/tui { Run }
 import ./amounts { money, money_change }
-import ./app { App }
+import ./app { App, Screen }
 import ./month { month_names, short_name }
 import ./screens/countries
+import ./screens/deals
 import ./screens/dialogs
 import ./screens/widgets { bad, good, muted, plain, selected, strong, uncovered_style }
 
 // This runs again after every key or timer, so change the state only inside a handler, such as
 // `if ui.is_pressed(…)` or `if ui.every(…)`.
 pub fn show(edit app: App) {
+  screen_bar(app)
   month_bar(app)
   totals(app)
   if app.save_problem is some(problem) { ui.text("Not saved, still trying: {problem}", style: bad) }
-  countries.show(edit app)
+  match app.screen {
+    :countries => countries.show(edit app)
+    :deals => deals.show(edit app)
+  }
+
   notice = if app.dialog is some(:form(_)) { "" } else { app.notice.text[..] }
   ui.label(notice, style: if app.notice.is_problem { bad } else { good })
   ui.key_help()
   shared_keys(edit app)
   dialogs.show(edit app)
+}
+
+fn screen_bar(app: App) {
+  var runs = List<Run>()
+  for at, screen in Screen.all {
+    style = if screen == app.screen { selected } else { plain }
+    runs.push(Run { text: " {at + 1} {screen.title} ", style })
+  }
+
+  ui.row(() => {
+    ui.styled_text(runs, wraps: false)
+    ui.label("Roaming Partner Rankings ", style: muted, align: :right, width: :fill)
+  })
 }
 
 fn month_bar(app: App) {
@@ -61,6 +80,10 @@ fn totals(app: App) {
 
 fn shared_keys(edit app: App) {
   ui.label("←→ month  c close a month  o reopen  u undo  q quit", style: muted)
+  for at, screen in Screen.all {
+    if ui.is_pressed(:char(Char(u8('1' + at)))) { app.go_to(screen) }
+  }
+
   if ui.is_pressed(:left) { app.move_month(-1) }
   if ui.is_pressed(:right) { app.move_month(1) }
   if ui.is_pressed(:char('c')) { app.ask_to_close() }

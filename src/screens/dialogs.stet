@@ -1,7 +1,7 @@
 // The forms and questions that are drawn over a screen.
 import extra/term_ui as ui
 import /src/app { App, Question }
-import /src/forms { Form }
+import /src/forms { DealDraft, Form }
 import ./widgets { bad, muted }
 
 pub fn show(edit app: App) {
@@ -26,7 +26,7 @@ fn form_dialog(edit app: App, take form: Form) {
     ui.column(() => is_entered = fields(edit form))
     app.dialog = :form(form)
     if app.notice.is_problem { ui.text(app.notice.text, style: bad) }
-    ui.label("Enter accept  Esc cancel", style: muted)
+    ui.label("Enter accept  Esc cancel  {other_keys(form)}", style: muted)
     if is_entered { app.submit(form) }
     if ui.is_pressed(:escape) { app.cancel() }
   })
@@ -35,14 +35,42 @@ fn form_dialog(edit app: App, take form: Form) {
 fn title(form: Form) -> Text {
   match form {
     :country(at, _) => if at is none { "New country" } else { "Rename the country" }
+    :deal(at, _) => if at is none { "New deal" } else { "Edit the deal" }
   }
+}
+
+fn other_keys(form: Form) -> Str {
+  if form is :deal(_, _) { "Tab next field  Space tick" } else { "" }
 }
 
 // Returns true when Enter is pressed.
 fn fields(edit form: Form) -> Bool {
   match edit form {
     :country(_, name) => field("Name", edit name)
+    :deal(_, draft) => deal_fields(edit draft)
   }
+}
+
+fn deal_fields(edit draft: DealDraft) -> Bool {
+  entered = [
+    field("Name", edit draft.name),
+    field("Price per GB", edit draft.price, "before any step"),
+    field("Steps", edit draft.steps, "none, or above GB=price, as in 1000=2.50 5000=1.75"),
+    field("Promised GB", edit draft.promise, "none"),
+    field("Minimum payment", edit draft.minimum, "none"),
+  ]
+
+  var is_entered = entered.has(true)
+
+  // Enter accepts the form from here too, and doesn't tick the box.
+  ui.intercept_keys(event => {
+    is_enter = event is :key(:enter, _) and ui.has_focus("retroactive")
+    if is_enter { is_entered = true }
+    is_enter
+  })
+
+  ui.checkbox("retroactive", "A step reprices the whole year's traffic", edit draft.is_retroactive)
+  is_entered
 }
 
 fn field(label: Str, edit typed: Text, placeholder: Str = "") -> Bool {

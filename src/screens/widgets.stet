@@ -2,6 +2,9 @@
 import extra/term_ui as ui
 import extra/tui { Style }
 import /src/country { Country, NetworkId }
+import /src/deal { Terms }
+import /src/forecast { Outcome }
+import /src/month { Month, short_name }
 
 pub const plain = Style {}
 pub const strong = Style { bold: true }
@@ -30,6 +33,25 @@ pub fn uncovered_style(gb: Int) -> Style {
 
 pub fn list_text(country: Country, list: [NetworkId]) -> Text {
   if list.is_empty() { "no networks" } else { country.network_names(list).join(" > ") }
+}
+
+// Whether a deal's promise would be met.
+pub fn promise_status(terms: Terms, outcome: Outcome) {
+  if terms.promise == 0 { return ui.label("none", style: muted, align: :right) }
+  if outcome.shortfall == 0 { return ui.label("met", style: good, align: :right) }
+  ui.label("{outcome.shortfall.with_commas()} short", style: bad, align: :right)
+}
+
+// A figure for each month, in two rows.
+pub fn month_figures(current: Month, closed: Int, figure: fn(Month) -> Int) {
+  for half in 0..2 {
+    ui.row(() => {
+      for month in half * 6..half * 6 + 6 {
+        style = if month == current { strong } else if month < closed { muted } else { plain }
+        ui.label("{short_name(month)} {figure(month).with_commas()}", style: style, width: :fill)
+      }
+    })
+  }
 }
 
 // Stands in for a table that has no rows.
