@@ -1,6 +1,6 @@
 // The state of the interface, and what the manager can do to it. There are no ports here.
 import ./amounts { AmountError, Cents, money_change }
-import ./country { Country }
+import ./country { Country, NetworkId, Swap }
 import ./forecast { Forecast }
 import ./forms { Form }
 import ./month { Month, month_names }
@@ -9,11 +9,12 @@ import ./plan { Plan, Refusal }
 
 pub table Screen | title: Str {
   countries      | "Countries"
+  list           | "List"
   deals          | "Deals"
 }
 
 // What the manager is asked to confirm.
-pub type Question = close_month | reopen_month | remove_country | remove_deal
+pub type Question = close_month | reopen_month | remove_country | remove_network | remove_deal
 
 pub type Dialog = form(Form) | confirm(Question)
 
@@ -31,6 +32,7 @@ pub type App {
   pub screen: Screen = :countries,
   pub month: Month,
   pub country: Size = 0,
+  pub network: NetworkId = 0,
   pub deal: Size = 0,
   pub dialog: Dialog? = none,
   pub notice: Notice = Notice {},
@@ -53,6 +55,11 @@ pub fn App.move_month(edit self, by: Int) {
   if Month.of(@month + by) is some(month) { @month = month }
 }
 
+// Goes round from the last country to the first.
+pub fn App.move_country(edit self, by: Int) {
+  if not @plan.countries.is_empty() { @country = (@country + by).floor_mod(@plan.countries.size) }
+}
+
 pub fn App.go_to(edit self, screen: Screen) {
   @notice = Notice {}
   @screen = screen
@@ -68,7 +75,7 @@ pub fn App.cancel(edit self) {
   @dialog = none
 }
 
-fn App.refuse(edit self, reason: Str) { @notice = Notice { text: reason, is_problem: true } }
+pub fn App.refuse(edit self, reason: Str) { @notice = Notice { text: reason, is_problem: true } }
 
 // Shows another plan, and says what was done and what that does to the bill.
 fn App.adopt(edit self, take plan: Frozen<Plan>, done: Str) {
@@ -124,8 +131,18 @@ pub fn App.submit(edit self, form: Form) {
   @dialog = none
   match form {
     :country(at, _) => @country = at else @plan.countries.size - 1
+    :network(country, at, _) => @network = at else @plan.countries[country].networks.size - 1
     :deal(at, _) => @deal = at else @plan.deals.size - 1
   }
+}
+
+// Reorders the selected country's list from `start` onward.
+pub fn App.reorder(edit self, swap: Swap, start: Month) {
+  country = @country
+  networks = @plan.countries[country].networks
+  done = "{networks[swap.rising].name.text} over {networks[swap.falling].name.text}"
+    + " from {month_names[start]}"
+  _ = @change(done, (edit plan) => plan.reorder(country, swap, start))
 }
 
 pub fn App.ask_to_close(edit self) {
@@ -142,6 +159,8 @@ pub fn App.wording(self, question: Question) -> Text {
   match question {
     :close_month => "Close {month_names[@plan.closed]}, and fix its lists, demand and coverage?"
     :reopen_month => "Reopen {month_names[@plan.closed - 1]}, so that it can be changed?"
+    :remove_network =>
+      "Remove {@plan.countries[@country].networks[@network].name.text} from the whole year?"
     :remove_deal => "Remove the deal {@plan.deals[@deal].name.text}?"
     :remove_country =>
       "Remove {@plan.countries[@country].name.text}, with its networks and regions?"
@@ -151,7 +170,7 @@ pub fn App.wording(self, question: Question) -> Text {
 pub fn App.confirm(edit self, question: Question) {
   @dialog = none
   closed = @plan.closed
-  (country, deal) = (@country, @deal)
+  (country, network, deal) = (@country, @network, @deal)
   match question {
     :close_month => {
       _ = @change("{month_names[closed]} is closed", (edit plan) => plan.close_month())
@@ -161,6 +180,7 @@ pub fn App.confirm(edit self, question: Question) {
       _ = @change("{month_names[closed - 1]} is open", (edit plan) => plan.reopen_month())
       @month = @plan.closed
     }
+    :remove_network => _ = @change("Removed", (edit plan) => plan.remove_network(country, network))
     :remove_deal => _ = @change("Removed", (edit plan) => plan.remove_deal(deal))
     :remove_country => _ = @change("Removed", (edit plan) => plan.remove_country(country))
   }

@@ -1,11 +1,17 @@
 // What the manager types into a dialog, and the change to the plan that it stands for.
 import ./amounts { AmountError, parse_payment, parse_price, parse_volume, price_text }
+import ./country { Network, NetworkId }
 import ./deal { Deal, Step, Steps, Terms }
 import ./name { Name }
 import ./plan { Plan }
 
 // `at` is the position of what's being edited, or none for something new.
-pub type Form = country(at: Size?, name: Text) | deal(at: Size?, draft: DealDraft)
+pub type Form =
+  | country(at: Size?, name: Text)
+  | network(country: Size, at: NetworkId?, draft: NetworkDraft)
+  | deal(at: Size?, draft: DealDraft)
+
+pub data NetworkDraft { name: Text = "", deal: Size = 0 }
 
 // The fields after the price may be left blank.
 pub data DealDraft {
@@ -21,10 +27,14 @@ pub fn Form.apply(self, edit plan: Plan) {
   match self {
     :country(none, name) => plan.add_country(Name(name))
     :country(some(at), name) => plan.rename_country(at, Name(name))
+    :network(country, none, draft) => plan.add_network(country, draft.parse())
+    :network(country, some(at), draft) => plan.replace_network(country, at, draft.parse())
     :deal(none, draft) => plan.add_deal(draft.parse())
     :deal(some(at), draft) => plan.replace_deal(at, draft.parse())
   }
 }
+
+fn NetworkDraft.parse(self) -> Network { Network { name: Name(@name), deal: @deal } }
 
 pub fn DealDraft.new(deal: Deal) -> DealDraft {
   terms = deal.terms

@@ -7,6 +7,7 @@ import ./month { month_names, short_name }
 import ./screens/countries
 import ./screens/deals
 import ./screens/dialogs
+import ./screens/list
 import ./screens/widgets { bad, good, muted, plain, selected, strong, uncovered_style }
 
 // This runs again after every key or timer, so change the state only inside a handler, such as
@@ -18,6 +19,7 @@ pub fn show(edit app: App) {
   if app.save_problem is some(problem) { ui.text("Not saved, still trying: {problem}", style: bad) }
   match app.screen {
     :countries => countries.show(edit app)
+    :list => list.show(edit app)
     :deals => deals.show(edit app)
   }
 
@@ -79,13 +81,15 @@ fn totals(app: App) {
 }
 
 fn shared_keys(edit app: App) {
-  ui.label("←→ month  c close a month  o reopen  u undo  q quit", style: muted)
+  ui.label("←→ month  [ ] country  c close a month  o reopen  u undo  q quit", style: muted)
   for at, screen in Screen.all {
     if ui.is_pressed(:char(Char(u8('1' + at)))) { app.go_to(screen) }
   }
 
   if ui.is_pressed(:left) { app.move_month(-1) }
   if ui.is_pressed(:right) { app.move_month(1) }
+  if ui.is_pressed(:char('[')) { app.move_country(-1) }
+  if ui.is_pressed(:char(']')) { app.move_country(1) }
   if ui.is_pressed(:char('c')) { app.ask_to_close() }
   if ui.is_pressed(:char('o')) { app.ask_to_reopen() }
   if ui.is_pressed(:char('u')) { app.undo() }

@@ -33,6 +33,7 @@ pub fn show(edit app: App) {
 
   if ui.is_pressed(:char('a'), help: "add") { app.open(:form(:country(none, ""))) }
   name = (app.selected_country() else return).name.text
+  if ui.is_pressed(:enter, help: "open the list") { app.go_to(:list) }
   if ui.is_pressed(:char('e'), help: "rename") { app.open(:form(:country(app.country, name))) }
   if ui.is_pressed(:char('d'), help: "remove") { app.open(:confirm(:remove_country)) }
 }

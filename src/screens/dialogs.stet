@@ -1,8 +1,11 @@
 // The forms and questions that are drawn over a screen.
 import extra/term_ui as ui
 import /src/app { App, Question }
-import /src/forms { DealDraft, Form }
+import /src/deal { Deal }
+import /src/forms { DealDraft, Form, NetworkDraft }
 import ./widgets { bad, muted }
+
+const label_width = 17
 
 pub fn show(edit app: App) {
   match app.dialog else return {
@@ -23,7 +26,7 @@ fn question_dialog(edit app: App, question: Question) {
 fn form_dialog(edit app: App, take form: Form) {
   ui.dialog("form", title(form), width: :fixed(72), gap: 1, () => {
     var is_entered = false
-    ui.column(() => is_entered = fields(edit form))
+    ui.column(() => is_entered = fields(edit form, app.plan.deals))
     app.dialog = :form(form)
     if app.notice.is_problem { ui.text(app.notice.text, style: bad) }
     ui.label("Enter accept  Esc cancel  {other_keys(form)}", style: muted)
@@ -35,20 +38,44 @@ fn form_dialog(edit app: App, take form: Form) {
 fn title(form: Form) -> Text {
   match form {
     :country(at, _) => if at is none { "New country" } else { "Rename the country" }
+    :network(_, at, _) => if at is none { "New network" } else { "Edit the network" }
     :deal(at, _) => if at is none { "New deal" } else { "Edit the deal" }
   }
 }
 
 fn other_keys(form: Form) -> Str {
-  if form is :deal(_, _) { "Tab next field  Space tick" } else { "" }
+  match form {
+    :network(_, _, _) => "↑↓ choose the deal"
+    :deal(_, _) => "Tab next field  Space tick"
+    else => ""
+  }
 }
 
 // Returns true when Enter is pressed.
-fn fields(edit form: Form) -> Bool {
+fn fields(edit form: Form, deals: [Deal]) -> Bool {
   match edit form {
     :country(_, name) => field("Name", edit name)
+    :network(_, _, draft) => network_fields(edit draft, deals)
     :deal(_, draft) => deal_fields(edit draft)
   }
+}
+
+fn network_fields(edit draft: NetworkDraft, deals: [Deal]) -> Bool {
+  is_entered = field("Name", edit draft.name)
+  ui.row(() => {
+    ui.label("Deal", width: :fixed(label_width))
+    height = ui.Length.fixed(min(deals.size, 8))
+    draft.deal = ui.list(
+      "deal",
+      deals.size,
+      draft.deal,
+      takes_focus: false,
+      height: height,
+      row => { ui.label(deals[row].name.text) },
+    )
+  })
+
+  is_entered
 }
 
 fn deal_fields(edit draft: DealDraft) -> Bool {
@@ -76,7 +103,7 @@ fn deal_fields(edit draft: DealDraft) -> Bool {
 fn field(label: Str, edit typed: Text, placeholder: Str = "") -> Bool {
   var is_entered = false
   ui.row(() => {
-    ui.label(label, width: :fixed(17))
+    ui.label(label, width: :fixed(label_width))
     is_entered = ui.text_input(label, edit typed, placeholder: placeholder)
   })
 

@@ -54,6 +54,10 @@ pub fn month_figures(current: Month, closed: Int, figure: fn(Month) -> Int) {
   }
 }
 
+pub fn no_country() {
+  ui.panel("No country", height: :fill, () => hint("Add a country first, on screen 1."))
+}
+
 // Stands in for a table that has no rows.
 pub fn hint(text: Str) {
   ui.column(height: :fill, padding: (2, 1), () => ui.text(text))

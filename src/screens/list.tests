@@ -1,0 +1,43 @@
+import /src/keyboard { Desk, clear, down, left, right }
+import /src/plan { Plan }
+import /src/samples { closed_for, two_countries }
+
+test "moving a network redistributes the traffic and reprices the year" {
+  var desk = Desk(two_countries())
+  desk.press("{down}\r" + right.repeat(6))
+  expect desk.shows("1 Gamma Spot 50 600 none") and desk.shows("2 Delta Group 0 0 300 short")
+  expect desk.shows("Uncovered: 5 GB this month, 60 GB in the year")
+
+  desk.press("{down}+")
+  expect desk.shows("1 Delta Group 50 300 met") and desk.shows("2 Gamma Spot 0 300 none")
+  expect desk.shows("Jan-Jun Gamma > Delta") and desk.shows("Jul-Dec Delta > Gamma")
+  expect desk.shows("Delta over Gamma from July. Year's bill -300.00.")
+
+  // The selection went up with Delta, which can't go any higher.
+  desk.press("+-")
+  expect desk.app.plan.value == two_countries()
+}
+
+test "a closed month's list can't be reordered" {
+  var desk = Desk(closed_for(3))
+  desk.press("2{left}-")
+  expect desk.shows("That month is closed.") and desk.app.plan.value == closed_for(3)
+}
+
+test "a network is added with its deal, edited and removed" {
+  var desk = Desk(two_countries())
+  desk.press("2[aOmega{down}\r")
+  expect desk.shows("Spain: list") and desk.shows("3 Omega Spot 0 0")
+  desk.press("e{clear}Sigma\r")
+  expect desk.shows("3 Sigma Spot 0 0")
+  desk.press("dy")
+  expect desk.app.plan.value == two_countries()
+}
+
+test "an empty plan says what to enter first" {
+  var desk = Desk(Plan())
+  desk.press("2]a")
+  expect desk.shows("Add a country first")
+  desk.press("1aFrance\r\ra")
+  expect desk.shows("A network needs a deal.")
+}
