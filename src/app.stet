@@ -10,13 +10,20 @@ import ./plan { Plan, Refusal }
 pub table Screen | title: Str {
   countries      | "Countries"
   list           | "List"
+  regions        | "Regions"
   deals          | "Deals"
 }
 
 // What the manager is asked to confirm.
-pub type Question = close_month | reopen_month | remove_country | remove_network | remove_deal
+pub type Question =
+  | close_month
+  | reopen_month
+  | remove_country
+  | remove_network
+  | remove_region
+  | remove_deal
 
-pub type Dialog = form(Form) | confirm(Question)
+pub type Dialog = form(Form) | confirm(Question) | coverage(selected: NetworkId)
 
 // What came of the last action.
 pub data Notice { text: Text = "", is_problem: Bool = false }
@@ -33,6 +40,7 @@ pub type App {
   pub month: Month,
   pub country: Size = 0,
   pub network: NetworkId = 0,
+  pub region: Size = 0,
   pub deal: Size = 0,
   pub dialog: Dialog? = none,
   pub notice: Notice = Notice {},
@@ -68,6 +76,11 @@ pub fn App.go_to(edit self, screen: Screen) {
 pub fn App.open(edit self, take dialog: Dialog) {
   @notice = Notice {}
   @dialog = dialog
+}
+
+// Opens a dialog that's only of use in an open month.
+pub fn App.open_unless_closed(edit self, take dialog: Dialog) {
+  if @plan.is_closed(@month) { @refuse(Refusal.month_closed.message) } else { @open(dialog) }
 }
 
 pub fn App.cancel(edit self) {
@@ -132,6 +145,8 @@ pub fn App.submit(edit self, form: Form) {
   match form {
     :country(at, _) => @country = at else @plan.countries.size - 1
     :network(country, at, _) => @network = at else @plan.countries[country].networks.size - 1
+    :region(country, at, _) => @region = at else @plan.countries[country].regions.size - 1
+    :demand(_, _, _, _) => {}
     :deal(at, _) => @deal = at else @plan.deals.size - 1
   }
 }
@@ -143,6 +158,15 @@ pub fn App.reorder(edit self, swap: Swap, start: Month) {
   done = "{networks[swap.rising].name.text} over {networks[swap.falling].name.text}"
     + " from {month_names[start]}"
   _ = @change(done, (edit plan) => plan.reorder(country, swap, start))
+}
+
+// Changes whether a network covers the selected region, from the selected month onward.
+pub fn App.toggle_coverage(edit self, network: NetworkId) {
+  (country, region, start) = (@country, @region, @month)
+  covers = not @plan.countries[country].regions[region].covered_by[start].has(network)
+  _ = @change("Coverage changed from {month_names[start]}", (edit plan) => {
+    plan.set_coverage(country, region, start, network, covers)
+  })
 }
 
 pub fn App.ask_to_close(edit self) {
@@ -161,6 +185,8 @@ pub fn App.wording(self, question: Question) -> Text {
     :reopen_month => "Reopen {month_names[@plan.closed - 1]}, so that it can be changed?"
     :remove_network =>
       "Remove {@plan.countries[@country].networks[@network].name.text} from the whole year?"
+    :remove_region =>
+      "Remove {@plan.countries[@country].regions[@region].name.text}, with its demand?"
     :remove_deal => "Remove the deal {@plan.deals[@deal].name.text}?"
     :remove_country =>
       "Remove {@plan.countries[@country].name.text}, with its networks and regions?"
@@ -170,7 +196,7 @@ pub fn App.wording(self, question: Question) -> Text {
 pub fn App.confirm(edit self, question: Question) {
   @dialog = none
   closed = @plan.closed
-  (country, network, deal) = (@country, @network, @deal)
+  (country, network, region, deal) = (@country, @network, @region, @deal)
   match question {
     :close_month => {
       _ = @change("{month_names[closed]} is closed", (edit plan) => plan.close_month())
@@ -181,6 +207,7 @@ pub fn App.confirm(edit self, question: Question) {
       @month = @plan.closed
     }
     :remove_network => _ = @change("Removed", (edit plan) => plan.remove_network(country, network))
+    :remove_region => _ = @change("Removed", (edit plan) => plan.remove_region(country, region))
     :remove_deal => _ = @change("Removed", (edit plan) => plan.remove_deal(deal))
     :remove_country => _ = @change("Removed", (edit plan) => plan.remove_country(country))
   }

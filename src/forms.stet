@@ -1,7 +1,10 @@
 // What the manager types into a dialog, and the change to the plan that it stands for.
-import ./amounts { AmountError, parse_payment, parse_price, parse_volume, price_text }
+import ./amounts {
+  AmountError, Demand, parse_demand, parse_payment, parse_price, parse_volume, price_text,
+}
 import ./country { Network, NetworkId }
 import ./deal { Deal, Step, Steps, Terms }
+import ./month { Month }
 import ./name { Name }
 import ./plan { Plan }
 
@@ -9,6 +12,8 @@ import ./plan { Plan }
 pub type Form =
   | country(at: Size?, name: Text)
   | network(country: Size, at: NetworkId?, draft: NetworkDraft)
+  | region(country: Size, at: Size?, name: Text)
+  | demand(country: Size, region: Size, start: Month, figures: Text)
   | deal(at: Size?, draft: DealDraft)
 
 pub data NetworkDraft { name: Text = "", deal: Size = 0 }
@@ -29,9 +34,22 @@ pub fn Form.apply(self, edit plan: Plan) {
     :country(some(at), name) => plan.rename_country(at, Name(name))
     :network(country, none, draft) => plan.add_network(country, draft.parse())
     :network(country, some(at), draft) => plan.replace_network(country, at, draft.parse())
+    :region(country, none, name) => plan.add_region(country, Name(name))
+    :region(country, some(at), name) => plan.rename_region(country, at, Name(name))
+    :demand(country, region, start, figures) =>
+      plan.set_demand(country, region, start, parse_figures(figures, start))
     :deal(none, draft) => plan.add_deal(draft.parse())
     :deal(some(at), draft) => plan.replace_deal(at, draft.parse())
   }
+}
+
+// Reads one figure for each month from `start`. A * after the last one repeats it until December.
+fn parse_figures(typed: Str, start: Month) -> List<Demand> {
+  var figures = List<Demand>()
+  for word in typed.trim().trim_suffix("*").words() { figures.push(parse_demand(word)) }
+  last = figures.last() else fail AmountError.demand
+  if typed.trim().ends_with("*") { figures.grow_to(12 - start, last) }
+  figures
 }
 
 fn NetworkDraft.parse(self) -> Network { Network { name: Name(@name), deal: @deal } }

@@ -8,6 +8,7 @@ import ./screens/countries
 import ./screens/deals
 import ./screens/dialogs
 import ./screens/list
+import ./screens/regions
 import ./screens/widgets { bad, good, muted, plain, selected, strong, uncovered_style }
 
 // This runs again after every key or timer, so change the state only inside a handler, such as
@@ -20,6 +21,7 @@ pub fn show(edit app: App) {
   match app.screen {
     :countries => countries.show(edit app)
     :list => list.show(edit app)
+    :regions => regions.show(edit app)
     :deals => deals.show(edit app)
   }
 

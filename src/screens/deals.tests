@@ -4,7 +4,7 @@ import /src/samples { two_countries }
 
 test "a deal shows its promise, its bill and where its traffic comes from" {
   var desk = Desk(two_countries())
-  desk.press("3")
+  desk.press("4")
   expect desk.shows("Group 1,200 1,500 300 short 3,000.00") and desk.shows("Spot 720 0 none 720.00")
   expect desk.shows("Traffic costs 2,400.00, plus 600.00 to reach the minimum of 3,000.00")
   desk.press(down)
@@ -13,7 +13,7 @@ test "a deal shows its promise, its bill and where its traffic comes from" {
 
 test "a deal is entered with all of its terms" {
   var desk = Desk(two_countries())
-  desk.press("3aBulk\t2,5\t10=2 20=1.125\t30\t40.5\t \r")
+  desk.press("4aBulk\t2,5\t10=2 20=1.125\t30\t40.5\t \r")
   expect desk.shows("A price is a number")
   desk.press("\t\t{clear}2.5\r")
   expect desk.app.plan.deals[2].terms == Terms {
@@ -32,7 +32,7 @@ test "a deal is entered with all of its terms" {
 
 test "editing a deal reprices the year, and one that's in use stays" {
   var desk = Desk(two_countries())
-  desk.press("3e\t\t\t{clear}1200\t{clear}\r")
+  desk.press("4e\t\t\t{clear}1200\t{clear}\r")
   expect desk.shows("Group 1,200 1,200 met 2,400.00") and desk.shows("Promises met 1/1")
   desk.press("dy")
   expect desk.shows("That deal still has networks.")

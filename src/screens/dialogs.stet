@@ -1,8 +1,10 @@
 // The forms and questions that are drawn over a screen.
 import extra/term_ui as ui
 import /src/app { App, Question }
+import /src/country { NetworkId }
 import /src/deal { Deal }
 import /src/forms { DealDraft, Form, NetworkDraft }
+import /src/month { month_names }
 import ./widgets { bad, muted }
 
 const label_width = 17
@@ -10,6 +12,7 @@ const label_width = 17
 pub fn show(edit app: App) {
   match app.dialog else return {
     :form(form) => form_dialog(edit app, form)
+    :coverage(selected) => coverage_dialog(edit app, selected)
     :confirm(question) => question_dialog(edit app, question)
   }
 }
@@ -21,6 +24,30 @@ fn question_dialog(edit app: App, question: Question) {
     if ui.is_pressed(:char('n'), help: "no") or ui.is_pressed(:escape) { app.cancel() }
     ui.key_help()
   })
+}
+
+fn coverage_dialog(edit app: App, selected: NetworkId) {
+  country = app.plan.countries[app.country]
+  region = country.regions[app.region]
+  month = app.month
+  ui.dialog(
+    "coverage",
+    "Covering {region.name.text}, from {month_names[month]} on",
+    width: :fixed(60),
+    gap: 1,
+    () => {
+      count = country.networks.size
+      network = ui.list("networks", count, selected, height: :fixed(min(count, 12)), id => {
+        mark = if region.covered_by[month].has(id) { "[x]" } else { "[ ]" }
+        ui.label("{mark} {country.networks[id].name.text}")
+      })
+
+      app.dialog = :coverage(network)
+      ui.label("↑↓ choose  Space tick  Enter done", style: muted)
+      if ui.is_pressed(:char(' ')) { app.toggle_coverage(network) }
+      if ui.is_pressed(:enter) or ui.is_pressed(:escape) { app.dialog = none }
+    },
+  )
 }
 
 fn form_dialog(edit app: App, take form: Form) {
@@ -39,6 +66,8 @@ fn title(form: Form) -> Text {
   match form {
     :country(at, _) => if at is none { "New country" } else { "Rename the country" }
     :network(_, at, _) => if at is none { "New network" } else { "Edit the network" }
+    :region(_, at, _) => if at is none { "New region" } else { "Rename the region" }
+    :demand(_, _, start, _) => "Demand from {month_names[start]}"
     :deal(at, _) => if at is none { "New deal" } else { "Edit the deal" }
   }
 }
@@ -56,6 +85,8 @@ fn fields(edit form: Form, deals: [Deal]) -> Bool {
   match edit form {
     :country(_, name) => field("Name", edit name)
     :network(_, _, draft) => network_fields(edit draft, deals)
+    :region(_, _, name) => field("Name", edit name)
+    :demand(_, _, _, figures) => demand_field(edit figures)
     :deal(_, draft) => deal_fields(edit draft)
   }
 }
@@ -74,6 +105,20 @@ fn network_fields(edit draft: NetworkDraft, deals: [Deal]) -> Bool {
       row => { ui.label(deals[row].name.text) },
     )
   })
+
+  is_entered
+}
+
+fn demand_field(edit figures: Text) -> Bool {
+  is_entered = field("GB", edit figures)
+  ui.label("")
+  for (example, meaning) in [
+    ("500", "sets this month"),
+    ("500 650 900", "sets this month and the next two"),
+    ("500 650*", "repeats the last figure until December"),
+  ] {
+    ui.label(example.pad_end(label_width) + meaning, style: muted)
+  }
 
   is_entered
 }
