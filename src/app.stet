@@ -1,4 +1,5 @@
 // The state of the interface, and what the manager can do to it. There are no ports here.
+import ./advice { Advice, advise }
 import ./amounts { AmountError, Cents, money_change }
 import ./country { Country, NetworkId, Swap }
 import ./forecast { Forecast }
@@ -23,7 +24,13 @@ pub type Question =
   | remove_region
   | remove_deal
 
-pub type Dialog = form(Form) | confirm(Question) | coverage(selected: NetworkId)
+pub type Dialog =
+  | form(Form)
+  | confirm(Question)
+  | coverage(selected: NetworkId)
+  // Asks which of the other networks the selected one would trade places with.
+  | swap_partner(selected: Size)
+  | best_month(swap: Swap, advice: Advice, selected: Size)
 
 // What came of the last action.
 pub data Notice { text: Text = "", is_problem: Bool = false }
@@ -151,12 +158,21 @@ pub fn App.submit(edit self, form: Form) {
   }
 }
 
+pub fn App.describe(self, swap: Swap) -> Text {
+  networks = @plan.countries[@country].networks
+  "{networks[swap.rising].name.text} over {networks[swap.falling].name.text}"
+}
+
+// Compares the months for a swap in the selected country, and changes nothing yet.
+pub fn App.propose(edit self, swap: Swap) {
+  found = advise(@plan.value, @country, swap) catch refusal { return @refuse(refusal.message) }
+  @open(:best_month(swap, found, found.best))
+}
+
 // Reorders the selected country's list from `start` onward.
 pub fn App.reorder(edit self, swap: Swap, start: Month) {
   country = @country
-  networks = @plan.countries[country].networks
-  done = "{networks[swap.rising].name.text} over {networks[swap.falling].name.text}"
-    + " from {month_names[start]}"
+  done = "{@describe(swap)} from {month_names[start]}"
   _ = @change(done, (edit plan) => plan.reorder(country, swap, start))
 }
 

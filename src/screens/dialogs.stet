@@ -5,6 +5,7 @@ import /src/country { NetworkId }
 import /src/deal { Deal }
 import /src/forms { DealDraft, Form, NetworkDraft }
 import /src/month { month_names }
+import ./swaps
 import ./widgets { bad, muted }
 
 const label_width = 17
@@ -13,6 +14,8 @@ pub fn show(edit app: App) {
   match app.dialog else return {
     :form(form) => form_dialog(edit app, form)
     :coverage(selected) => coverage_dialog(edit app, selected)
+    :swap_partner(selected) => swaps.partner_dialog(edit app, selected)
+    :best_month(swap, advice, selected) => swaps.month_dialog(edit app, swap, advice, selected)
     :confirm(question) => question_dialog(edit app, question)
   }
 }

@@ -106,4 +106,8 @@ fn keys(edit app: App, country: Country) {
   if ui.is_pressed(:char('-'), help: "move down") and list.get(rank + 1) is some(below) {
     app.reorder(Swap { rising: below, falling: id }, app.month)
   }
+
+  if list.size > 1 and ui.is_pressed(:char('b'), help: "best month for a swap") {
+    app.open_unless_closed(:swap_partner(max(rank - 1, 0)))
+  }
 }

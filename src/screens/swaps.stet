@@ -1,0 +1,94 @@
+// The two dialogs of a proposed swap: which networks, and from which month.
+import extra/term_ui as ui
+import /src/advice { Advice }
+import /src/amounts { Cents, money, money_change }
+import /src/app { App }
+import /src/country { Swap }
+import /src/month { month_names }
+import ./widgets { bad, good, muted, number, number_column, plain, strong, text_column }
+
+pub fn partner_dialog(edit app: App, selected: Size) {
+  country = app.plan.countries[app.country]
+  list = country.lists[app.month]
+  network = app.network
+  others = list.filter(id => id != network)
+  ui.dialog("partner", "Swap {country.networks[network].name.text} with", gap: 1, () => {
+    row = ui.list("others", others.size, selected, height: :fixed(min(others.size, 12)), at => {
+      ui.label(country.networks[others[at]].name.text)
+    })
+
+    app.dialog = :swap_partner(row)
+    ui.label("↑↓ choose  Enter compare months  Esc cancel", style: muted)
+    if ui.is_pressed(:escape) { app.cancel() }
+    if ui.is_pressed(:enter) {
+      pair = list.filter(id => id == network or id == others[row])
+      app.propose(Swap { rising: pair[1], falling: pair[0] })
+    }
+  })
+}
+
+pub fn month_dialog(edit app: App, swap: Swap, advice: Advice, selected: Size) {
+  current = app.year.bill()
+  missed = app.year.missed_promises().with_noun("promise", "promises")
+  ui.dialog("months", app.describe(swap), width: :fixed(78), gap: 1, () => {
+    ui.column(() => {
+      ui.text(verdict(advice, current), style: strong)
+      ui.text("With no swap, the bill is {money(current)}, with {missed} missed.")
+    })
+
+    columns = [
+      ui.TableColumn { title: "From", width: :fixed(9) },
+      number_column("Year's bill"),
+      number_column("Change"),
+      number_column("Promises missed"),
+      text_column(""),
+    ]
+
+    count = advice.choices.size
+    row = ui.table_list(
+      "choices",
+      columns,
+      count,
+      selected,
+      height: :fixed(count + 1),
+      (at, column) => { cell(advice, at, current, column) },
+    )
+
+    app.dialog = :best_month(swap, advice, row)
+    ui.label("↑↓ choose  Enter make the swap  Esc cancel", style: muted)
+    if ui.is_pressed(:escape) { app.cancel() }
+    if ui.is_pressed(:enter) {
+      app.dialog = none
+      app.month = advice.choices[row].start
+      app.reorder(swap, app.month)
+    }
+  })
+}
+
+fn verdict(advice: Advice, current: Cents) -> Text {
+  best = advice.choices[advice.best]
+  month = month_names[best.start]
+  if best.bill < current {
+    "{month} is best, and saves {money(current - best.bill)}."
+  } else if best.bill == current {
+    "No month saves money. {month} is best, and leaves the bill as it is."
+  } else {
+    "Not swapping is cheaper. {month} is best, but adds {money(best.bill - current)}."
+  }
+}
+
+fn cell(advice: Advice, at: Size, current: Cents, column: Size) {
+  choice = advice.choices[at]
+  match column {
+    0 => ui.label(month_names[choice.start])
+    1 => ui.label(money(choice.bill), align: :right)
+    2 => {
+      style = if choice.bill < current { good } else { plain }
+      ui.label(money_change(choice.bill - current), style: style, align: :right)
+    }
+    3 => number(choice.missed_promises, if choice.missed_promises > 0 { bad } else { plain })
+    _ if at == advice.best => ui.label("best", style: strong)
+    _ if at == advice.safest => ui.label("keeps more promises", style: strong)
+    else => ui.label("")
+  }
+}
