@@ -197,7 +197,7 @@ pub fn App.ask_to_reopen(edit self) {
 
 pub fn App.wording(self, question: Question) -> Text {
   match question {
-    :close_month => "Close {month_names[@plan.closed]}, and fix its lists, demand and coverage?"
+    :close_month => "Close {month_names[@plan.closed]}, and lock its lists, demand and coverage?"
     :reopen_month => "Reopen {month_names[@plan.closed - 1]}, so that it can be changed?"
     :remove_network =>
       "Remove {@plan.countries[@country].networks[@network].name.text} from the whole year?"

@@ -23,9 +23,9 @@ pub fn show(edit app: App) {
 fn question_dialog(edit app: App, question: Question) {
   ui.dialog("question", "Are you sure?", width: :fixed(66), gap: 1, () => {
     ui.text(app.wording(question))
-    if ui.is_pressed(:char('y'), help: "yes") { app.confirm(question) }
-    if ui.is_pressed(:char('n'), help: "no") or ui.is_pressed(:escape) { app.cancel() }
-    ui.key_help()
+    ui.label("y yes  n no", style: muted)
+    if ui.is_pressed(:char('y')) { app.confirm(question) }
+    if ui.is_pressed(:char('n')) or ui.is_pressed(:escape) { app.cancel() }
   })
 }
 

@@ -21,6 +21,13 @@ test "a new region's demand is uncovered until a network covers it" {
   expect desk.app.plan.value == two_countries()
 }
 
+test "the largest demand is shown in full" {
+  var desk = Desk(two_countries())
+  desk.press("3\r1000000000*\r")
+  expect desk.shows("Oct 1,000,000,000 Nov 1,000,000,000 Dec 1,000,000,000")
+  expect desk.shows("1,000,000,000 12,000,000,000")
+}
+
 test "demand and coverage aren't offered in a closed month" {
   var desk = Desk(closed_for(1))
   desk.press("3{left}" + each("\r", "v"))

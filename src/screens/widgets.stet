@@ -42,13 +42,15 @@ pub fn promise_status(terms: Terms, outcome: Outcome) {
   ui.label("{outcome.shortfall.with_commas()} short", style: bad, align: :right)
 }
 
-// A figure for each month, in two rows.
+// A figure for each month, in as few rows as 80 columns have room for.
 pub fn month_figures(current: Month, closed: Int, figure: fn(Month) -> Int) {
-  for half in 0..2 {
+  texts = List.filled_by(12, month => "{short_name(month)} {figure(month).with_commas()}")
+  per_row = if texts.all(text => text.size < 13) { 6 } else { 3 }
+  for first in 0..12 by per_row {
     ui.row(() => {
-      for month in half * 6..half * 6 + 6 {
+      for month in first..first + per_row {
         style = if month == current { strong } else if month < closed { muted } else { plain }
-        ui.label("{short_name(month)} {figure(month).with_commas()}", style: style, width: :fill)
+        ui.label(texts[month], style: style, width: :fill)
       }
     })
   }
