@@ -1,6 +1,9 @@
-import ./keyboard { Desk, clear, down, escape, left, right }
+import ./keyboard { Desk, clear, down, escape, left, right, up }
+import ./forecast { Forecast }
 import ./plan { Plan }
 import ./samples { closed_for, two_countries }
+import ./saved
+import ./traffic { route }
 
 test "the first screen has the year's totals and each country's list" {
   desk = Desk(two_countries())
@@ -49,4 +52,77 @@ test "undo can't reach back into a month that has been closed" {
   expect desk.shows("No month is closed.")
   desk.press("cy".repeat(12) + "c")
   expect desk.shows("Every month is closed.") and desk.shows("December: closed")
+}
+
+// Single keys, and a few runs that get through a form.
+const keystrokes: List<Text> = [
+  "1",
+  "2",
+  "3",
+  "4",
+  "[",
+  "]",
+  "a",
+  "e",
+  "d",
+  "y",
+  "c",
+  "u",
+  "+",
+  "-",
+  "b",
+  "v",
+  " ",
+  "\r",
+  "\t",
+  up,
+  down,
+  left,
+  right,
+  escape,
+  "dy",
+  "cy",
+  "aNew\r",
+  "aNew\t1\r",
+  "\r7*\r",
+  "b\r\r",
+  "v \r",
+]
+
+// The GB of each listed network in the first few months, by rank, and any that are uncovered.
+fn closed_months(plan: Plan, closed: Int) -> List<Int> {
+  var figures = List<Int>()
+  for country in plan.countries {
+    for month in 0..closed {
+      traffic = route(country.value, month)
+      for network in country.lists[month] { figures.push(traffic.carried[network]) }
+      if traffic.uncovered > 0 { figures.push(traffic.uncovered) }
+    }
+  }
+
+  figures
+}
+
+test "whatever is typed, the totals are current and closed months stay as they were" (
+  choices: List<u8>,
+  starts_empty: Bool,
+) {
+  var desk = Desk(if starts_empty { Plan() } else { two_countries() })
+  for choice in choices {
+    before = copy desk.app.plan.value
+    desk.press(keystrokes[choice % keystrokes.size])
+    after = desk.app.plan.value
+    expect desk.app.year.value == Forecast(after)
+    expect closed_months(after, before.closed) == closed_months(before, before.closed)
+  }
+
+  expect saved.decode(saved.encode(desk.app.plan.value)) == desk.app.plan.value
+}
+
+test "every screen and dialog can be drawn at any size" (columns: u8, rows: u8, choice: u8) {
+  keys = ["1", "1d", "2", "2a", "2b", "2b\r", "3", "3\r", "3v", "4", "4e"]
+  var desk = Desk(two_countries())
+  desk.press(keys[choice % keys.size])
+  desk.session.resize((Int(columns), Int(rows)))
+  desk.draw()
 }
