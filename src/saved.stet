@@ -122,6 +122,7 @@ pub fn decode(contents: [u8]) -> Plan {
       fail Invalid { reason: "in {country.name}, {e.reason}" }
     }
 
+    // allow(slow-guard): it looks at each network once, when the file is opened.
     plan.restore_country(restored) catch _ { fail twice(country.name) }
   }
 

@@ -1,21 +1,25 @@
-// Types into the built program, PROGRAM, on a terminal of its own, and checks what it draws.
-//
-// Keep this to starting, a key or two and quitting. Test whole screens with a ui.Session.
+// Types into the built program, PROGRAM, on a terminal of its own. It follows README.md's example,
+// and then works on a plan for the whole world.
 import exec
+import io
 import net
 import settings
 import tasks
 import extra/tui
 
+const example: [u8] = embed "../examples/summer.json"
+
 // Plays the program's output on `screen`, which is a terminal emulator, until that shows `text`.
 fn wait_for(terminal: net.Conn, edit screen: tui.Pane, text: Str) {
   while not screen.frame(0).text().contains(text) {
-    output = tasks.limit_waits(10s, () => terminal.next()) catch _ { none }
+    output = tasks.limit_waits(30s, () => terminal.next()) catch _ { none }
     _ = screen.push(output else panic("it didn't show {text}, but {screen.frame(0).text()}"))
   }
 }
 
-fn main() {
+// Opens a plan, types each step's keys and waits for its text, and quits. Returns the saved file.
+fn work_on(plan: [u8], steps: [(Str, Str)]) -> Text {
+  io.save("plan.json", plan)
   program = settings.program("PROGRAM") else panic("PROGRAM isn't set")
   options = exec.Start {
     input: :terminal,
@@ -28,12 +32,54 @@ fn main() {
   :started(child) = exec.start("{program} plan.json", options) else panic("it didn't start")
   terminal = Exec.stream(child, :input) else panic("it has no terminal")
   var screen = tui.Pane.new(80, 24, 0)
-  wait_for(terminal, edit screen, "Countries")
-  terminal.add("aFrance\r".bytes)
-  wait_for(terminal, edit screen, "France")
+  for (keys, text) in steps {
+    terminal.add(keys.bytes)
+    wait_for(terminal, edit screen, text)
+  }
+
   terminal.add("q".bytes)
 
   // Read to the end, since it can't end while the terminal's buffer is full.
-  while tasks.limit_waits(10s, () => terminal.next()) is not none {}
+  while tasks.limit_waits(30s, () => terminal.next()) is not none {}
   if not exec.wait_for_end(child) is :exited(0) { panic("it didn't end cleanly") }
+  io.read_text("plan.json")
+}
+
+// Copies of a piece of JSON, in which each # is replaced by the copy's number.
+fn numbered(count: Size, template: Str) -> Text {
+  List.filled_by(count, at => template.replace("#", "{at}")).join(",")
+}
+
+// 250 countries, each with 8 networks and 50 regions at the largest demand. The networks at one
+// rank share a deal that spans the world. The first deal's price is 2, and the others' is 1.
+fn world() -> Text {
+  all_year = `[{"from_month":1,"networks":[` + numbered(8, `"N#"`) + "]}]"
+  region =
+    `{"name":"R#","demand_gb":[` + numbered(12, "1000000000") + `],"coverage":` + all_year + "}"
+  country = `{"name":"C#","networks":[`
+    + numbered(8, `{"name":"N#","deal":"D#"}`)
+    + `],"lists":`
+    + all_year
+    + `,"regions":[`
+    + numbered(50, region)
+    + "]}"
+  deals = numbered(8, `{"name":"D#","price":1}`).replace(`"D0","price":1`, `"D0","price":2`)
+  `{"closed_months":0,"deals":[` + deals + `],"countries":[` + numbered(250, country) + "]}"
+}
+
+fn main() {
+  summer = work_on(example, [
+    ("", "Year's bill 645,370.00"),
+    ("2b\r", "October is best, and saves 32,770.00."),
+    ("\x1b[A\r", "Promises met 2/2"),
+  ])
+  if not summer.contains(`"bill": "614310.00"`) { panic("the example's new bill wasn't saved") }
+
+  large = work_on(world(), [
+    ("", "Year's bill 300,000,000,000,000.00"),
+    ("2b\r", "January is best, and saves 600,000,000,000.00."),
+    ("\r4", "149,400,000,000,000"),
+    ("3\r0*\r", "Year's bill -12,000,000,000.00."),
+  ])
+  if not large.contains(`"bill": "299388000000000.00"`) { panic("the world's bill wasn't saved") }
 }
