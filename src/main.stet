@@ -62,6 +62,11 @@ fn run_on_screen(path: Path, edit state: State) -> ui.Ending {
   ending
 }
 
+table code_for(ending: ui.Ending) -> u8 {
+  :quit        => 0
+  :interrupted => 130  // as a shell reports Ctrl-C
+}
+
 fn main() -> u8 {
   options = cli.read<Options>("roaming") catch e { return cli.report(e) }
   path = options.file.path()
@@ -74,10 +79,11 @@ fn main() -> u8 {
   }
 
   var state = State { app: App(plan), own }
-  ending = run_on_screen(path, edit state) catch e {
-    return io.report(1, "roaming: can't use the terminal: {e}")
+  exit_code = code_for(run_on_screen(path, edit state)) catch e {
+    io.report(1, "roaming: can't use the terminal: {e}")
   }
 
+  // The manager's work is kept however the screen ended.
   if not state.is_saved() {
     state.save(path) catch e {
       Console.print(saved.encode(state.app.plan.value).trim_end())
@@ -85,8 +91,5 @@ fn main() -> u8 {
     }
   }
 
-  match ending {
-    :quit => 0
-    :interrupted => 130  // as a shell reports Ctrl-C
-  }
+  exit_code
 }
