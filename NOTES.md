@@ -24,3 +24,27 @@ SPEC.md is a brief, so these were decided here. The owner may want another answe
 5. A deal's bill follows its price steps, and is never below its minimum payment.
 6. No open month is cheaper for a swap than the one that's called best.
 7. The saved bills are those of the saved lists, and saving never destroys a plan.
+
+## Other rules
+- A file holds one year, January to December, in one currency. Volumes are whole GB.
+- A region's demand is at most 1,000,000,000 GB in a month. Prices have up to four decimals, and
+  payments two. Numbers are typed without commas, so that 2,50 can't be read as 250.
+- Every network is in exactly one deal. A partner with no agreement gets a deal at its standard rate.
+- A step is passed when the year's volume is above it, and a promise is met at exactly its volume.
+- A deal's charge is rounded once, for the year, and half a cent goes up.
+- Uncovered demand costs nothing.
+- Names that differ only in case are the same name. Networks and regions need be unique only within
+  their country.
+- A new network goes to the bottom of each open month's list, and covers nothing. It joins a closed
+  month's list only if that month is reopened.
+- Setting coverage from a month replaces what was set for that network and region in later months.
+- Months close in order, and reopen in reverse, each after a question.
+- A network that's on a closed month's list can't be removed, nor a region with demand in one, nor a
+  country that has either. A deal that has networks can't be removed.
+- Undo goes back as far as the last time that a month was closed or reopened, or the file was opened.
+- The figure in brackets after the year's bill is its change since the file was opened.
+- A file that isn't a valid plan is refused and left alone. Its `expected` part is never trusted, and
+  is rewritten at the next change.
+- If a save fails, the screen says so, and it's tried again every two seconds. A file that somebody
+  else has changed isn't overwritten, and saving resumes if it's moved away. A plan that still can't
+  be saved at the end is printed, and the program exits with 1.
