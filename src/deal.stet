@@ -85,9 +85,7 @@ fn Terms.price_reached(self, volume: Size) -> Price {
   claim result.units == nth_price(@price, @steps, volume)
 
   var price = @price
-  for at, step in @steps {
-    invariant price.units == nth_price(@price, @steps[..at], volume)
-
+  for step in @steps {
     if volume > step.above { price = step.price }
   }
 

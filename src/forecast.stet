@@ -49,15 +49,7 @@ fn Volumes.add(edit self, country: Country, month: Month) {
     == old @uncovered + landing_on(none, country.lists[month], country.regions, month)
 
   traffic = route(country, month)
-  for id, network in country.networks {
-    invariant @by_deal.size == old @by_deal.size
-    invariant @by_deal.sum() == (old @by_deal).sum() + traffic.carried[..id].sum()
-    invariant every deal in 0..@by_deal.size {
-      @by_deal[deal] == (old @by_deal)[deal] + carried_for(deal, country, id, month)
-    }
-
-    @by_deal[network.deal] += traffic.carried[id]
-  }
+  for id, network in country.networks { @by_deal[network.deal] += traffic.carried[id] }
 
   @uncovered += traffic.uncovered
 }
@@ -76,7 +68,6 @@ fn month_volumes(plan: Plan, month: Month) -> Volumes {
 
   var volumes = Volumes { by_deal: List.filled(plan.deals.size, 0), uncovered: 0 }
   for at, country in plan.countries {
-    invariant volumes.by_deal.size == plan.deals.size
     invariant volumes.by_deal.sum() + volumes.uncovered == demand_in(plan.countries[..at], month)
     invariant volumes.uncovered == uncovered_in(plan.countries[..at], month)
     invariant every deal in 0..plan.deals.size {

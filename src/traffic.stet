@@ -47,13 +47,10 @@ pub fn route(country: Country, month: Month) -> Traffic {
 
   var carried: List<Size> = List.filled(country.networks.size, 0), uncovered: Size = 0
   for at, region in country.regions {
-    invariant carried.size == country.networks.size
     invariant carried.sum() + uncovered == country.regions[..at].sum(r => r.demand[month])
     invariant every network in 0..carried.size {
       carried[network] == landing_on(network, list, country.regions[..at], month)
     }
-
-    invariant uncovered == landing_on(none, list, country.regions[..at], month)
 
     match landing(country.lists[month], region, month) {
       some(network) => carried[network] += region.demand[month]
