@@ -7,9 +7,12 @@ SPEC.md is a brief, so these were decided here. The owner may want another answe
   year, over all deals. A tie goes to fewer missed promises, and then to the earlier month. A missed
   promise costs only what the deal's minimum payment makes it cost, so if a dearer month keeps more
   promises, that month is pointed out too.
-- **What does a reorder do to changes that are already planned for later months?** It keeps them. A
-  reorder puts one network ahead of another: from the chosen month on, the two trade places in each
-  month where it isn't ahead yet.
+- **What does a reorder do to changes that are already planned for later months?** It can reverse
+  one. A reorder puts one network ahead of another: from the chosen month on, the two trade places in
+  each month where it isn't ahead yet. Every other network keeps the rank that was planned for it, so
+  the two pass any that's between them. Start with A > B > C, put C over B from July, and then B over
+  A from March: July goes from A > C > B to B > C > A. C is still second, but is behind B again, and
+  there's no warning. A plan holds each month's list, and not the swaps that led to it.
 - **Does a price step apply to the traffic above it, or to all of it?** Each deal says which.
 - **Can a network cover part of a region?** No. To model that, split the region.
 - **Can anything else change a closed month?** Its lists, demand and coverage are all fixed until the
@@ -20,7 +23,8 @@ SPEC.md is a brief, so these were decided here. The owner may want another answe
 1. Every GB of demand goes to exactly one network, or is reported as uncovered.
 2. Traffic lands on the first network on that month's list that covers its region.
 3. A deal that spans several countries counts their traffic together, once.
-4. Reordering a list never changes a closed month, or any month before the chosen one.
+4. Reordering a list never changes a closed month, or any month before the chosen one, or the rank
+   of a third network.
 5. A deal's bill follows its price steps, and is never below its minimum payment.
 6. No open month is cheaper for a swap than the one that's called best.
 7. The saved bills are those of the saved lists, and saving never destroys a plan.

@@ -86,8 +86,21 @@ pub spec fn is_pending(swap: Swap, list: [NetworkId]) -> Bool {
   list.find(swap.rising) is some(lower) and list.find(swap.falling) is some(upper) and upper < lower
 }
 
+// Whether `after` is all that a swap makes of a list. If it's pending, the two networks trade
+// places. Every other network keeps its rank.
+pub spec fn is_swapped(after: [NetworkId], before: [NetworkId], swap: Swap) -> Bool {
+  if before.find(swap.rising) is some(lower)
+      and before.find(swap.falling) is some(upper)
+      and upper < lower {
+    after == before.with_item_at(upper, swap.rising).with_item_at(lower, swap.falling)
+  } else {
+    after == before
+  }
+}
+
 // Has the two networks trade places, unless the rising one is ahead already.
 fn put_ahead(edit list: List<NetworkId>, swap: Swap) {
+  claim is_swapped(list, old list, swap)
   claim not is_pending(swap, list)
   claim is_permutation(list, old list)
 
@@ -101,11 +114,13 @@ fn put_ahead(edit list: List<NetworkId>, swap: Swap) {
   if upper < lower { list.swap(upper, lower) }
 }
 
-// Makes a swap from `start` to the end of the year. Other changes that are planned for those months
-// are kept.
+// Makes a swap from `start` to the end of the year. Each month's own list is edited, so the other
+// networks keep the ranks that were planned for them. But the two pass any network that's between
+// them, and that can reverse an earlier swap.
 pub fn Country.reorder(edit self, swap: Swap, start: Month) {
   claim self == Country { ..old self, lists: @lists }
   claim every month in 0..start { @lists[month] == (old @lists)[month] }
+  claim every month in start..12 { is_swapped(@lists[month], (old @lists)[month], swap) }
   claim every month in start..12 { not is_pending(swap, @lists[month]) }
   claim every month in 0..12 { is_permutation(@lists[month], (old @lists)[month]) }
 

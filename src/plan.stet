@@ -3,7 +3,7 @@
 //
 // Countries, regions, networks and deals are given by their positions.
 import ./amounts { Demand }
-import ./country { Country, Network, NetworkId, Swap, is_pending }
+import ./country { Country, Network, NetworkId, Swap, is_pending, is_swapped }
 import ./deal { Deal }
 import ./month { Month, MonthCount }
 import ./name { Name, NameError }
@@ -183,6 +183,24 @@ pub fn Plan.reorder(edit self, country: Size, swap: Swap, start: Month) {
 
   claim if succeeds {
     every month in start..12 { not is_pending(swap, @countries[country].lists[month]) }
+  }
+
+  // The two trade places in each month where the rising one is behind, and in no other.
+  claim if succeeds {
+    every month in start..12 {
+      is_swapped(@countries[country].lists[month], (old @countries)[country].lists[month], swap)
+    }
+  }
+
+  // No third network changes its rank.
+  claim every at, before in old @countries {
+    every month in 0..12 {
+      every rank, network in before.lists[month] {
+        network == swap.rising
+          or network == swap.falling
+          or @countries[at].lists[month][rank] == network
+      }
+    }
   }
 
   if @is_closed(start) { fail Refusal.month_closed }

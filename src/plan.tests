@@ -56,7 +56,7 @@ test "a reorder applies from the chosen month, which has to be open" {
   expect plan.countries[1] == two_countries().countries[1]
 }
 
-test "a reorder keeps the changes that are planned for later" {
+test "a reorder leaves a later month alone if the rising network is already ahead there" {
   var plan = two_countries()
   plan.add_network(0, Network { name: Name("Omega"), deal: 1 })
   plan.reorder(0, Swap { rising: 1, falling: 0 }, 6)
@@ -64,6 +64,18 @@ test "a reorder keeps the changes that are planned for later" {
   plan.reorder(0, Swap { rising: 1, falling: 0 }, 3)
   expect [2, 3, 6, 9].map(month => plan.countries[0].lists[month])
     == [[0, 1, 2], [1, 0, 2], [1, 0, 2], [1, 2, 0]]
+}
+
+test "a network between the two keeps its rank, even if that reverses a planned swap" {
+  (a, b, c) = (0, 1, 2)
+  var plan = two_countries()
+  plan.add_network(0, Network { name: Name("Omega"), deal: 1 })
+  plan.reorder(0, Swap { rising: c, falling: b }, 6)
+  expect plan.countries[0].lists[6] == [a, c, b]
+
+  plan.reorder(0, Swap { rising: b, falling: a }, 2)
+  expect [1, 2, 5, 6, 11].map(month => plan.countries[0].lists[month])
+    == [[a, b, c], [b, a, c], [b, a, c], [b, c, a], [b, c, a]]
 }
 
 test "a name can be respelled, but not changed to another's" {
