@@ -26,7 +26,8 @@ SPEC.md is a brief, so these were decided here. The owner may want another answe
 4. Reordering a list never changes a closed month, or any month before the chosen one, or the rank
    of a third network.
 5. A deal's bill follows its price steps, and is never below its minimum payment.
-6. No open month is cheaper for a swap than the one that's called best.
+6. No open month is cheaper for a swap than the one that's called best. A month that's marked
+   "keeps more promises" does, and is the cheapest of those that keep the most.
 7. The saved bills are those of the saved lists, and saving never destroys a plan.
 
 ## Other rules

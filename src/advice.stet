@@ -1,7 +1,7 @@
 // Finds the best month in which to make a swap.
 import ./amounts { Cents }
 import ./country { Swap }
-import ./forecast { Forecast }
+import ./forecast { Forecast, year_bill, year_missed_promises }
 import ./month { Month }
 import ./plan { Plan, Refusal }
 
@@ -13,13 +13,33 @@ pub data Choice { start: Month, bill: Cents, missed_promises: Size }
 pub data Advice { choices: List<Choice>, best: Size, safest: Size }
 
 // This makes the same change that accepting the advice would, so the two can't disagree.
-fn try_swap(plan: Plan, country: Size, swap: Swap, start: Month) -> Choice {
-  claim if succeeds { result.start == start }
-
+fn with_swap(plan: Plan, country: Size, swap: Swap, start: Month) -> Plan {
   var changed = copy plan
   changed.reorder(country, swap, start)
-  year = Forecast(changed)
+  changed
+}
+
+fn try_swap(plan: Plan, country: Size, swap: Swap, start: Month) -> Choice {
+  claim fails == (start < plan.closed)
+  claim if succeeds { result.start == start }
+
+  // The figures are those of the whole year and every deal, once the swap is made.
+  claim if succeeds {
+    changed = with_swap(plan, country, swap, start)
+    changed.is_reorder_of(plan, country, swap, start)
+      and result.bill == year_bill(changed)
+      and result.missed_promises == year_missed_promises(changed)
+  }
+
+  year = Forecast(with_swap(plan, country, swap, start))
   Choice { start, bill: year.bill(), missed_promises: year.missed_promises() }
+}
+
+// The lower bill wins, then fewer missed promises, and then the earlier month.
+spec fn is_better(choice: Choice, other: Choice) -> Bool {
+  if choice.bill != other.bill { return choice.bill < other.bill }
+  if choice.missed_promises == other.missed_promises { return choice.start < other.start }
+  choice.missed_promises < other.missed_promises
 }
 
 pub fn advise(plan: Plan, country: Size, swap: Swap) -> Advice {
@@ -37,6 +57,27 @@ pub fn advise(plan: Plan, country: Size, swap: Swap) -> Advice {
       result.choices[result.best].bill <= choice.bill
         and result.choices[result.safest].missed_promises <= choice.missed_promises
     }
+  }
+
+  claim if succeeds {
+    every at, other in result.choices {
+      at == result.best or is_better(result.choices[result.best], other)
+    }
+  }
+
+  // Of the months that miss the fewest promises, the safest is the cheapest, and then the earliest.
+  claim if succeeds {
+    safest = result.choices[result.safest]
+    every at, other in result.choices {
+      at == result.safest
+        or safest.missed_promises < other.missed_promises
+        or is_better(safest, other)
+    }
+  }
+
+  // A second month is only pointed out if it really keeps more promises.
+  claim if succeeds and result.safest != result.best {
+    result.choices[result.safest].missed_promises < result.choices[result.best].missed_promises
   }
 
   var choices = List<Choice>()

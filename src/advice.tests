@@ -1,3 +1,5 @@
+import ./deal { Deal, Terms }
+import ./name { Name }
 import ./samples { closed_for, two_countries }
 
 const second_first = Swap { rising: 1, falling: 0 }
@@ -25,6 +27,15 @@ test "a dearer month that keeps a promise is pointed out" {
   advice = advise(plan, 1, second_first)
   expect advice.choices[advice.best] == Choice { start: 8, bill: 3680_00, missed_promises: 1 }
   expect advice.choices[advice.safest] == Choice { start: 7, bill: 3710_00, missed_promises: 0 }
+}
+
+test "of equal bills, the one that keeps a promise is best, even if it's later" {
+  var plan = two_countries()
+  plan.replace_deal(0, Deal { name: Name("Group"), terms: Terms { price: 1 } })
+  plan.replace_deal(1, Deal { name: Name("Spot"), terms: Terms { price: 1, promise: 320 } })
+  advice = advise(plan, 1, second_first)
+  expect advice.choices.all(choice => choice.bill == 1920_00)
+  expect advice.best == 4 and advice.safest == 4
 }
 
 test "the earliest of equal months is best" {

@@ -44,6 +44,11 @@ spec fn exact_charge(terms: Terms, volume: Int) -> Int {
   }
 }
 
+// What's owed for a year with this volume, in cents.
+pub spec fn owed(terms: Terms, volume: Int) -> Int {
+  max((exact_charge(terms, volume) + 50).floor_div(100), terms.minimum.units)
+}
+
 proof fn without_steps(first: Price, volume: Int) {
   require volume >= 0
   claim one_by_one(first, [], volume) == volume * first.units
@@ -106,6 +111,7 @@ pub fn Terms.charge(self, volume: Size) -> Cents {
 
 // What the carrier pays for a year with this volume.
 pub fn Terms.bill(self, volume: Size) -> Cents {
+  claim result == owed(self, volume)
   claim result >= @minimum.units and result >= @charge(volume)
 
   // The minimum is never paid on top of the traffic.

@@ -1,6 +1,7 @@
 // What a plan comes to over the year: each deal's volume and bill, and the demand that's uncovered.
 import ./amounts { Cents }
 import ./country { Country }
+import ./deal { owed }
 import ./month { Month }
 import ./plan { Plan }
 import ./traffic { landing_on, route, route_year }
@@ -34,6 +35,29 @@ spec fn uncovered_in(countries: [Frozen<Country>], month: Month) -> Int {
 
 spec fn demand_in(countries: [Frozen<Country>], month: Month) -> Int {
   countries.sum(country => country.regions.sum(region => region.demand[month]))
+}
+
+// The year's figures, defined from the plan alone.
+pub spec fn year_volume(plan: Plan, deal: Int) -> Int {
+  range_list(0, 12).sum(month => counted_for(deal, plan.countries, month))
+}
+
+pub spec fn year_uncovered(plan: Plan) -> Int {
+  range_list(0, 12).sum(month => uncovered_in(plan.countries, month))
+}
+
+pub spec fn deal_bill(plan: Plan, deal: Int) -> Int {
+  found = plan.deals.get(deal) else return 0
+  owed(found.terms, year_volume(plan, deal))
+}
+
+pub spec fn year_bill(plan: Plan) -> Int {
+  range_list(0, plan.deals.size).sum(deal => deal_bill(plan, deal))
+}
+
+pub spec fn year_missed_promises(plan: Plan) -> Int {
+  range_list(0, plan.deals.size)
+    .count(deal => year_volume(plan, deal) < plan.deals[deal].terms.promise)
 }
 
 fn Volumes.add(edit self, country: Country, month: Month) {
@@ -92,6 +116,15 @@ pub fn Forecast.new(plan: Plan) -> Forecast {
       and outcome.bill == plan.deals[at].terms.bill(outcome.volume)
       and outcome.shortfall == max(plan.deals[at].terms.promise - outcome.volume, 0)
   }
+
+  claim every at, outcome in result.deals {
+    outcome.volume == year_volume(plan, at) and outcome.bill == deal_bill(plan, at)
+  }
+
+  // The totals leave out no deal and no month.
+  claim result.bill() == year_bill(plan)
+  claim result.missed_promises() == year_missed_promises(plan)
+  claim if result.uncovered() returns gb { gb == year_uncovered(plan) }
 
   months = List.filled_by(12, month => month_volumes(plan, month))
   deals = List.filled_by(plan.deals.size, at => {

@@ -228,6 +228,12 @@ test "the best month agrees with the model" (
 
   found = advice.advise(plan, country, swap)
   expect found.choices[found.best] == advice.Choice { start, bill, missed_promises: missed }
+  expect found.choices.map(
+    choice => (Int(choice.bill), Int(choice.missed_promises), Int(choice.start))
+  ) == years
+
+  safest = years.filter(year => years.all(other => year.1 <= other.1))
+  expect found.choices[found.safest].start == safest.sorted()[0].2
 }
 
 test "no change to the plan alters a closed month's volumes" (

@@ -155,6 +155,29 @@ pub fn Plan.set_coverage(
   })
 }
 
+// Whether this is `before` with a swap made from `start` on. Only one plan fits that description.
+pub spec fn Plan.is_reorder_of(
+  self,
+  before: Plan,
+  country: Size,
+  swap: Swap,
+  start: Month,
+) -> Bool {
+  @closed == before.closed
+    and @deals == before.deals
+    and @countries.size == before.countries.size
+    and every at, was in before.countries {
+      now = @countries[at]
+      now.value == Country { ..was.value, lists: now.lists } and every month in 0..12 {
+        if at == country and month >= start {
+          is_swapped(now.lists[month], was.lists[month], swap)
+        } else {
+          now.lists[month] == was.lists[month]
+        }
+      }
+    }
+}
+
 // Reorders a country's list from `start` to the end of the year.
 pub fn Plan.reorder(edit self, country: Size, swap: Swap, start: Month) {
   claim fails == (start < old @closed)
@@ -186,11 +209,7 @@ pub fn Plan.reorder(edit self, country: Size, swap: Swap, start: Month) {
   }
 
   // The two trade places in each month where the rising one is behind, and in no other.
-  claim if succeeds {
-    every month in start..12 {
-      is_swapped(@countries[country].lists[month], (old @countries)[country].lists[month], swap)
-    }
-  }
+  claim if succeeds { @is_reorder_of(old self, country, swap, start) }
 
   // No third network changes its rank.
   claim every at, before in old @countries {
