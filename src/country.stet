@@ -1,4 +1,6 @@
 // One country: its networks, its regions, and its preference list in each month.
+part proofs/country
+
 import ./amounts { Demand }
 import ./month { Month, MonthCount }
 import ./name { Name, NameError }
@@ -27,6 +29,26 @@ pub data Country {
   lists: [List<NetworkId>; 12] = [[]; 12],
 }
 
+// Whether each id is one of the first `count` networks, and none appears twice.
+pub spec fn are_networks(ids: [NetworkId], count: Int) -> Bool {
+  ids.all_distinct(id => id) and every id in ids { id < count }
+}
+
+pub spec fn has_all(list: [NetworkId], count: Int) -> Bool {
+  every id in 0..count { list.has(id) }
+}
+
+// Whether every position in the country refers to something, and each open month lists each network
+// exactly once.
+pub spec fn Country.is_consistent(self, deal_count: Int, closed: MonthCount) -> Bool {
+  (every network in @networks { network.deal < deal_count })
+    and (every month in 0..12 { are_networks(@lists[month], @networks.size) })
+    and (every month in closed..12 { has_all(@lists[month], @networks.size) })
+    and every region in @regions {
+      every month in 0..12 { are_networks(region.covered_by[month], @networks.size) }
+    }
+}
+
 // A reorder that puts one network ahead of another.
 pub data Swap { rising: NetworkId, falling: NetworkId }
 
@@ -50,16 +72,49 @@ pub fn Country.replace_network(edit self, id: NetworkId, network: Network) {
   @networks[id] = network
 }
 
+// What a position becomes when another item is removed from the same list.
+pub spec fn shifted(position: Size, removed: Size) -> Size {
+  if position > removed { position - 1 } else { position }
+}
+
+// The other networks, in the same order, by their new ids.
+pub spec fn remaining(ids: [NetworkId], removed: NetworkId) -> [NetworkId] {
+  ids.filter(id => id != removed).map(id => shifted(id, removed))
+}
+
 pub fn Country.remove_network(edit self, id: NetworkId) {
-  _ = @networks.remove(id)
-  for edit list in @lists { remove_id(edit list, id) }
-  for edit region in @regions {
-    for edit covering in region.covered_by { remove_id(edit covering, id) }
+  claim @name == old @name and @networks == (old @networks).without(id)
+  claim every month in 0..12 { @lists[month] == remaining((old @lists)[month], id) }
+  claim @regions.size == old @regions.size
+    and every at, was in old @regions { @regions[at].is_without(was, id) }
+
+  claim every deal_count: Size {
+    every closed: MonthCount {
+      if (old self).is_consistent(deal_count, closed) { @is_consistent(deal_count, closed) }
+    }
   }
+
+  _ = @networks.remove(id)
+  remove_from_months(edit @lists, id)
+  for edit region in @regions { remove_from_months(edit region.covered_by, id) }
+}
+
+pub spec fn Region.is_without(self, was: Region, removed: NetworkId) -> Bool {
+  @name == was.name and @demand == was.demand and every month in 0..12 {
+    @covered_by[month] == remaining(was.covered_by[month], removed)
+  }
+}
+
+fn remove_from_months(edit months: [List<NetworkId>; 12], removed: NetworkId) {
+  claim every month in 0..12 { months[month] == remaining((old months)[month], removed) }
+
+  for edit ids in months { remove_id(edit ids, removed) }
 }
 
 // The networks after a removed one move down, so their ids do too.
 fn remove_id(edit ids: List<NetworkId>, removed: NetworkId) {
+  claim ids == remaining(old ids, removed)
+
   ids.retain(id => id != removed)
   for edit id in ids {
     if id > removed { id -= 1 }
@@ -140,11 +195,34 @@ pub fn Region.set_demand(edit self, start: Month, demand: [Demand]) {
 
 // Sets whether a network covers the region, from `start` to the end of the year.
 pub fn Region.set_coverage(edit self, start: Month, network: NetworkId, is_covered: Bool) {
-  for month in start..12 {
-    edit covering = @covered_by[month]
-    if is_covered { covering.push_unique(network) } else { covering.retain(id => id != network) }
-    covering.sort()
+  claim @name == old @name and @demand == old @demand
+  claim every month in 0..start { @covered_by[month] == (old @covered_by)[month] }
+  claim every month in start..12 {
+    is_set(@covered_by[month], (old @covered_by)[month], network, is_covered)
   }
+
+  for month in start..12 { set_member(edit @covered_by[month], network, is_covered) }
+}
+
+// Whether `after` is `before`, in any order, with just this network put in or left out.
+pub spec fn is_set(
+  after: [NetworkId],
+  before: [NetworkId],
+  network: NetworkId,
+  is_in: Bool,
+) -> Bool {
+  after.has(network) == is_in
+    and (every id in before { id == network or after.has(id) })
+    and (every id in after { id == network or before.has(id) })
+    and if before.all_distinct(id => id) { after.all_distinct(id => id) }
+}
+
+fn set_member(edit ids: List<NetworkId>, network: NetworkId, is_in: Bool) {
+  claim is_set(ids, old ids, network, is_in)
+
+  if is_in { ids.push_unique(network) } else { ids.retain(id => id != network) }
+  prove is_set(ids, old ids, network, is_in)
+  ids.sort()
 }
 
 // A run of months that have the same list, or the same coverage.

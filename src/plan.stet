@@ -15,6 +15,8 @@ pub type Plan {
   // Months close in order, so this many are closed, starting with January.
   pub readonly closed: MonthCount = 0,
 }
+  // Every network is in a deal that exists, and is on each open month's list exactly once.
+  claim every country in @countries { country.is_consistent(@deals.size, @closed) }
 
 pub table Refusal | message: Str {
   month_closed    | "That month is closed."
@@ -79,7 +81,7 @@ pub fn Plan.add_country(edit self, name: Name) { @restore_country(Country { name
 
 // Adds a country with all that it holds, as read from a file.
 pub fn Plan.restore_country(edit self, take country: Country) {
-  require country.networks.all(network => network.deal < @deals.size)
+  proved require country.is_consistent(@deals.size, @closed)
 
   if @find_country(country.name) is not none { fail NameError.taken }
   @countries.push(Frozen.of(country))

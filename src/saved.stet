@@ -1,7 +1,7 @@
 // A plan as JSON, with its expected bills. People read this file, so it refers to things by name.
 import json { Json }
 import ./amounts { Demand, Payment, Price, plain_money }
-import ./country { Country, Network, NetworkId, Region, periods }
+import ./country { Country, Network, NetworkId, Region, are_networks, has_all, periods }
 import ./deal { Deal, Stepping, Steps, Terms }
 import ./forecast { Forecast }
 import ./month { MonthCount, month_names }
@@ -117,17 +117,17 @@ pub fn decode(contents: [u8]) -> Plan {
     plan.add_deal(Deal { name, terms }) catch _ { fail twice(deal.name) }
   }
 
+  // These close first, since only a closed month's list may leave out a network.
+  for _ in 0..saved.closed_months {
+    plan.close_month() catch _ { panic("twelve months at most are closed") }
+  }
+
   for country in saved.countries {
     restored = read_country(country, plan, saved.closed_months) catch e {
       fail Invalid { reason: "in {country.name}, {e.reason}" }
     }
 
-    // allow(slow-guard): it looks at each network once, when the file is opened.
     plan.restore_country(restored) catch _ { fail twice(country.name) }
-  }
-
-  for _ in 0..saved.closed_months {
-    plan.close_month() catch _ { panic("twelve months at most are closed") }
   }
 
   plan
@@ -142,8 +142,12 @@ fn read_name(text: Str) -> Name {
 }
 
 fn read_country(saved: SavedCountry, plan: Plan, closed: MonthCount) -> Country {
+  claim if succeeds { result.is_consistent(plan.deals.size, closed) }
+
   var country = Country { name: read_name(saved.name) }
   for network in saved.networks {
+    invariant every added in country.networks { added.deal < plan.deals.size }
+
     name = read_name(network.name)
     deal = plan.find_deal(read_name(network.deal))
       else fail Invalid { reason: "there's no deal called {network.deal}" }
@@ -152,9 +156,15 @@ fn read_country(saved: SavedCountry, plan: Plan, closed: MonthCount) -> Country 
 
   country.lists = read_periods(saved.lists, country)
   for month in closed..12 {
+    invariant every done in closed..month { has_all(country.lists[done], country.networks.size) }
+
     if country.lists[month].size != country.networks.size {
       fail Invalid { reason: "the list for {month_names[month]} leaves out a network" }
     }
+
+    // A list of the right size that repeats no network has them all.
+    proof pigeonhole_in_range(country.lists[month], id => id, 0, country.networks.size)
+    prove has_all(country.lists[month], country.networks.size)
   }
 
   for region in saved.regions {
@@ -170,6 +180,10 @@ fn read_country(saved: SavedCountry, plan: Plan, closed: MonthCount) -> Country 
 
 // The months before the first period have no networks.
 fn read_periods(saved: [SavedPeriod], country: Country) -> [List<NetworkId>; 12] {
+  claim if succeeds {
+    every month in 0..12 { are_networks(result[month], country.networks.size) }
+  }
+
   var months: [List<NetworkId>; 12] = [[]; 12]
   for at, period in saved {
     if at > 0 and period.from_month <= saved[at - 1].from_month {
