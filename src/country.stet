@@ -82,12 +82,19 @@ pub spec fn remaining(ids: [NetworkId], removed: NetworkId) -> [NetworkId] {
   ids.filter(id => id != removed).map(id => shifted(id, removed))
 }
 
-pub fn Country.remove_network(edit self, id: NetworkId) {
-  claim @name == old @name and @networks == (old @networks).without(id)
-  claim every month in 0..12 { @lists[month] == remaining((old @lists)[month], id) }
-  claim @regions.size == old @regions.size
-    and every at, was in old @regions { @regions[at].is_without(was, id) }
+// Whether this is `was` without one network. The others keep their names, deals, order and
+// coverage.
+pub spec fn Country.is_without(self, was: Country, removed: NetworkId) -> Bool {
+  @name == was.name
+    and removed < was.networks.size
+    and @networks == was.networks.without(removed)
+    and (every month in 0..12 { @lists[month] == remaining(was.lists[month], removed) })
+    and @regions.size == was.regions.size
+    and every at, region in was.regions { @regions[at].is_without(region, removed) }
+}
 
+pub fn Country.remove_network(edit self, id: NetworkId) {
+  claim @is_without(old self, id)
   claim every deal_count: Size {
     every closed: MonthCount {
       if (old self).is_consistent(deal_count, closed) { @is_consistent(deal_count, closed) }
@@ -99,7 +106,7 @@ pub fn Country.remove_network(edit self, id: NetworkId) {
   for edit region in @regions { remove_from_months(edit region.covered_by, id) }
 }
 
-pub spec fn Region.is_without(self, was: Region, removed: NetworkId) -> Bool {
+spec fn Region.is_without(self, was: Region, removed: NetworkId) -> Bool {
   @name == was.name and @demand == was.demand and every month in 0..12 {
     @covered_by[month] == remaining(was.covered_by[month], removed)
   }

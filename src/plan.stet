@@ -1,9 +1,8 @@
-// Everything that the manager has entered for one year, and the ways in which it can change. A
-// change that's refused leaves the plan as it was.
+// Everything that the manager has entered for one year, and the ways in which it can change.
 //
 // Countries, regions, networks and deals are given by their positions.
 import ./amounts { Demand }
-import ./country { Country, Network, NetworkId, Swap, is_pending, is_swapped }
+import ./country { Country, Network, NetworkId, Swap, is_pending, is_swapped, shifted }
 import ./deal { Deal }
 import ./month { Month, MonthCount }
 import ./name { Name, NameError }
@@ -17,6 +16,10 @@ pub type Plan {
 }
   // Every network is in a deal that exists, and is on each open month's list exactly once.
   claim every country in @countries { country.is_consistent(@deals.size, @closed) }
+  // A change that's refused leaves the plan as it was.
+  claim every method {
+    if fails { self == old self }
+  }
 
 pub table Refusal | message: Str {
   month_closed    | "That month is closed."
@@ -25,6 +28,14 @@ pub table Refusal | message: Str {
   past_december   | "Those figures run past December."
   all_closed      | "Every month is closed."
   none_closed     | "No month is closed."
+}
+
+// Whether nothing differs from `before`, apart from one country.
+spec fn Plan.differs_only_in(self, country: Size, before: Plan) -> Bool {
+  @closed == before.closed
+    and @deals == before.deals
+    and @countries.size == before.countries.size
+    and every at, was in before.countries { at == country or @countries[at] == was }
 }
 
 pub fn Plan.new() -> Plan { Plan {} }
@@ -59,6 +70,23 @@ pub fn Plan.replace_deal(edit self, at: Size, deal: Deal) {
 }
 
 pub fn Plan.remove_deal(edit self, deal: Size) {
+  claim succeeds == every country in old @countries {
+    every network in country.networks { network.deal != deal }
+  }
+
+  claim if succeeds { @deals == (old @deals).without(deal) }
+
+  // Every network is still in the deal that it was in, and nothing else in a country changes.
+  claim @countries.size == old @countries.size and every at, was in old @countries {
+    now = @countries[at]
+    now.value == Country { ..was.value, networks: now.networks }
+      and now.networks.size == was.networks.size
+      and every id, network in was.networks {
+        now.networks[id].name == network.name
+          and @deals[now.networks[id].deal] == (old @deals)[network.deal]
+      }
+  }
+
   if @countries.any(country => country.networks.any(network => network.deal == deal)) {
     fail Refusal.deal_in_use
   }
@@ -116,6 +144,25 @@ pub fn Plan.replace_network(edit self, country: Size, id: NetworkId, network: Ne
 }
 
 pub fn Plan.remove_network(edit self, country: Size, id: NetworkId) {
+  claim @differs_only_in(country, old self)
+  claim if succeeds {
+    @countries[country].is_without((old @countries)[country].value, id)
+  }
+
+  // No network takes over another's name, deal or coverage.
+  claim if succeeds {
+    (now, was) = (@countries[country], (old @countries)[country])
+    every other, network in was.networks {
+      other == id
+        or now.networks[shifted(other, id)] == network and every at, region in was.regions {
+          every month in 0..12 {
+            now.regions[at].covered_by[month].has(shifted(other, id))
+              == region.covered_by[month].has(other)
+          }
+        }
+    }
+  }
+
   if @countries[country].lists[..@closed].any(list => list.has(id)) { fail Refusal.in_closed_month }
   @countries[country].edit_value(changed => changed.remove_network(id))
 }
