@@ -44,8 +44,8 @@ SPEC.md is a brief, so these were decided here. The owner may want another answe
   month's list only if that month is reopened.
 - Setting coverage from a month replaces what was set for that network and region in later months.
 - Months close in order, and reopen in reverse, each after a question.
-- A network that's on a closed month's list can't be removed, nor a region with demand in one, nor a
-  country that has either. A deal that has networks can't be removed.
+- A network that's listed or covers a region in a closed month can't be removed, nor a region with
+  demand or coverage in one, nor a country that has either. A deal that has networks can't be removed.
 - Undo goes back as far as the last time that a month was closed or reopened, or the file was opened.
 - The figure in brackets after the year's bill is its change since the file was opened.
 - A file that isn't a valid plan is refused and left alone. Its `expected` part is never trusted, and

@@ -189,8 +189,21 @@ pub fn Country.reorder(edit self, swap: Swap, start: Month) {
   for month in start..12 { put_ahead(edit @lists[month], swap) }
 }
 
-pub fn Region.has_closed_demand(self, closed: MonthCount) -> Bool {
-  @demand[..closed].any(volume => volume > 0)
+// Whether the region has demand or coverage in a closed month.
+pub fn Region.is_in_closed_month(self, closed: MonthCount) -> Bool {
+  any month in 0..closed { @demand[month] > 0 or not @covered_by[month].is_empty() }
+}
+
+pub fn Country.is_in_closed_month(self, closed: MonthCount) -> Bool {
+  @lists[..closed].any(list => not list.is_empty())
+    or @regions.any(region => region.is_in_closed_month(closed))
+}
+
+// In a file that was written by hand, a network may cover a region in a month that doesn't list it.
+pub fn Country.has_in_closed_month(self, network: NetworkId, closed: MonthCount) -> Bool {
+  any month in 0..closed {
+    @lists[month].has(network) or @regions.any(region => region.covered_by[month].has(network))
+  }
 }
 
 // Sets the demand of consecutive months.

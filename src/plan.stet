@@ -121,12 +121,7 @@ pub fn Plan.rename_country(edit self, country: Size, name: Name) {
 }
 
 pub fn Plan.remove_country(edit self, country: Size) {
-  removed = @countries[country]
-  if removed.lists[..@closed].any(list => not list.is_empty())
-      or removed.regions.any(region => region.has_closed_demand(@closed)) {
-    fail Refusal.in_closed_month
-  }
-
+  if @countries[country].is_in_closed_month(@closed) { fail Refusal.in_closed_month }
   _ = @countries.remove(country)
 }
 
@@ -163,7 +158,7 @@ pub fn Plan.remove_network(edit self, country: Size, id: NetworkId) {
     }
   }
 
-  if @countries[country].lists[..@closed].any(list => list.has(id)) { fail Refusal.in_closed_month }
+  if @countries[country].has_in_closed_month(id, @closed) { fail Refusal.in_closed_month }
   @countries[country].edit_value(changed => changed.remove_network(id))
 }
 
@@ -176,7 +171,10 @@ pub fn Plan.rename_region(edit self, country: Size, region: Size, name: Name) {
 }
 
 pub fn Plan.remove_region(edit self, country: Size, region: Size) {
-  if @countries[country].regions[region].has_closed_demand(@closed) { fail Refusal.in_closed_month }
+  if @countries[country].regions[region].is_in_closed_month(@closed) {
+    fail Refusal.in_closed_month
+  }
+
   @countries[country].edit_value(changed => { _ = changed.regions.remove(region) })
 }
 

@@ -111,6 +111,15 @@ test "what a closed month holds can't be removed" {
   expect plan == closed_for(1)
 }
 
+test "a closed month's coverage can't be removed, even where there was no demand" {
+  var plan = two_countries()
+  plan.set_demand(0, 1, 0, [0])
+  plan.close_month()
+  expect plan.remove_region(0, 1) fails Refusal.in_closed_month
+  plan.reopen_month()
+  plan.remove_region(0, 1)
+}
+
 test "the networks that remain keep their coverage and their deals" {
   var plan = two_countries()
   plan.remove_network(0, 0)

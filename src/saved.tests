@@ -57,6 +57,18 @@ test "a file that contradicts itself is refused, with the reason" {
   expect refusal.contains(reason)
 }
 
+test "a file may give a closed month's coverage to an unlisted network, which then has to stay" {
+  var plan = decode(
+    compact(closed_for(2))
+      .replace(`"lists":[{"from_month":1`, `"lists":[{"from_month":3`)
+      .replace("[100,100,", "[0,0,")
+      .replace("[10,10,", "[0,0,")
+  )
+  expect plan.countries[0].lists[1] == [] and plan.countries[0].regions[0].covered_by[1] == [0, 1]
+  expect plan.remove_network(0, 0) fails :in_closed_month
+  expect plan.remove_country(0) fails :in_closed_month
+}
+
 test "a damaged file is refused, or is a plan that can be saved" (position: u16, byte: u8) {
   var contents = copy compact(closed_for(2)).bytes
   contents[Int(position) % contents.size] = byte
