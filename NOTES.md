@@ -17,7 +17,7 @@ SPEC.md is a brief, so these were decided here. The owner may want another answe
 - **Can a network cover part of a region?** No. To model that, split the region.
 - **Can anything else change a closed month?** Its lists, demand and coverage are all fixed until the
   manager reopens it. But a deal is for the whole year, so correcting its terms, or moving a network
-  to another deal, reprices the closed months too.
+  to another deal, reprices the closed months too. A new name shows in closed months as well.
 
 ## Rules that must always hold
 1. Every GB of demand goes to exactly one network, or is reported as uncovered.
@@ -29,12 +29,16 @@ SPEC.md is a brief, so these were decided here. The owner may want another answe
 6. No open month is cheaper for a swap than the one that's called best. A month that's marked
    "keeps more promises" does, and is the cheapest of those that keep the most.
 7. The saved bills are those of the saved lists, and saving never destroys a plan.
+8. No edit, and no undo, changes a closed month's lists, demand or coverage.
+9. Every network is in exactly one deal, and on each open month's list once. Removing a network or a
+   deal leaves the other networks their own deals, order and coverage.
+10. An edit that's refused changes nothing.
 
 ## Other rules
 - A file holds one year, January to December, in one currency. Volumes are whole GB.
 - A region's demand is at most 1,000,000,000 GB in a month. Prices have up to four decimals, and
   payments two. Numbers are typed without commas, so that 2,50 can't be read as 250.
-- Every network is in exactly one deal. A partner with no agreement gets a deal at its standard rate.
+- A partner with no agreement gets a deal at its standard rate.
 - A step is passed when the year's volume is above it, and a promise is met at exactly its volume.
 - A deal's charge is rounded once, for the year, and half a cent goes up.
 - Uncovered demand costs nothing.

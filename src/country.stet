@@ -128,8 +128,22 @@ fn remove_id(edit ids: List<NetworkId>, removed: NetworkId) {
   }
 }
 
+// Whether this is `was`, with the networks that one month's list lacked put after those that it
+// had.
+pub spec fn Country.is_completion_of(self, was: Country, month: Month) -> Bool {
+  self == Country { ..was, lists: @lists }
+    and (every other in 0..12 { other == month or @lists[other] == was.lists[other] })
+    and was.lists[month].is_prefix_of(@lists[month])
+    and has_all(@lists[month], @networks.size)
+    and if are_networks(was.lists[month], @networks.size) {
+      are_networks(@lists[month], @networks.size)
+    }
+}
+
 // Puts the networks that a month's list lacks at its bottom.
 pub fn Country.complete_list(edit self, month: Month) {
+  claim @is_completion_of(old self, month)
+
   for network in 0..@networks.size { @lists[month].push_unique(network) }
 }
 

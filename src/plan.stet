@@ -2,8 +2,9 @@
 //
 // Countries, regions, networks and deals are given by their positions.
 import ./amounts { Demand }
-import ./country { Country, Network, NetworkId, Swap, is_pending, is_swapped, shifted }
+import ./country { Country, Network, NetworkId, Region, Swap, is_pending, is_swapped, shifted }
 import ./deal { Deal }
+import ./history { keeps_months }
 import ./month { Month, MonthCount }
 import ./name { Name, NameError }
 
@@ -20,6 +21,12 @@ pub type Plan {
   claim every method {
     if fails { self == old self }
   }
+  // A closed month keeps its lists, demand and coverage. The edits that change a name have claims
+  // of their own, and `restore_country` is only for opening a file.
+  claim every method except [rename_country, rename_region, replace_network, restore_country] {
+    keeps_months(@countries, old @countries, @closed)
+  }
+  claim every method except [close_month, reopen_month] { @closed == old @closed }
 
 pub table Refusal | message: Str {
   month_closed    | "That month is closed."
@@ -38,21 +45,41 @@ spec fn Plan.differs_only_in(self, country: Size, before: Plan) -> Bool {
     and every at, was in before.countries { at == country or @countries[at] == was }
 }
 
+spec fn Plan.differs_only_in_region(self, country: Size, region: Size, before: Plan) -> Bool {
+  if not @differs_only_in(country, before) or country >= @countries.size { return false }
+  (now, was) = (@countries[country].value, before.countries[country].value)
+  now == Country { ..was, regions: now.regions }
+    and now.regions.size == was.regions.size
+    and every at, other in was.regions { at == region or now.regions[at] == other }
+}
+
 pub fn Plan.new() -> Plan { Plan {} }
 
 pub fn Plan.is_closed(self, month: Month) -> Bool { month < @closed }
 
 pub fn Plan.close_month(edit self) {
+  claim fails == (old @closed == 12)
+  claim if succeeds { self == Plan { ..old self, closed: old @closed + 1 } }
+
   @closed = MonthCount.of(@closed + 1) else fail Refusal.all_closed
 }
 
 pub fn Plan.reopen_month(edit self) {
+  claim fails == (old @closed == 0)
+  claim if succeeds {
+    @closed == old @closed - 1
+      and @deals == old @deals
+      and @countries.size == old @countries.size
+      and every at, was in old @countries { @countries[at].is_completion_of(was.value, @closed) }
+  }
+
   month = Month.of(@closed - 1) else fail Refusal.none_closed
   for edit country in @countries {
     country.edit_value(reopened => reopened.complete_list(month))
   }
 
   @closed = month
+  proof history.edited_in_place(@countries, old @countries, old @deals.size, @closed)
 }
 
 pub fn Plan.find_deal(self, name: Name) -> Size? {
@@ -99,6 +126,8 @@ pub fn Plan.remove_deal(edit self, deal: Size) {
       }
     })
   }
+
+  proof history.edited_in_place(@countries, old @countries, old @deals.size, @closed)
 }
 
 fn Plan.find_country(self, name: Name) -> Size? {
@@ -116,6 +145,11 @@ pub fn Plan.restore_country(edit self, take country: Country) {
 }
 
 pub fn Plan.rename_country(edit self, country: Size, name: Name) {
+  claim @differs_only_in(country, old self)
+  claim if succeeds {
+    @countries[country].value == Country { ..(old @countries)[country].value, name }
+  }
+
   if @find_country(name) is some(other) and other != country { fail NameError.taken }
   @countries[country].edit_value(changed => changed.name = name)
 }
@@ -123,6 +157,7 @@ pub fn Plan.rename_country(edit self, country: Size, name: Name) {
 pub fn Plan.remove_country(edit self, country: Size) {
   if @countries[country].is_in_closed_month(@closed) { fail Refusal.in_closed_month }
   _ = @countries.remove(country)
+  proof history.country_removed(old @countries, country, @closed)
 }
 
 pub fn Plan.add_network(edit self, country: Size, network: Network) {
@@ -130,10 +165,17 @@ pub fn Plan.add_network(edit self, country: Size, network: Network) {
 
   closed = @closed
   @countries[country].edit_value(changed => changed.add_network(network, closed))
+  proof history.edited_in_place(@countries, old @countries, old @deals.size, @closed)
 }
 
 pub fn Plan.replace_network(edit self, country: Size, id: NetworkId, network: Network) {
   require network.deal < @deals.size
+  claim @differs_only_in(country, old self)
+  claim if succeeds {
+    (now, was) = (@countries[country].value, (old @countries)[country].value)
+    now == Country { ..was, networks: now.networks }
+      and now.networks == was.networks.with_item_at(id, network)
+  }
 
   @countries[country].edit_value(changed => changed.replace_network(id, network))
 }
@@ -160,6 +202,7 @@ pub fn Plan.remove_network(edit self, country: Size, id: NetworkId) {
 
   if @countries[country].has_in_closed_month(id, @closed) { fail Refusal.in_closed_month }
   @countries[country].edit_value(changed => changed.remove_network(id))
+  proof history.network_removed(@countries, old @countries, country, id, @closed)
 }
 
 pub fn Plan.add_region(edit self, country: Size, name: Name) {
@@ -167,6 +210,12 @@ pub fn Plan.add_region(edit self, country: Size, name: Name) {
 }
 
 pub fn Plan.rename_region(edit self, country: Size, region: Size, name: Name) {
+  claim if succeeds {
+    @differs_only_in_region(country, region, old self)
+      and @countries[country].regions[region]
+        == Region { ..(old @countries)[country].regions[region], name }
+  }
+
   @countries[country].edit_value(changed => changed.rename_region(region, name))
 }
 
@@ -176,6 +225,7 @@ pub fn Plan.remove_region(edit self, country: Size, region: Size) {
   }
 
   @countries[country].edit_value(changed => { _ = changed.regions.remove(region) })
+  proof history.region_removed(@countries, old @countries, country, region, @closed)
 }
 
 // Sets a region's demand in consecutive months.
@@ -183,6 +233,7 @@ pub fn Plan.set_demand(edit self, country: Size, region: Size, start: Month, dem
   if @is_closed(start) { fail Refusal.month_closed }
   if demand.size > 12 - start { fail Refusal.past_december }
   @countries[country].edit_value(changed => changed.regions[region].set_demand(start, demand))
+  proof history.edited_in_place(@countries, old @countries, old @deals.size, @closed)
 }
 
 // Sets whether a network covers a region, from `start` to the end of the year.
@@ -200,6 +251,8 @@ pub fn Plan.set_coverage(
   @countries[country].edit_value(changed => {
     changed.regions[region].set_coverage(start, network, is_covered)
   })
+
+  proof history.edited_in_place(@countries, old @countries, old @deals.size, @closed)
 }
 
 // Whether this is `before` with a swap made from `start` on. Only one plan fits that description.
