@@ -220,31 +220,46 @@ pub fn Country.has_in_closed_month(self, network: NetworkId, closed: MonthCount)
   }
 }
 
+// Whether this is `was`, with new demand in just the months that there are figures for.
+pub spec fn Region.has_demand_set(self, was: Region, start: Month, demand: [Demand]) -> Bool {
+  @name == was.name and @covered_by == was.covered_by and every month in 0..12 {
+    @demand[month] == (demand.get(month - start) else was.demand[month])
+  }
+}
+
 // Sets the demand of consecutive months.
 pub fn Region.set_demand(edit self, start: Month, demand: [Demand]) {
   require start + demand.size <= 12
+  claim @has_demand_set(old self, start, demand)
 
   for offset, volume in demand { @demand[start + offset] = volume }
 }
 
+// Whether this is `was`, with just one network's coverage set from `start` on.
+pub spec fn Region.has_coverage_set(
+  self,
+  was: Region,
+  start: Month,
+  network: NetworkId,
+  is_covered: Bool,
+) -> Bool {
+  @name == was.name
+    and @demand == was.demand
+    and (every month in 0..start { @covered_by[month] == was.covered_by[month] })
+    and every month in start..12 {
+      is_set(@covered_by[month], was.covered_by[month], network, is_covered)
+    }
+}
+
 // Sets whether a network covers the region, from `start` to the end of the year.
 pub fn Region.set_coverage(edit self, start: Month, network: NetworkId, is_covered: Bool) {
-  claim @name == old @name and @demand == old @demand
-  claim every month in 0..start { @covered_by[month] == (old @covered_by)[month] }
-  claim every month in start..12 {
-    is_set(@covered_by[month], (old @covered_by)[month], network, is_covered)
-  }
+  claim @has_coverage_set(old self, start, network, is_covered)
 
   for month in start..12 { set_member(edit @covered_by[month], network, is_covered) }
 }
 
 // Whether `after` is `before`, in any order, with just this network put in or left out.
-pub spec fn is_set(
-  after: [NetworkId],
-  before: [NetworkId],
-  network: NetworkId,
-  is_in: Bool,
-) -> Bool {
+spec fn is_set(after: [NetworkId], before: [NetworkId], network: NetworkId, is_in: Bool) -> Bool {
   after.has(network) == is_in
     and (every id in before { id == network or after.has(id) })
     and (every id in after { id == network or before.has(id) })

@@ -87,11 +87,20 @@ pub fn Plan.find_deal(self, name: Name) -> Size? {
 }
 
 pub fn Plan.add_deal(edit self, deal: Deal) {
+  claim fails == any other in old @deals { other.name.matches(deal.name) }
+  claim if succeeds {
+    @deals == old @deals + [deal] and @countries == old @countries
+  }
+
   if @find_deal(deal.name) is not none { fail NameError.taken }
   @deals.push(deal)
 }
 
 pub fn Plan.replace_deal(edit self, at: Size, deal: Deal) {
+  claim if succeeds {
+    @deals == (old @deals).with_item_at(at, deal) and @countries == old @countries
+  }
+
   if @find_deal(deal.name) is some(other) and other != at { fail NameError.taken }
   @deals[at] = deal
 }
@@ -155,6 +164,11 @@ pub fn Plan.rename_country(edit self, country: Size, name: Name) {
 }
 
 pub fn Plan.remove_country(edit self, country: Size) {
+  claim fails == (old @countries)[country].is_in_closed_month(@closed)
+  claim if succeeds {
+    @countries == (old @countries).without(country) and @deals == old @deals
+  }
+
   if @countries[country].is_in_closed_month(@closed) { fail Refusal.in_closed_month }
   _ = @countries.remove(country)
   proof history.country_removed(old @countries, country, @closed)
@@ -162,6 +176,15 @@ pub fn Plan.remove_country(edit self, country: Size) {
 
 pub fn Plan.add_network(edit self, country: Size, network: Network) {
   require network.deal < @deals.size
+  claim fails
+    == any other in (old @countries)[country].networks { other.name.matches(network.name) }
+  claim @differs_only_in(country, old self)
+  claim if succeeds {
+    (now, was) = (@countries[country], (old @countries)[country])
+    now.networks == was.networks + [network]
+      and now.regions == was.regions
+      and every month in @closed..12 { now.lists[month] == was.lists[month] + [was.networks.size] }
+  }
 
   closed = @closed
   @countries[country].edit_value(changed => changed.add_network(network, closed))
@@ -181,6 +204,7 @@ pub fn Plan.replace_network(edit self, country: Size, id: NetworkId, network: Ne
 }
 
 pub fn Plan.remove_network(edit self, country: Size, id: NetworkId) {
+  claim fails == (old @countries)[country].has_in_closed_month(id, @closed)
   claim @differs_only_in(country, old self)
   claim if succeeds {
     @countries[country].is_without((old @countries)[country].value, id)
@@ -230,6 +254,12 @@ pub fn Plan.remove_region(edit self, country: Size, region: Size) {
 
 // Sets a region's demand in consecutive months.
 pub fn Plan.set_demand(edit self, country: Size, region: Size, start: Month, demand: [Demand]) {
+  claim fails == (start < @closed or start + demand.size > 12)
+  claim if succeeds {
+    (now, was) = (@countries[country].regions[region], (old @countries)[country].regions[region])
+    @differs_only_in_region(country, region, old self) and now.has_demand_set(was, start, demand)
+  }
+
   if @is_closed(start) { fail Refusal.month_closed }
   if demand.size > 12 - start { fail Refusal.past_december }
   @countries[country].edit_value(changed => changed.regions[region].set_demand(start, demand))
@@ -246,6 +276,12 @@ pub fn Plan.set_coverage(
   is_covered: Bool,
 ) {
   require network < @countries[country].networks.size
+  claim fails == (start < @closed)
+  claim if succeeds {
+    (now, was) = (@countries[country].regions[region], (old @countries)[country].regions[region])
+    @differs_only_in_region(country, region, old self)
+      and now.has_coverage_set(was, start, network, is_covered)
+  }
 
   if @is_closed(start) { fail Refusal.month_closed }
   @countries[country].edit_value(changed => {
