@@ -43,7 +43,18 @@ pub fn parse_payment(typed: Str) -> Payment {
 // Shows two decimals, or as many more as the price has.
 pub fn price_text(price: Price) -> Text { price.text().trim_suffix("0").trim_suffix("0") }
 
+// Whether the text is this sum, which isn't negative, with two decimals.
+pub spec fn shows_cents(text: [u8], cents: Int) -> Bool {
+  cents >= 0
+    and text
+      == signed_decimal(cents / 100)
+        + (if cents % 100 < 10 { ".0" } else { "." })
+        + signed_decimal(cents % 100)
+}
+
 pub fn plain_money(cents: Cents) -> Text {
+  claim if cents >= 0 { shows_cents(result, cents) }
+
   sign = if cents < 0 { "-" } else { "" }
   "{sign}{cents.abs() / 100}.{Int(cents.abs() % 100).zero_pad(2)}"
 }

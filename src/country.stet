@@ -277,9 +277,26 @@ fn set_member(edit ids: List<NetworkId>, network: NetworkId, is_in: Bool) {
 // A run of months that have the same list, or the same coverage.
 pub data Period { first: Month, last: Month, networks: List<NetworkId> }
 
+// Whether the runs go from January to just before `end`, with no gap or overlap, and each has the
+// networks of all of its months.
+pub spec fn describes(runs: [Period], months: [List<NetworkId>; 12], end: Int) -> Bool {
+  if runs.is_empty() { return end == 0 }
+  runs[0].first == 0
+    and runs[runs.size - 1].last == end - 1
+    and (every at in 1..runs.size { runs[at].first == runs[at - 1].last + 1 })
+    and every run in runs {
+      run.first <= run.last
+        and every month in run.first..run.last + 1 { months[month] == run.networks }
+    }
+}
+
 pub fn periods(months: [List<NetworkId>; 12]) -> List<Period> {
+  claim describes(result, months, 12)
+
   var runs = List<Period>()
   for month, networks in months {
+    invariant describes(runs, months, month)
+
     if month > 0 and networks == months[month - 1] {
       runs[runs.size - 1].last = month
     } else {
@@ -290,6 +307,13 @@ pub fn periods(months: [List<NetworkId>; 12]) -> List<Period> {
   runs
 }
 
+pub spec fn Country.are_names_of(self, names: [Text], ids: [NetworkId]) -> Bool {
+  names.size == ids.size
+    and every at, id in ids { id < @networks.size and names[at] == @networks[id].name.text }
+}
+
 pub fn Country.network_names(self, ids: [NetworkId]) -> List<Text> {
+  claim @are_names_of(result, ids)
+
   ids.map(id => @networks[id].name.text)
 }

@@ -1,5 +1,6 @@
 // Compares the plan, its forecast and its advice with a slow model that's written from SPEC.md. The
 // model knows everything by name, and follows each GB by itself.
+import json { Json }
 import ./advice
 import ./amounts
 import ./country { Network, Swap }
@@ -8,6 +9,7 @@ import ./forecast { Forecast }
 import ./month { Month }
 import ./name { Name }
 import ./plan { Plan }
+import ./saved
 
 // With so few of each thing, random changes often meet.
 type Pick = Int where 0 <= it < 3
@@ -91,19 +93,24 @@ fn Model.destinations(self) -> List<Int?> {
   all
 }
 
+// In whole units of money.
+fn Tariff.bill(self, volume: Int) -> Int {
+  var charge = 0
+  for nth in 1..=volume {
+    reached = if @is_retroactive { volume } else { nth }
+    charge += if reached > @above * 10 { @second } else { @first }
+  }
+
+  max(charge, @minimum * 50)
+}
+
 // The year's bill in cents, and the number of promises that are missed.
 fn Model.year(self) -> (Int, Int) {
   destinations = @destinations()
   var cents = 0, missed = 0
   for deal, tariff in @tariffs {
     volume = destinations.count(each => each == deal)
-    var charge = 0
-    for nth in 1..=volume {
-      reached = if tariff.is_retroactive { volume } else { nth }
-      charge += if reached > tariff.above * 10 { tariff.second } else { tariff.first }
-    }
-
-    cents += max(charge, tariff.minimum * 50) * 100
+    cents += tariff.bill(volume) * 100
     if volume < tariff.promise * 10 { missed += 1 }
   }
 
@@ -243,4 +250,34 @@ test "no change to the plan alters a closed month's volumes" (
   earlier = plan_after(before + [:close])
   later = plan_after(before + [:close] + after.filter(change => change is not :reopen))
   expect Forecast(later).months[..earlier.closed] == Forecast(earlier).months[..earlier.closed]
+}
+
+// The part of a plan's file that another program would read the bills from.
+data Report is Json { expected: Totals }
+data Totals { bill: Text, uncovered_gb: Int, deals: List<DealLine> }
+data DealLine { name: Text, gb: Int, bill: Text, short_of_promise_gb: Int }
+
+test "the saved bills are the model's, and are saved with the plan that gives them" (
+  changes: List<Change>,
+) {
+  plan = plan_after(changes)
+  model = model_after(changes)
+  contents = saved.encode(plan)
+  expect saved.decode(contents) == plan
+
+  totals = json.decode<Report>(contents).expected
+  destinations = model.destinations()
+  expect totals.bill == "{model.year().0 / 100}.00"
+  expect totals.uncovered_gb == destinations.count(to => to is none)
+  expect totals.deals.size == model.tariffs.size
+  for deal, tariff in model.tariffs {
+    gb = destinations.count(to => to == deal)
+    short_of_promise_gb = max(tariff.promise * 10 - gb, 0)
+    expect totals.deals.has(DealLine {
+      name: "{deal}",
+      gb,
+      bill: "{tariff.bill(gb)}.00",
+      short_of_promise_gb,
+    })
+  }
 }

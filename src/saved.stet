@@ -1,9 +1,9 @@
 // A plan as JSON, with its expected bills. People read this file, so it refers to things by name.
 import json { Json }
-import ./amounts { Demand, Payment, Price, plain_money }
+import ./amounts { Demand, Payment, Price, plain_money, shows_cents }
 import ./country { Country, Network, NetworkId, Region, are_networks, has_all, periods }
 import ./deal { Deal, Stepping, Steps, Terms }
-import ./forecast { Forecast }
+import ./forecast { Forecast, deal_bill, year_bill, year_uncovered, year_volume }
 import ./month { MonthCount, month_names }
 import ./name { Name }
 import ./plan { Plan }
@@ -47,9 +47,20 @@ type MonthNumber = Int where 1 <= it <= 12
 
 pub data Invalid { reason: Text }
 
-// This makes its own forecast, so the bills are always those of the lists beside them.
 pub fn encode(plan: Plan) -> Text {
-  saved = SavedPlan {
+  claim json.means_as_saved(result, saved_plan(plan))
+
+  json.pretty(json.encode(saved_plan(plan))) + "\n"
+}
+
+// This makes its own forecast, so the bills are always those of the lists beside them.
+fn saved_plan(plan: Plan) -> SavedPlan {
+  claim result.expected == expected(plan)
+  claim result.countries.size == plan.countries.size and every at, country in plan.countries {
+    result.countries[at] == saved_country(country.value, plan.deals)
+  }
+
+  SavedPlan {
     expected: expected(plan),
     closed_months: plan.closed,
     deals: plan.deals.map(deal => SavedDeal {
@@ -62,11 +73,17 @@ pub fn encode(plan: Plan) -> Text {
     }),
     countries: plan.countries.map(country => saved_country(country.value, plan.deals)),
   }
-
-  json.pretty(json.encode(saved)) + "\n"
 }
 
 fn expected(plan: Plan) -> Expected {
+  claim shows_cents(result.bill, year_bill(plan)) and result.uncovered_gb == year_uncovered(plan)
+  claim result.deals.size == plan.deals.size and every at, deal in result.deals {
+    deal.name == plan.deals[at].name.text
+      and deal.gb == year_volume(plan, at)
+      and shows_cents(deal.bill, deal_bill(plan, at))
+      and deal.short_of_promise_gb == max(plan.deals[at].terms.promise - deal.gb, 0)
+  }
+
   year = Forecast(plan)
   deals = List.filled_by(plan.deals.size, at => ExpectedDeal {
     name: plan.deals[at].name.text,
@@ -79,6 +96,8 @@ fn expected(plan: Plan) -> Expected {
 }
 
 fn saved_country(country: Country, deals: [Deal]) -> SavedCountry {
+  claim result.name == country.name.text and gives_each_month(result.lists, country, country.lists)
+
   SavedCountry {
     name: country.name.text,
     networks: country.networks.map(network => SavedNetwork {
@@ -94,7 +113,23 @@ fn saved_country(country: Country, deals: [Deal]) -> SavedCountry {
   }
 }
 
+// Whether the periods run in order from January, and each names the networks of all of its months.
+spec fn gives_each_month(
+  saved: [SavedPeriod],
+  country: Country,
+  months: [List<NetworkId>; 12],
+) -> Bool {
+  saved.size > 0 and saved[0].from_month == 1 and every at, period in saved {
+    next = if at + 1 < saved.size { saved[at + 1].from_month } else { 13 }
+    period.from_month < next and every month in period.from_month - 1..next - 1 {
+      country.are_names_of(period.networks, months[month])
+    }
+  }
+}
+
 fn saved_periods(country: Country, months: [List<NetworkId>; 12]) -> List<SavedPeriod> {
+  claim gives_each_month(result, country, months)
+
   periods(months).map(period => SavedPeriod {
     from_month: period.first + 1,
     networks: country.network_names(period.networks),
