@@ -54,6 +54,14 @@ pub type App {
   // Why the last save failed, until one succeeds.
   pub save_problem: Text? = none,
 }
+  // The figures that the screens are given are never those of another plan.
+  claim @year.value == Forecast(@plan.value)
+  // Undo never closes or reopens a month.
+  claim every earlier in @earlier_plans { earlier.closed == @plan.closed }
+  // Saving goes by the revision, so a change that didn't raise it would be lost.
+  claim every method {
+    @revision > old @revision or (@revision == old @revision and @plan == old @plan)
+  }
 
 // Starts at the first open month.
 pub fn App.new(take plan: Plan) -> App {
@@ -99,6 +107,8 @@ pub fn App.refuse(edit self, reason: Str) { @notice = Notice { text: reason, is_
 
 // Shows another plan, and says what was done and what that does to the bill.
 fn App.adopt(edit self, take plan: Frozen<Plan>, done: Str) {
+  proved require every earlier in @earlier_plans { earlier.closed == plan.closed }
+
   year = Forecast(plan.value)
   difference = year.bill() - @year.bill()
   effect = if difference == 0 { "" } else { " Year's bill {money_change(difference)}." }
@@ -171,6 +181,12 @@ pub fn App.propose(edit self, swap: Swap) {
 
 // Reorders the selected country's list from `start` onward.
 pub fn App.reorder(edit self, swap: Swap, start: Month) {
+  claim if start < old @plan.closed {
+    @plan == old @plan
+  } else {
+    @plan.is_reorder_of(old @plan.value, old @country, swap, start)
+  }
+
   country = @country
   done = "{@describe(swap)} from {month_names[start]}"
   _ = @change(done, (edit plan) => plan.reorder(country, swap, start))

@@ -2,6 +2,7 @@
 //
 // Plans which foreign networks carry a year's roaming traffic. FILE is saved after every change.
 import cli
+import file_changes
 import io
 import screen_io { ScreenIo }
 import system
@@ -17,6 +18,10 @@ data Options { file: cli.File }
 
 Options is cli.Cli { file as "FILE" }
 
+// The only write is the one in `storage.save`, which replaces a whole file at once.
+claim never uses files except [files.read, file_changes.Snapshot.replace_if_unchanged]
+claim never uses file_changes.Snapshot.replace_if_unchanged except [storage.save]
+
 // How long the program has to finish after a signal such as SIGTERM.
 const time_to_stop = 5s
 
@@ -28,6 +33,9 @@ type State { app: App, own: OwnContents, saved_revision: Int = 0 }
 fn State.is_saved(self) -> Bool { @saved_revision == @app.revision }
 
 fn State.save(edit self, path: Path) {
+  // A change only counts as saved once it has been written.
+  claim @saved_revision == old @saved_revision or storage.save(plan: @app.plan.value) returned _
+
   storage.save(path, @app.plan.value, edit @own)
   @saved_revision = @app.revision
   @app.save_problem = none

@@ -19,6 +19,14 @@ pub fn load(path: Path) -> (Plan, OwnContents) {
 }
 
 pub fn save(path: Path, plan: Plan, edit own: OwnContents) {
+  // It writes only this plan, and only over a file that's missing or is this run's own.
+  claim before file_changes.Snapshot.replace_if_unchanged(seen, _, written) {
+    (last saved.encode(encoded) returned text and encoded == plan and written == text.bytes)
+      and if seen.bytes is some(bytes) { (old own.digests).has(sha256.sha256(bytes)) }
+  }
+
+  claim if succeeds { file_changes.Snapshot.replace_if_unchanged returned _ }
+
   contents = saved.encode(plan)
   current = file_changes.snapshot(path)
   if current.bytes is some(bytes) and not own.digests.has(sha256.sha256(bytes)) {
