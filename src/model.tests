@@ -5,7 +5,7 @@ import ./advice
 import ./amounts
 import ./country { Network, Swap }
 import ./deal { Deal, Step, Terms }
-import ./forecast { Forecast }
+import ./forecast { Forecast, volumes_by_country }
 import ./month { Month }
 import ./name { Name }
 import ./plan { Plan }
@@ -13,6 +13,9 @@ import ./saved
 
 // With so few of each thing, random changes often meet.
 type Pick = Int where 0 <= it < 3
+
+// A country starts without its fourth network, which may join after months have closed.
+type NetworkPick = Int where 0 <= it < 4
 type Few = Int where 0 <= it <= 9
 
 type Tariff {
@@ -26,9 +29,12 @@ type Tariff {
 
 pub type Change =
   | demand(country: Pick, region: Pick, start: Month, gb: Few)
-  | cover(country: Pick, region: Pick, start: Month, network: Pick, is_covered: Bool)
-  | reorder(country: Pick, start: Month, rising: Pick, falling: Pick)
-  | replace_network(country: Pick, network: Pick, deal: Pick)
+  | cover(country: Pick, region: Pick, start: Month, network: NetworkPick, is_covered: Bool)
+  | reorder(country: Pick, start: Month, rising: NetworkPick, falling: NetworkPick)
+  // These three remove something and add it again at the end, so the others' positions change.
+  | replace_network(country: Pick, network: NetworkPick, deal: Pick)
+  | replace_region(country: Pick, region: Pick)
+  | replace_deal(deal: Pick, networks_go_to: Pick)
   | reprice(deal: Pick, tariff: Tariff)
   | close
   | reopen
@@ -52,7 +58,8 @@ fn Model.apply(edit self, change: Change) {
     :demand(country, region, start, gb) => if start >= @closed {
       for month in start..12 { @demand[(country, region, month)] = gb }
     }
-    :cover(country, region, start, network, is_covered) => if start >= @closed {
+    :cover(country, region, start, network, is_covered) => if start >= @closed
+        and @deal_of.has((country, network)) {
       for month in start..12 {
         key = (country, region, month, network)
         if is_covered { _ = @coverage.add(key) } else { _ = @coverage.swap_remove(key) }
@@ -67,18 +74,34 @@ fn Model.apply(edit self, change: Change) {
         }
       }
     }
-    :replace_network(country, network, deal) => if @closed == 0 {
+    :replace_network(country, network, deal) => if @closed == 0
+        or not @lists[(country, @closed - 1)].has(network) {
       @deal_of[(country, network)] = deal
       @coverage.retain(key => key.0 != country or key.3 != network)
-      for month in 0..12 {
+      for month in @closed..12 {
         edit list = @lists.get_or_insert((country, month), [])
         list.retain(n => n != network)
         list.push(network)
       }
     }
+    :replace_region(country, region) => {
+      has_demand = @demand.any(
+        (key, gb) => key.0 == country and key.1 == region and key.2 < @closed and gb > 0
+      )
+      has_coverage = @coverage.any(key => key.0 == country and key.1 == region and key.2 < @closed)
+      if has_demand or has_coverage { return }
+      @demand.retain((key, _) => key.0 != country or key.1 != region)
+      @coverage.retain(key => key.0 != country or key.1 != region)
+    }
+    :replace_deal(deal, networks_go_to) => for network in @deal_of.keys() {
+      if @deal_of[network] == deal { @deal_of[network] = networks_go_to }
+    }
     :reprice(deal, tariff) => @tariffs[deal] = tariff
     :close => if @closed < 12 { @closed += 1 }
-    :reopen => if @closed > 0 { @closed -= 1 }
+    :reopen => if @closed > 0 {
+      @closed -= 1
+      for (country, network), _ in @deal_of { @lists[(country, @closed)].push_unique(network) }
+    }
   }
 }
 
@@ -117,25 +140,65 @@ fn Model.year(self) -> (Int, Int) {
   (cents, missed)
 }
 
+fn name_of(number: Int) -> Name {
+  Name("{number}") catch _ { panic("that's a name") }
+}
+
+fn number_of(name: Name) -> Int { name.text.to_int() else panic("every name is a number") }
+
+fn find_network(plan: Plan, country: Pick, network: NetworkPick) -> Size? {
+  plan.countries[country].find_network(name_of(network))
+}
+
 fn id_of(plan: Plan, country: Pick, network: Pick) -> Size {
-  plan.countries[country].find_network(Name("{network}") catch _ { panic("that's a name") })
-    else panic("a network that's removed is added again")
+  find_network(plan, country, network) else panic("a network that's removed is added again")
+}
+
+fn region_at(plan: Plan, country: Pick, region: Pick) -> Size {
+  plan.countries[country].find_region(name_of(region)) else panic("a region is added again")
+}
+
+fn deal_at(plan: Plan, deal: Pick) -> Size {
+  plan.find_deal(name_of(deal)) else panic("a deal is added again")
 }
 
 fn apply(edit plan: Plan, change: Change) {
   match change {
     :demand(country, region, start, gb) =>
-      plan.set_demand(country, region, start, List.filled(12 - start, gb))
-    :cover(country, region, start, network, is_covered) =>
-      plan.set_coverage(country, region, start, id_of(plan, country, network), is_covered)
+      plan.set_demand(country, region_at(plan, country, region), start, List.filled(12 - start, gb))
+    :cover(country, region, start, network, is_covered) => {
+      id = find_network(plan, country, network) else return
+      plan.set_coverage(country, region_at(plan, country, region), start, id, is_covered)
+    }
     :reorder(country, start, rising, falling) => {
-      swap = Swap { rising: id_of(plan, country, rising), falling: id_of(plan, country, falling) }
+      swap = Swap {
+        rising: find_network(plan, country, rising) else return,
+        falling: find_network(plan, country, falling) else return,
+      }
+
       plan.reorder(country, swap, start)
     }
     :replace_network(country, network, deal) => {
-      name = Name("{network}")
-      if plan.countries[country].find_network(name) is some(id) { plan.remove_network(country, id) }
-      plan.add_network(country, Network { name, deal })
+      if find_network(plan, country, network) is some(id) { plan.remove_network(country, id) }
+      plan.add_network(country, Network { name: name_of(network), deal: deal_at(plan, deal) })
+    }
+    :replace_region(country, region) => {
+      plan.remove_region(country, region_at(plan, country, region))
+      plan.add_region(country, name_of(region))
+    }
+    :replace_deal(deal, networks_go_to) => {
+      (from, to) = (deal_at(plan, deal), deal_at(plan, networks_go_to))
+      for at, country in copy plan.countries {
+        for id, network in country.networks {
+          if network.deal == from {
+            plan.replace_network(at, id, Network { ..network, deal: to })
+          }
+        }
+      }
+
+      removed = plan.deals[from]
+      plan.remove_deal(from)
+      plan.add_deal(removed)
     }
     :reprice(deal, tariff) => {
       terms = Terms {
@@ -146,7 +209,7 @@ fn apply(edit plan: Plan, change: Change) {
         minimum: amounts.Hundredths(tariff.minimum * 50),
       }
 
-      plan.replace_deal(deal, Deal { name: Name("{deal}"), terms })
+      plan.replace_deal(deal_at(plan, deal), Deal { name: name_of(deal), terms })
     }
     :close => plan.close_month()
     :reopen => plan.reopen_month()
@@ -199,12 +262,74 @@ fn model_after(changes: [Change]) -> Model {
   model
 }
 
+// The model of a plan as it stands, apart from its deals' terms.
+fn read_model(plan: Plan) -> Model {
+  var model = Model { closed: plan.closed }
+  for at, country in plan.countries {
+    numbers = country.networks.map(network => number_of(network.name))
+    for id, network in country.networks {
+      model.deal_of[(at, numbers[id])] = number_of(plan.deals[network.deal].name)
+    }
+
+    for month in 0..12 {
+      model.lists[(at, month)] = country.lists[month].map(id => numbers[id])
+      for region in country.regions {
+        number = number_of(region.name)
+        if region.demand[month] > 0 { model.demand[(at, number, month)] = region.demand[month] }
+        for id in region.covered_by[month] {
+          _ = model.coverage.add((at, number, month, numbers[id]))
+        }
+      }
+    }
+  }
+
+  model
+}
+
+fn expect_agreement(changes: [Change]) {
+  found = read_model(plan_after(changes))
+  var model = model_after(changes)
+  model.demand.retain((_, gb) => gb > 0)
+  expect found.closed == model.closed
+  expect found.deal_of == model.deal_of
+  expect found.lists == model.lists
+  expect found.demand == model.demand
+  expect found.coverage == model.coverage
+}
+
+test "each month's lists, demand and coverage agree with the model" (changes: List<Change>) {
+  expect_agreement(changes)
+}
+
+test "a network that joins late agrees with the model as months close and reopen" {
+  changes: List<Change> = [
+    :replace_deal(0, 2),
+    :replace_network(0, 0, 0),
+    :close,
+    :close,
+    :replace_network(0, 3, 0),
+    :cover(0, 1, 2, 3, true),
+    :reorder(0, 2, 3, 1),
+    :reopen,
+    :reorder(0, 1, 3, 2),
+    :close,
+    :replace_network(0, 3, 1),
+    :reopen,
+    :replace_network(0, 3, 1),
+    :reopen,
+  ]
+  expect_agreement(changes[..each(0..changes.size + 1)])
+}
+
 test "the forecast agrees with the model" (changes: List<Change>) {
-  year = Forecast(plan_after(changes))
+  plan = plan_after(changes)
+  year = Forecast(plan)
   model = model_after(changes)
   destinations = model.destinations()
   for deal, outcome in year.deals {
-    expect outcome.volume == destinations.count(to => to == deal)
+    number = number_of(plan.deals[deal].name)
+    expect outcome.volume == destinations.count(to => to == number)
+    expect volumes_by_country(plan, deal).sum(((_, gb)) => gb) == outcome.volume
   }
 
   expect year.uncovered() == destinations.count(to => to is none)
@@ -243,13 +368,23 @@ test "the best month agrees with the model" (
   expect found.choices[found.safest].start == safest.sorted()[0].2
 }
 
+// Each month's GB for the deals 0, 1 and 2, and the GB that are uncovered.
+fn volumes_by_name(plan: Plan) -> List<(List<Size>, Size)> {
+  Forecast(plan).months.map(month => {
+    (List.filled_by(3, deal => month.by_deal[deal_at(plan, deal)]), month.uncovered)
+  })
+}
+
 test "no change to the plan alters a closed month's volumes" (
   before: List<Change>,
   after: List<Change>,
 ) {
   earlier = plan_after(before + [:close])
-  later = plan_after(before + [:close] + after.filter(change => change is not :reopen))
-  expect Forecast(later).months[..earlier.closed] == Forecast(earlier).months[..earlier.closed]
+
+  // A network that moves to another deal takes its whole year's traffic there.
+  others = after.filter(change => change is not :reopen | :replace_deal(_, _))
+  later = plan_after(before + [:close] + others)
+  expect volumes_by_name(later)[..earlier.closed] == volumes_by_name(earlier)[..earlier.closed]
 }
 
 // The part of a plan's file that another program would read the bills from.
