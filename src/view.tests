@@ -1,5 +1,7 @@
 import ./keyboard { Desk, clear, down, escape, left, right, up }
+import ./advice { advise }
 import ./forecast { Forecast }
+import ./month { MonthCount }
 import ./plan { Plan }
 import ./samples { closed_for, two_countries }
 import ./saved
@@ -67,6 +69,7 @@ const keystrokes: List<Text> = [
   "d",
   "y",
   "c",
+  "o",
   "u",
   "+",
   "-",
@@ -82,6 +85,9 @@ const keystrokes: List<Text> = [
   escape,
   "dy",
   "cy",
+  "oy",
+  "b\r",
+  "eX\r",
   "aNew\r",
   "aNew\t1\r",
   "\r7*\r",
@@ -103,20 +109,94 @@ fn closed_months(plan: Plan, closed: Int) -> List<Int> {
   figures
 }
 
+// A line for each list, demand and coverage in the first few months.
+fn entries_by_name(plan: Plan, closed: Int) -> List<Text> {
+  var lines = List<Text>()
+  for country in plan.countries {
+    for month in 0..closed {
+      place = "{country.name.text} {month}"
+      for name in country.network_names(country.lists[month]) { lines.push("{place} lists {name}") }
+      for region in country.regions {
+        (gb, covering) = (region.demand[month], country.network_names(region.covered_by[month]))
+        if gb > 0 or not covering.is_empty() {
+          lines.push("{place} {region.name.text} {gb} {covering}")
+        }
+      }
+    }
+  }
+
+  lines
+}
+
+fn entries_by_position(plan: Plan, closed: Int) -> List<Text> {
+  plan.countries.map(country => {
+    entries =
+      country.regions.map(region => "{region.demand[..closed]} {region.covered_by[..closed]}")
+    "{country.lists[..closed]} {entries}"
+  })
+}
+
+fn names(plan: Plan) -> List<Text> {
+  plan.countries.flat_map(country => {
+    [country.name.text]
+      + country.networks.map(network => network.name.text)
+      + country.regions.map(region => region.name.text)
+  })
+}
+
+fn is_one_renamed(before: [Text], after: [Text]) -> Bool {
+  before.size == after.size
+    and List.filled_by(before.size, at => before[at] != after[at]).count(differs => differs) == 1
+}
+
+fn press_and_check(edit desk: Desk, keys: Str) {
+  before = copy desk.app.plan.value
+  desk.press(keys)
+  after = desk.app.plan.value
+  expect desk.app.year.value == Forecast(after)
+  if desk.app.dialog is some(:best_month(swap, advice, _)) {
+    expect advice == advise(after, desk.app.country, swap)
+  }
+
+  // A month closes or reopens only after a yes.
+  expect (after.closed - before.closed).abs() <= keys.count("y")
+  closed = min(before.closed, after.closed)
+  expect closed_months(after, closed) == closed_months(before, closed)
+  if is_one_renamed(names(before), names(after)) {
+    expect entries_by_position(after, closed) == entries_by_position(before, closed)
+  } else {
+    expect entries_by_name(after, closed) == entries_by_name(before, closed)
+  }
+}
+
 test "whatever is typed, the totals are current and closed months stay as they were" (
   choices: List<u8>,
   starts_empty: Bool,
+  closed: MonthCount,
 ) {
-  var desk = Desk(if starts_empty { Plan() } else { two_countries() })
+  var desk = Desk(if starts_empty { Plan() } else { closed_for(closed) })
   for choice in choices {
-    before = copy desk.app.plan.value
-    desk.press(keystrokes[choice % keystrokes.size])
-    after = desk.app.plan.value
-    expect desk.app.year.value == Forecast(after)
-    expect closed_months(after, before.closed) == closed_months(before, before.closed)
+    press_and_check(edit desk, keystrokes[choice % keystrokes.size])
   }
 
   expect saved.decode(saved.encode(desk.app.plan.value)) == desk.app.plan.value
+}
+
+test "no key changes a closed month or outdates the advice, in any screen or dialog" {
+  var desk = Desk(closed_for(2))
+
+  // A rename and two latecomers give undo and remove something to work on.
+  desk.press("2eX\raLate\r3aNew\r")
+  desk.press(each("1", "2", "2{left}", "2d", "2b", "2b\r", "3", "3{left}", "3v", "3\r", "4", "o"))
+  press_and_check(edit desk, keystrokes[each(0..keystrokes.size)])
+}
+
+test "a reopened month can be corrected, and undo stops at the reopening" {
+  var desk = Desk(closed_for(2))
+  desk.press("2aOmega\roy+")
+  expect desk.shows("Jan-Jan Alpha > Beta") and desk.shows("Feb-Dec Alpha > Omega > Beta")
+  desk.press("uu")
+  expect desk.shows("There's nothing to undo.") and desk.shows("Feb-Dec Alpha > Beta > Omega")
 }
 
 test "every screen and dialog can be drawn at any size" (columns: u8, rows: u8, choice: u8) {
