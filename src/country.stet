@@ -49,6 +49,11 @@ pub spec fn Country.is_consistent(self, deal_count: Int, closed: MonthCount) -> 
     }
 }
 
+pub spec fn Country.has_unique_names(self) -> Bool {
+  @networks.all_distinct(network => network.name.key)
+    and @regions.all_distinct(region => region.name.key)
+}
+
 // A reorder that puts one network ahead of another.
 pub data Swap { rising: NetworkId, falling: NetworkId }
 

@@ -2,7 +2,7 @@
 import unicode
 
 // `key` is what two names are compared by, so that "France" and "france" can't both exist.
-pub type Name { pub readonly text: Text, key: Text }
+pub type Name { pub readonly text: Text, pub readonly key: Text }
 
 pub table NameError | message: Str {
   blank             | "A name can't be blank."

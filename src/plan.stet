@@ -17,6 +17,10 @@ pub type Plan {
 }
   // Every network is in a deal that exists, and is on each open month's list exactly once.
   claim every country in @countries { country.is_consistent(@deals.size, @closed) }
+  // The file refers to things by name, so a plan that repeated one couldn't be opened again.
+  claim @deals.all_distinct(deal => deal.name.key)
+  claim @countries.all_distinct(country => country.name.key)
+  claim every country in @countries { country.has_unique_names() }
   // A change that's refused leaves the plan as it was.
   claim every method {
     if fails { self == old self }
@@ -147,7 +151,7 @@ pub fn Plan.add_country(edit self, name: Name) { @restore_country(Country { name
 
 // Adds a country with all that it holds, as read from a file.
 pub fn Plan.restore_country(edit self, take country: Country) {
-  proved require country.is_consistent(@deals.size, @closed)
+  proved require country.is_consistent(@deals.size, @closed) and country.has_unique_names()
 
   if @find_country(country.name) is not none { fail NameError.taken }
   @countries.push(Frozen.of(country))

@@ -177,11 +177,14 @@ fn read_name(text: Str) -> Name {
 }
 
 fn read_country(saved: SavedCountry, plan: Plan, closed: MonthCount) -> Country {
-  claim if succeeds { result.is_consistent(plan.deals.size, closed) }
+  claim if succeeds {
+    result.is_consistent(plan.deals.size, closed) and result.has_unique_names()
+  }
 
   var country = Country { name: read_name(saved.name) }
   for network in saved.networks {
     invariant every added in country.networks { added.deal < plan.deals.size }
+    invariant country.has_unique_names()
 
     name = read_name(network.name)
     deal = plan.find_deal(read_name(network.deal))
