@@ -275,7 +275,6 @@ fn set_member(edit ids: List<NetworkId>, network: NetworkId, is_in: Bool) {
   claim is_set(ids, old ids, network, is_in)
 
   if is_in { ids.push_unique(network) } else { ids.retain(id => id != network) }
-  prove is_set(ids, old ids, network, is_in)
   ids.sort()
 }
 
@@ -300,8 +299,6 @@ pub fn periods(months: [List<NetworkId>; 12]) -> List<Period> {
 
   var runs = List<Period>()
   for month, networks in months {
-    invariant describes(runs, months, month)
-
     if month > 0 and networks == months[month - 1] {
       runs[runs.size - 1].last = month
     } else {

@@ -15,28 +15,11 @@ pub spec fn is_kept_in_place(now: Country, was: Country, month: Month) -> Bool {
     }
 }
 
-proof fn same_names(ids: [NetworkId], now: [Network], was: [Network]) {
-  require are_networks(ids, was.size), now.size >= was.size
-  require every id, network in was { now[id].name == network.name }
-  claim names(ids, now) == names(ids, was)
-}
-
 proof fn same_names_without(ids: [NetworkId], networks: [Network], removed: NetworkId) {
   require removed < networks.size, not ids.has(removed)
   claim names(remaining(ids, removed), networks.without(removed)) == names(ids, networks)
 
   filter_all(ids, id => id != removed)
-}
-
-proof fn same_regions(now: Country, was: Country, month: Month) {
-  require now.regions.size == was.regions.size
-  require every at, region in was.regions {
-    region_record(now.regions[at], now.networks, month)
-      == region_record(region, was.networks, month)
-  }
-
-  claim region_records(now.regions, now.networks, month)
-    == region_records(was.regions, was.networks, month)
 }
 
 proof fn same_countries(now: [Frozen<Country>], was: [Frozen<Country>], month: Month) {
@@ -53,15 +36,10 @@ proof fn country_kept_in_place(now: Country, was: Country, month: Month) {
   require every region in was.regions { are_networks(region.covered_by[month], was.networks.size) }
   claim country_record(now, month) == country_record(was, month)
 
-  same_names(was.lists[month], now.networks, was.networks)
   prove every at, region in was.regions {
     region_record(now.regions[at], now.networks, month)
       == region_record(region, was.networks, month)
-  } by {
-    same_names(region.covered_by[month], now.networks, was.networks)
   }
-
-  same_regions(now, was, month)
 }
 
 pub proof fn edited_in_place(
@@ -83,8 +61,6 @@ pub proof fn edited_in_place(
     } by {
       country_kept_in_place(now[at].value, country.value, month)
     }
-
-    same_countries(now, was, month)
   }
 }
 
@@ -100,8 +76,6 @@ proof fn country_without_network(now: Country, was: Country, removed: NetworkId,
   } by {
     same_names_without(region.covered_by[month], was.networks, removed)
   }
-
-  same_regions(now, was, month)
 }
 
 pub proof fn network_removed(
@@ -133,14 +107,6 @@ proof fn drop_early<T: Exact, U: Exact>(
 ) {
   require at < items.size, not is_kept(record(items[at]))
   claim identical(items.without(at).map(record).filter(is_kept), items.map(record).filter(is_kept))
-
-  spec head = items[..at].map(record)
-  spec tail = items[at + 1..].map(record)
-  prove identical(items.without(at).map(record), head + tail)
-  prove identical(items.map(record), head + [record(items[at])] + tail)
-  filter_join(head, tail, is_kept)
-  filter_join(head + [record(items[at])], tail, is_kept)
-  filter_join(head, [record(items[at])], is_kept)
 }
 
 proof fn regions_without(regions: [Region], networks: [Network], at: Size, month: Month) {
@@ -174,7 +140,6 @@ pub proof fn region_removed(
 
   prove every month in 0..closed { month_record(now, month) == month_record(was, month) } by {
     regions_without(was[country].regions, was[country].networks, removed, month)
-    same_countries(now, was, month)
   }
 }
 
