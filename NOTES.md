@@ -16,8 +16,9 @@ SPEC.md is a brief, so these were decided here. The owner may want another answe
 - **Does a price step apply to the traffic above it, or to all of it?** Each deal says which.
 - **Can a network cover part of a region?** No. To model that, split the region.
 - **Can anything else change a closed month?** Its lists, demand and coverage are all fixed until the
-  manager reopens it. But a deal is for the whole year, so correcting its terms, or moving a network
-  to another deal, reprices the closed months too. A new name shows in closed months as well.
+  manager reopens it, so even a region with no demand can't be removed if it had coverage then. But a
+  deal is for the whole year, so correcting its terms, or moving a network to another deal, reprices
+  the closed months too. A new name shows in closed months as well.
 
 ## Rules that must always hold
 1. Every GB of demand goes to exactly one network, or is reported as uncovered.

@@ -38,21 +38,54 @@ its minimum if that's more.
 
 ## How sure is it?
 
-Proved, for every plan:
-- A region's traffic lands on the first listed network that covers it, and is uncovered only if no
-  listed network does.
-- In each month, every GB is counted for exactly one network and that network's deal, or as uncovered.
-- A deal is priced once, on the year's traffic from all of its countries. The charge follows its
-  steps to the nearest cent, and the bill is the larger of that and the minimum. A promise is missed
-  exactly when that traffic falls short of it.
-- A reorder is refused exactly when it starts in a closed month. It changes only that country's
-  lists, from the chosen month on. It puts the rising network ahead, and drops no network.
-- The search for the best month tries every open month, and none of the bills that it finds is lower
-  than the best one's. Working out those totals, and breaking ties, is only tested.
+### Proved
 
-Only tested: the year's totals and the best month, against a model that follows each GB; that other
-edits leave closed months' traffic alone; what the screens show and the keys do; and the file, with
-damaged input, failing disks, power cuts and two copies of the program at once. A plan with 250
-countries and 12,500 regions is run through the built program.
+These hold for every plan, in any call that doesn't panic.
 
-Checked at run time: the range of each number that's typed or read, and that no total overflows.
+- **Traffic.** A region's traffic lands on the first listed network that covers it, and is uncovered
+  only if no listed network does. In each month, every GB is counted for exactly one network and that
+  network's deal, or as uncovered.
+- **Bills.** A deal is priced once, on the year's traffic from all of its countries. The charge
+  follows its steps to the nearest cent, and the bill is the larger of that and the minimum. A promise
+  is missed exactly when that traffic falls short of it. The year's bill, missed promises and
+  uncovered GB take in every deal and month. The forecast that the screens are given is always the
+  current plan's.
+- **Reordering.** A reorder is refused exactly when it starts in a closed month. From the chosen month
+  on, the two networks trade places wherever the rising one is behind. Nothing else changes, so every
+  other network keeps its rank. That can reverse a swap that was planned for later (see NOTES.md).
+- **The best month.** Every open month is tried, and its bill and missed promises are the whole
+  year's with the swap made from that month. The best has the lowest bill, then the fewest missed
+  promises, and then is the earliest. If it doesn't keep the most promises, the cheapest month that
+  does is picked out too.
+- **Closed months.** No edit changes a closed month's lists, demand or coverage, apart from the names
+  in them. Renaming changes only the name, and editing a network only its name and deal. Closing and
+  reopening go one month at a time, and undo does neither. That undo leaves a closed month's entries
+  alone is only tested.
+- **Networks and deals.** After any edit, and in any file that's accepted, every network is in one
+  deal that exists, each open month lists each network once, and no name is repeated within its kind
+  and country. Removing a network or a deal leaves the other networks their own deals, order and
+  coverage.
+- **Edits.** One that's refused changes nothing. Demand and coverage are accepted for any open months
+  up to December, and change just what was asked. That other valid edits are accepted is mostly only
+  tested.
+- **Saving.** The JSON that's written has the plan's list for each country and month, and that plan's
+  bills, volumes, shortfalls and uncovered GB. The program has one way to write a file. It first reads
+  what's there, and goes on only if that's missing or has a digest that it noted as its own. Noting
+  the right digests, writing the rest of the plan and reading it back the same are only tested.
+
+### Only tested
+
+- What the screens show, including each country's totals and the marks beside the months of a swap,
+  and which edit each key or form asks for. Random keys, which also close, reopen and undo, are
+  checked against the closed months' own lists, demand and coverage.
+- When the file is saved, and what happens with damaged input, failing disks, power cuts and two
+  copies of the program at once.
+- A plan with 250 countries and 12,500 regions, which is run through the built program.
+
+As a check on the claims themselves, random edits are also made to a model that knows things by name
+and follows each GB. The plan, its forecast, the advice and the saved bills have to agree with it.
+
+### Checked at run time
+
+The range of each number that's typed or read, that a selected row exists, and that no total
+overflows.
