@@ -33,6 +33,8 @@ type State { app: App, own: OwnContents, saved_revision: Int = 0 }
 fn State.is_saved(self) -> Bool { @saved_revision == @app.revision }
 
 fn State.save(edit self, path: Path) {
+  claim if succeeds { storage.save(plan: @app.plan.value) returned _ }
+
   // A change only counts as saved once it has been written.
   claim @saved_revision == old @saved_revision or storage.save(plan: @app.plan.value) returned _
 
