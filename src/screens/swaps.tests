@@ -1,4 +1,4 @@
-import /src/keyboard { Desk, down, escape, up }
+import /src/keyboard { Desk, down, escape, left, up }
 import /src/samples { closed_for, two_countries }
 
 test "a swap is compared in every open month, and made in the best" {
@@ -34,4 +34,21 @@ test "a month that keeps more promises is marked" {
   desk.press("2]b\r")
   expect desk.shows("September 3,680.00 -280.00 1 best")
   expect desk.shows("August 3,710.00 -250.00 0 keeps more promises")
+}
+
+test "a swap that's already planned can be put off to a cheaper month" {
+  var desk = Desk(two_countries())
+  desk.press("2]b\r{up}{up}\r")
+  expect desk.shows("May-Dec Delta > Gamma") and desk.shows("Year's bill 3,520.00")
+
+  desk.press("{left}b\r")
+  expect desk.shows("July is best, and saves 300.00.")
+    and desk.shows("July 3,420.00 -300.00 0 best")
+  expect desk.shows("With no swap, the bill is 3,720.00, with 1 promise missed.")
+  desk.press("\r")
+  expect desk.shows("Jan-Jun Gamma > Delta") and desk.shows("Jul-Dec Delta > Gamma")
+  expect desk.shows("Year's bill 3,420.00")
+
+  desk.press("u")
+  expect desk.shows("May-Dec Delta > Gamma")
 }
