@@ -1,4 +1,6 @@
 import /src/keyboard { Desk, down, escape, left, up }
+import /src/model { Change, plan_after }
+import /src/month { Month }
 import /src/samples { closed_for, two_countries }
 
 test "a swap is compared in every open month, and made in the best" {
@@ -51,4 +53,42 @@ test "a swap that's already planned can be put off to a cheaper month" {
 
   desk.press("u")
   expect desk.shows("May-Dec Delta > Gamma")
+}
+
+// Each country in a drawn plan has at least three networks.
+type NetworkPick = Int where 0 <= it < 3
+
+// Compares the months for a swap, and makes it in `start`. Returns the advice that was given.
+fn take_month(edit desk: Desk, swap: Swap, start: Month) -> Advice {
+  desk.app.propose(swap)
+  desk.draw()
+  some(:best_month(_, advice, _)) = copy desk.app.dialog else panic("a month is open")
+  desk.press(up.repeat(11) + down.repeat(start - desk.app.plan.closed) + "\r")
+
+  shown = advice.choices[start - desk.app.plan.closed]
+  expect desk.app.year.bill() == shown.bill
+    and desk.app.year.missed_promises() == shown.missed_promises
+  advice
+}
+
+test "a change of mind about the month gives the advice and the plan of a first choice" (
+  changes: List<Change>,
+  rising: NetworkPick,
+  falling: NetworkPick,
+  first: Month,
+  second: Month,
+) {
+  var plan = plan_after(changes)
+  if plan.closed == 12 or rising == falling { return }
+  (first_start, second_start) = (max(first, plan.closed), max(second, plan.closed))
+
+  // The swap starts out unmade in every open month.
+  swap = Swap { rising, falling }
+  plan.reorder(0, Swap { rising: falling, falling: rising }, plan.closed)
+
+  var decided = Desk(plan), wavering = Desk(plan)
+  _ = take_month(edit wavering, swap, first_start)
+  expect take_month(edit wavering, swap, second_start)
+    == take_month(edit decided, swap, second_start)
+  expect wavering.app.plan.value == decided.app.plan.value
 }
