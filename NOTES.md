@@ -7,6 +7,11 @@ SPEC.md is a brief, so these were decided here. The owner may want another answe
   year, over all deals. A tie goes to fewer missed promises, and then to the earlier month. A missed
   promise costs only what the deal's minimum payment makes it cost, so if a dearer month keeps more
   promises, that month is pointed out too.
+- **What if the proposed swap is already planned?** If the rising network is already ahead from some
+  open month to December, the months are compared as if it weren't, and choosing one moves the swap
+  there. So a later choice puts the old order back in the months between. A spell that ends before
+  December, such as one for the summer, is taken as a separate decision: it's never shortened, and
+  "With no swap" includes it.
 - **What does a reorder do to changes that are already planned for later months?** It can reverse
   one. A reorder puts one network ahead of another: from the chosen month on, the two trade places in
   each month where it isn't ahead yet. Every other network keeps the rank that was planned for it, so
@@ -24,11 +29,12 @@ SPEC.md is a brief, so these were decided here. The owner may want another answe
 1. Every GB of demand goes to exactly one network, or is reported as uncovered.
 2. Traffic lands on the first network on that month's list that covers its region.
 3. A deal that spans several countries counts their traffic together, once.
-4. Reordering a list never changes a closed month, or any month before the chosen one, or the rank
-   of a third network.
+4. Reordering a list never changes a closed month, or the rank of a third network. Nor does it change
+   a month before the chosen one, except to put off a planned swap whose months were compared.
 5. A deal's bill follows its price steps, and is never below its minimum payment.
-6. No open month is cheaper for a swap than the one that's called best. A month that's marked
-   "keeps more promises" does, and is the cheapest of those that keep the most.
+6. No open month is cheaper for a swap than the one that's called best, even if the swap is already
+   planned. A month that's marked "keeps more promises" does, and is the cheapest of those that keep
+   the most.
 7. The saved bills are those of the saved lists, and saving never destroys a plan.
 8. No edit, and no undo, changes a closed month's lists, demand or coverage.
 9. Every network is in exactly one deal, and on each open month's list once. Removing a network or a

@@ -31,6 +31,9 @@ networks, and then its regions with their demand and coverage.
 Everywhere, ↑ ↓ select a row, ← → a month and `[` `]` a country. `a` adds, `e` edits, `d` removes and
 `u` undoes. `c` closes the first open month, `o` reopens the last closed one, and `q` quits.
 
+`b` proposes trading two networks' places in the selected month's list. To move a swap that's already
+planned, select a month before it, press `b`, and choose its new month.
+
 Demand is typed in GB: `500` sets the selected month, `500 650 900` sets three months, and `500*`
 repeats until December. A deal has a price per GB, and may have steps (`1000=2.50` means 2.50 above
 1,000 GB in the year), a promised volume and a minimum payment. It costs what its traffic does, or
@@ -54,9 +57,11 @@ These hold for every plan, in any call that doesn't panic.
   on, the two networks trade places wherever the rising one is behind. Nothing else changes, so every
   other network keeps its rank. That can reverse a swap that was planned for later (see NOTES.md).
 - **The best month.** Every open month is tried, and its bill and missed promises are the whole
-  year's with the swap made from that month. The best has the lowest bill, then the fewest missed
-  promises, and then is the earliest. If it doesn't keep the most promises, the cheapest month that
-  does is picked out too.
+  year's with the swap made from that month. A swap that's already planned, from some month to
+  December, is moved to the month that's tried, and is left out of the figures for no swap. The best
+  has the lowest bill, then the fewest missed promises, and then is the earliest. If it doesn't keep
+  the most promises, the cheapest month that does is picked out too. Choosing a month makes just the
+  change that was priced.
 - **Closed months.** No edit changes a closed month's lists, demand or coverage, apart from the names
   in them. Renaming changes only the name, and editing a network only its name and deal. Closing and
   reopening go one month at a time, and undo does neither. That undo leaves a closed month's entries

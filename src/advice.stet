@@ -8,14 +8,29 @@ import ./plan { Plan, Refusal }
 // What the whole year comes to if the swap starts in this month.
 pub data Choice { start: Month, bill: Cents, missed_promises: Size }
 
-// There's a choice for each open month, and the other two fields are positions among them. `safest`
+// There's a choice for each open month, and `best` and `safest` are positions among them. `safest`
 // is the cheapest of those that miss the fewest promises, and is often the same as `best`.
-pub data Advice { choices: List<Choice>, best: Size, safest: Size }
+// `unswapped` is the year without the swap, even if that's planned already.
+pub data Advice { choices: List<Choice>, best: Size, safest: Size, unswapped: Forecast }
 
 // This makes the same change that accepting the advice would, so the two can't disagree.
 fn with_swap(plan: Plan, country: Size, swap: Swap, start: Month) -> Plan {
   var changed = copy plan
-  changed.reorder(country, swap, start)
+  changed.schedule(country, swap, start)
+  changed
+}
+
+fn without_swap(plan: Plan, country: Size, swap: Swap) -> Plan {
+  claim match plan.planned_start(country, swap) {
+    some(first) => result.is_reorder_of(plan, country, swap.reversed(), first)
+    none => result == plan
+  }
+
+  var changed = copy plan
+  if plan.planned_start(country, swap) is some(first) {
+    changed.reorder(country, swap.reversed(), first) catch _ { panic("a planned month is open") }
+  }
+
   changed
 }
 
@@ -26,7 +41,7 @@ fn try_swap(plan: Plan, country: Size, swap: Swap, start: Month) -> Choice {
   // The figures are those of the whole year and every deal, once the swap is made.
   claim if succeeds {
     changed = with_swap(plan, country, swap, start)
-    changed.is_reorder_of(plan, country, swap, start)
+    changed.is_schedule_of(plan, country, swap, start)
       and result.bill == year_bill(changed)
       and result.missed_promises == year_missed_promises(changed)
   }
@@ -44,6 +59,9 @@ spec fn is_better(choice: Choice, other: Choice) -> Bool {
 
 pub fn advise(plan: Plan, country: Size, swap: Swap) -> Advice {
   claim fails == (plan.closed == 12)
+  claim if succeeds {
+    result.unswapped == Forecast(without_swap(plan, country, swap))
+  }
 
   // Every open month is tried, and no closed one.
   claim if succeeds {
@@ -86,5 +104,5 @@ pub fn advise(plan: Plan, country: Size, swap: Swap) -> Advice {
     else fail Refusal.all_closed
   safest = choices.find_min_by(choice => (choice.missed_promises, choice.bill))
     else fail Refusal.all_closed
-  Advice { choices, best, safest }
+  Advice { choices, best, safest, unswapped: Forecast(without_swap(plan, country, swap)) }
 }

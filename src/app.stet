@@ -192,6 +192,19 @@ pub fn App.reorder(edit self, swap: Swap, start: Month) {
   _ = @change(done, (edit plan) => plan.reorder(country, swap, start))
 }
 
+// Has a swap in the selected country begin in `start`, as the advice priced it.
+pub fn App.schedule(edit self, swap: Swap, start: Month) {
+  claim if start < old @plan.closed {
+    @plan == old @plan
+  } else {
+    @plan.is_schedule_of(old @plan.value, old @country, swap, start)
+  }
+
+  country = @country
+  done = "{@describe(swap)} from {month_names[start]}"
+  _ = @change(done, (edit plan) => plan.schedule(country, swap, start))
+}
+
 // Changes whether a network covers the selected region, from the selected month onward.
 pub fn App.toggle_coverage(edit self, network: NetworkId) {
   (country, region, start) = (@country, @region, @month)

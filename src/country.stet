@@ -57,6 +57,8 @@ pub spec fn Country.has_unique_names(self) -> Bool {
 // A reorder that puts one network ahead of another.
 pub data Swap { rising: NetworkId, falling: NetworkId }
 
+pub fn Swap.reversed(self) -> Swap { Swap { rising: @falling, falling: @rising } }
+
 pub fn Country.find_network(self, name: Name) -> NetworkId? {
   @networks.find_where(network => network.name.matches(name))
 }
@@ -163,7 +165,7 @@ pub fn Country.rename_region(edit self, region: Size, name: Name) {
 }
 
 // Whether both networks are listed, and the rising one is still behind.
-pub spec fn is_pending(swap: Swap, list: [NetworkId]) -> Bool {
+pub fn is_pending(swap: Swap, list: [NetworkId]) -> Bool {
   list.find(swap.rising) is some(lower) and list.find(swap.falling) is some(upper) and upper < lower
 }
 
@@ -195,17 +197,22 @@ fn put_ahead(edit list: List<NetworkId>, swap: Swap) {
   if upper < lower { list.swap(upper, lower) }
 }
 
-// Makes a swap from `start` to the end of the year. Each month's own list is edited, so the other
+// Makes a swap from `start` until just before `end`. Each month's own list is edited, so the other
 // networks keep the ranks that were planned for them. But the two pass any network that's between
 // them, and that can reverse an earlier swap.
-pub fn Country.reorder(edit self, swap: Swap, start: Month) {
+pub fn Country.reorder(edit self, swap: Swap, start: Month, end: MonthCount = 12) {
   claim self == Country { ..old self, lists: @lists }
-  claim every month in 0..start { @lists[month] == (old @lists)[month] }
-  claim every month in start..12 { is_swapped(@lists[month], (old @lists)[month], swap) }
-  claim every month in start..12 { not is_pending(swap, @lists[month]) }
+  claim every month in 0..12 { start <= month < end or @lists[month] == (old @lists)[month] }
+  claim every month in start..end { is_swapped(@lists[month], (old @lists)[month], swap) }
+  claim every month in start..end { not is_pending(swap, @lists[month]) }
   claim every month in 0..12 { is_permutation(@lists[month], (old @lists)[month]) }
+  claim every deal_count: Size {
+    every closed: MonthCount {
+      if (old self).is_consistent(deal_count, closed) { @is_consistent(deal_count, closed) }
+    }
+  }
 
-  for month in start..12 { put_ahead(edit @lists[month], swap) }
+  for month in start..end { put_ahead(edit @lists[month], swap) }
 }
 
 // Whether the region has demand or coverage in a closed month.

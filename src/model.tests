@@ -31,6 +31,7 @@ pub type Change =
   | demand(country: Pick, region: Pick, start: Month, gb: Few)
   | cover(country: Pick, region: Pick, start: Month, network: NetworkPick, is_covered: Bool)
   | reorder(country: Pick, start: Month, rising: NetworkPick, falling: NetworkPick)
+  | schedule(country: Pick, start: Month, rising: NetworkPick, falling: NetworkPick)
   // These three remove something and add it again at the end, so the others' positions change.
   | replace_network(country: Pick, network: NetworkPick, deal: Pick)
   | replace_region(country: Pick, region: Pick)
@@ -74,6 +75,10 @@ fn Model.apply(edit self, change: Change) {
         }
       }
     }
+    :schedule(country, start, rising, falling) => if start >= @closed {
+      @take_back(country, rising, falling)
+      @apply(:reorder(country, start, rising, falling))
+    }
     :replace_network(country, network, deal) => if @closed == 0
         or not @lists[(country, @closed - 1)].has(network) {
       @deal_of[(country, network)] = deal
@@ -102,6 +107,15 @@ fn Model.apply(edit self, change: Change) {
       @closed -= 1
       for (country, network), _ in @deal_of { @lists[(country, @closed)].push_unique(network) }
     }
+  }
+}
+
+// Undoes a swap in the open months that it has at the end of the year.
+fn Model.take_back(edit self, country: Pick, rising: NetworkPick, falling: NetworkPick) {
+  for month in reverse @closed..12 {
+    order = @lists[(country, month)].filter(n => n == rising or n == falling)
+    if order != [rising, falling] { return }
+    @apply(:reorder(country, month, falling, rising))
   }
 }
 
@@ -170,13 +184,17 @@ fn apply(edit plan: Plan, change: Change) {
       id = find_network(plan, country, network) else return
       plan.set_coverage(country, region_at(plan, country, region), start, id, is_covered)
     }
-    :reorder(country, start, rising, falling) => {
+    :reorder(country, start, rising, falling) | :schedule(country, start, rising, falling) => {
       swap = Swap {
         rising: find_network(plan, country, rising) else return,
         falling: find_network(plan, country, falling) else return,
       }
 
-      plan.reorder(country, swap, start)
+      if change is :reorder(_, _, _, _) {
+        plan.reorder(country, swap, start)
+      } else {
+        plan.schedule(country, swap, start)
+      }
     }
     :replace_network(country, network, deal) => {
       if find_network(plan, country, network) is some(id) { plan.remove_network(country, id) }
@@ -348,7 +366,7 @@ test "the best month agrees with the model" (
   var years = List<(Int, Int, Int)>()
   for start in model.closed..12 {
     var swapped = copy model
-    swapped.apply(:reorder(country, start, rising, falling))
+    swapped.apply(:schedule(country, start, rising, falling))
     (bill, missed) = swapped.year()
     years.push((bill, missed, start))
   }
@@ -366,6 +384,10 @@ test "the best month agrees with the model" (
 
   safest = years.filter(year => years.all(other => year.1 <= other.1))
   expect found.choices[found.safest].start == safest.sorted()[0].2
+
+  var unswapped = copy model
+  unswapped.take_back(country, rising, falling)
+  expect (Int(found.unswapped.bill()), Int(found.unswapped.missed_promises())) == unswapped.year()
 }
 
 // Each month's GB for the deals 0, 1 and 2, and the GB that are uncovered.

@@ -365,3 +365,69 @@ pub fn Plan.reorder(edit self, country: Size, swap: Swap, start: Month) {
   if @is_closed(start) { fail Refusal.month_closed }
   @countries[country].edit_value(changed => changed.reorder(swap, start))
 }
+
+// Whether a month is open, and the rising network is already ahead from then to December.
+pub spec fn Plan.is_planned_from(self, country: Size, swap: Swap, month: Month) -> Bool {
+  country < @countries.size and month >= @closed and every later in month..12 {
+    is_pending(swap.reversed(), @countries[country].lists[later])
+  }
+}
+
+// The first month that a swap is planned from, if there is one.
+pub fn Plan.planned_start(self, country: Size, swap: Swap) -> Month? {
+  claim every month in 0..12 {
+    @is_planned_from(country, swap, month) == (result is some(first) and first <= month)
+  }
+
+  lists = @countries[country].lists
+  var first: Month? = none
+  for month in reverse @closed..12 {
+    if not is_pending(swap.reversed(), lists[month]) { break }
+    first = month
+  }
+
+  first
+}
+
+// Whether this is `before` with a swap made from `start` on, and taken back from any earlier month
+// that it was planned from. Only one plan fits that description.
+pub spec fn Plan.is_schedule_of(
+  self,
+  before: Plan,
+  country: Size,
+  swap: Swap,
+  start: Month,
+) -> Bool {
+  if not @differs_only_in(country, before) or country >= @countries.size { return false }
+  (now, was) = (@countries[country].value, before.countries[country].value)
+  now == Country { ..was, lists: now.lists } and every month in 0..12 {
+    if month >= start {
+      is_swapped(now.lists[month], was.lists[month], swap)
+    } else if before.is_planned_from(country, swap, month) {
+      is_swapped(now.lists[month], was.lists[month], swap.reversed())
+    } else {
+      now.lists[month] == was.lists[month]
+    }
+  }
+}
+
+// Has a swap begin in `start`. Unlike `reorder`, this puts off one that was planned for earlier.
+pub fn Plan.schedule(edit self, country: Size, swap: Swap, start: Month) {
+  claim fails == (start < old @closed)
+  claim if succeeds { @is_schedule_of(old self, country, swap, start) }
+
+  // The swap is made from `start`, and isn't left to begin in the month before.
+  claim if succeeds {
+    (every month in start..12 { not is_pending(swap, @countries[country].lists[month]) })
+      and if start > 0 and (old self).is_planned_from(country, swap, start - 1) {
+        not @is_planned_from(country, swap, start - 1)
+      }
+  }
+
+  if @is_closed(start) { fail Refusal.month_closed }
+  planned = @planned_start(country, swap)
+  @countries[country].edit_value(changed => {
+    if planned is some(first) { changed.reorder(swap.reversed(), first, end: start) }
+    changed.reorder(swap, start)
+  })
+}

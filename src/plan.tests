@@ -78,6 +78,21 @@ test "a network between the two keeps its rank, even if that reverses a planned 
     == [[a, b, c], [b, a, c], [b, a, c], [b, c, a], [b, c, a]]
 }
 
+test "putting a swap off leaves a spell that had ended, and closed months, alone" {
+  (swap, back) = (Swap { rising: 1, falling: 0 }, Swap { rising: 0, falling: 1 })
+  var plan = two_countries()
+  plan.reorder(0, swap, 1)
+  plan.reorder(0, back, 3)
+  plan.reorder(0, swap, 5)
+  plan.schedule(0, swap, 9)
+  expect plan.countries[0].lists.map(list => list[0]) == [0, 1, 1, 0, 0, 0, 0, 0, 0, 1, 1, 1]
+
+  for _ in 0..10 { plan.close_month() }
+  expect plan.schedule(0, swap, 9) fails Refusal.month_closed
+  plan.schedule(0, swap, 11)
+  expect plan.countries[0].lists.map(list => list[0]) == [0, 1, 1, 0, 0, 0, 0, 0, 0, 1, 0, 1]
+}
+
 test "a name can be respelled, but not changed to another's" {
   var plan = two_countries()
   spot = Deal { name: Name("SPOT"), terms: Terms { price: 1 } }

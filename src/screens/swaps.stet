@@ -28,12 +28,15 @@ pub fn partner_dialog(edit app: App, selected: Size) {
 }
 
 pub fn month_dialog(edit app: App, swap: Swap, advice: Advice, selected: Size) {
-  current = app.year.bill()
-  missed = app.year.missed_promises().with_noun("promise", "promises")
+  unswapped = advice.unswapped.bill()
+  missed = advice.unswapped.missed_promises().with_noun("promise", "promises")
   ui.dialog("months", app.describe(swap), width: :fixed(78), gap: 1, () => {
     ui.column(() => {
-      ui.text(verdict(advice, current), style: strong)
-      ui.text("With no swap, the bill is {money(current)}, with {missed} missed.")
+      ui.text(verdict(advice, unswapped), style: strong)
+      ui.text("With no swap, the bill is {money(unswapped)}, with {missed} missed.")
+      if app.plan.planned_start(app.country, swap) is some(first) {
+        ui.text("It's already planned from {month_names[first]}. Choosing another month moves it.")
+      }
     })
 
     columns = [
@@ -51,7 +54,7 @@ pub fn month_dialog(edit app: App, swap: Swap, advice: Advice, selected: Size) {
       count,
       selected,
       height: :fixed(count + 1),
-      (at, column) => { cell(advice, at, current, column) },
+      (at, column) => { cell(advice, at, unswapped, column) },
     )
 
     app.dialog = :best_month(swap, advice, row)
@@ -60,31 +63,31 @@ pub fn month_dialog(edit app: App, swap: Swap, advice: Advice, selected: Size) {
     if ui.is_pressed(:enter) {
       app.dialog = none
       app.month = advice.choices[row].start
-      app.reorder(swap, app.month)
+      app.schedule(swap, app.month)
     }
   })
 }
 
-fn verdict(advice: Advice, current: Cents) -> Text {
+fn verdict(advice: Advice, unswapped: Cents) -> Text {
   best = advice.choices[advice.best]
   month = month_names[best.start]
-  if best.bill < current {
-    "{month} is best, and saves {money(current - best.bill)}."
-  } else if best.bill == current {
-    "No month saves money. {month} is best, and leaves the bill as it is."
+  if best.bill < unswapped {
+    "{month} is best, and saves {money(unswapped - best.bill)}."
+  } else if best.bill == unswapped {
+    "No month saves money. {month} is best, and costs the same as no swap."
   } else {
-    "Not swapping is cheaper. {month} is best, but adds {money(best.bill - current)}."
+    "Not swapping is cheaper. {month} is best, but adds {money(best.bill - unswapped)}."
   }
 }
 
-fn cell(advice: Advice, at: Size, current: Cents, column: Size) {
+fn cell(advice: Advice, at: Size, unswapped: Cents, column: Size) {
   choice = advice.choices[at]
   match column {
     0 => ui.label(month_names[choice.start])
     1 => ui.label(money(choice.bill), align: :right)
     2 => {
-      style = if choice.bill < current { good } else { plain }
-      ui.label(money_change(choice.bill - current), style: style, align: :right)
+      style = if choice.bill < unswapped { good } else { plain }
+      ui.label(money_change(choice.bill - unswapped), style: style, align: :right)
     }
     3 => number(choice.missed_promises, if choice.missed_promises > 0 { bad } else { plain })
     _ if at == advice.best => ui.label("best", style: strong)

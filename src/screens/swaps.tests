@@ -1,6 +1,7 @@
 import /src/keyboard { Desk, down, escape, left, up }
 import /src/model { Change, plan_after }
 import /src/month { Month }
+import /src/plan { Plan }
 import /src/samples { closed_for, two_countries }
 
 test "a swap is compared in every open month, and made in the best" {
@@ -47,6 +48,7 @@ test "a swap that's already planned can be put off to a cheaper month" {
   expect desk.shows("July is best, and saves 300.00.")
     and desk.shows("July 3,420.00 -300.00 0 best")
   expect desk.shows("With no swap, the bill is 3,720.00, with 1 promise missed.")
+  expect desk.shows("It's already planned from May.")
   desk.press("\r")
   expect desk.shows("Jan-Jun Gamma > Delta") and desk.shows("Jul-Dec Delta > Gamma")
   expect desk.shows("Year's bill 3,420.00")
@@ -71,6 +73,16 @@ fn take_month(edit desk: Desk, swap: Swap, start: Month) -> Advice {
   advice
 }
 
+fn expect_same_as_first_choice(take plan: Plan, swap: Swap, first: Month, second: Month) {
+  // The swap starts out unmade in every open month.
+  plan.reorder(0, Swap { rising: swap.falling, falling: swap.rising }, plan.closed)
+
+  var decided = Desk(plan), wavering = Desk(plan)
+  _ = take_month(edit wavering, swap, first)
+  expect take_month(edit wavering, swap, second) == take_month(edit decided, swap, second)
+  expect wavering.app.plan.value == decided.app.plan.value
+}
+
 test "a change of mind about the month gives the advice and the plan of a first choice" (
   changes: List<Change>,
   rising: NetworkPick,
@@ -78,17 +90,13 @@ test "a change of mind about the month gives the advice and the plan of a first 
   first: Month,
   second: Month,
 ) {
-  var plan = plan_after(changes)
+  plan = plan_after(changes)
   if plan.closed == 12 or rising == falling { return }
   (first_start, second_start) = (max(first, plan.closed), max(second, plan.closed))
+  expect_same_as_first_choice(plan, Swap { rising, falling }, first_start, second_start)
+}
 
-  // The swap starts out unmade in every open month.
-  swap = Swap { rising, falling }
-  plan.reorder(0, Swap { rising: falling, falling: rising }, plan.closed)
-
-  var decided = Desk(plan), wavering = Desk(plan)
-  _ = take_month(edit wavering, swap, first_start)
-  expect take_month(edit wavering, swap, second_start)
-    == take_month(edit decided, swap, second_start)
-  expect wavering.app.plan.value == decided.app.plan.value
+test "a swap can be moved to or from either end of the year" {
+  plan = plan_after([:replace_region(0, 1)])
+  expect_same_as_first_choice(plan, Swap { rising: 1, falling: 0 }, each(0, 11), each(0, 11))
 }
