@@ -56,7 +56,7 @@ pub type App {
 }
   // The figures that the screens are given are never those of another plan.
   claim @year.value == Forecast(@plan.value)
-  // Undo never closes or reopens a month.
+  // Undo has only plans with the same months closed to go back to.
   claim every earlier in @earlier_plans { earlier.closed == @plan.closed }
   // Saving goes by the revision, so a change that didn't raise it would be lost.
   claim every method {
@@ -151,6 +151,8 @@ fn App.change(
 }
 
 pub fn App.undo(edit self) {
+  claim @plan.closed == old @plan.closed
+
   earlier = @earlier_plans.pop() else return @refuse("There's nothing to undo.")
   @adopt(earlier, "Undone")
 }
