@@ -18,12 +18,23 @@ SPEC.md is a brief, so these were decided here. The owner may want another answe
   the two pass any that's between them. Start with A > B > C, put C over B from July, and then B over
   A from March: July goes from A > C > B to B > C > A. C is still second, but is behind B again, and
   there's no warning. A plan holds each month's list, and not the swaps that led to it.
+- **Should an edit ask before it replaces what's planned for later?** It doesn't, so doing the opposite
+  isn't the same as `u`. In the example, ticking Brio Mobile for the Riviera in April and unticking it
+  erases its coverage from June, and Esc doesn't bring it back. Likewise `+` and then `-` in April
+  erases a swap of the same two networks that was planned for September.
+- **Should demand be typed with something other than spaces between the months?** `5 200` is read as
+  5 GB and then 200 GB, and not as 5,200. An empty cell in a pasted row is skipped, so the figures
+  after it land a month early. Neither gets a warning.
 - **Does a price step apply to the traffic above it, or to all of it?** Each deal says which.
 - **Can a network cover part of a region?** No. To model that, split the region.
 - **Can anything else change a closed month?** Its lists, demand and coverage are all fixed until the
   manager reopens it, so even a region with no demand can't be removed if it had coverage then. But a
   deal is for the whole year, so correcting its terms, or moving a network to another deal, reprices
-  the closed months too. A new name shows in closed months as well.
+  the closed months too, with no question asked, and a network can't change deals in mid-year. A new
+  name shows in closed months as well.
+- **Where should a plan go if it can't be saved at the end?** It's printed, and `q` doesn't ask first.
+  A plan that's longer than the terminal's scrollback can't be recovered from there. The program
+  could write a second file, but may touch only the one that it's given.
 
 ## Rules that must always hold
 1. Every GB of demand goes to exactly one network, or is reported as uncovered.
@@ -52,7 +63,8 @@ SPEC.md is a brief, so these were decided here. The owner may want another answe
 - Names that differ only in case are the same name. Networks and regions need be unique only within
   their country.
 - A new network goes to the bottom of each open month's list, and covers nothing. It joins a closed
-  month's list only if that month is reopened.
+  month's list only if that month is reopened. So one that's added when every month is closed
+  isn't shown until December is reopened.
 - Setting coverage from a month replaces what was set for that network and region in later months.
 - Months close in order, and reopen in reverse, each after a question.
 - A network that's listed or covers a region in a closed month can't be removed, nor a region with

@@ -53,19 +53,21 @@ These hold for every plan, in any call that doesn't panic.
   is missed exactly when that traffic falls short of it. The year's bill, missed promises and
   uncovered GB take in every deal and month. The forecast that the screens are given is always the
   current plan's.
-- **Reordering.** A reorder is refused exactly when it starts in a closed month. From the chosen month
-  on, the two networks trade places wherever the rising one is behind. Nothing else changes, so every
-  other network keeps its rank. That can reverse a swap that was planned for later (see NOTES.md).
+- **Reordering.** A reorder by `+` or `-` is refused exactly when it starts in a closed month. From
+  the chosen month on, the two networks trade places wherever the rising one is behind. Nothing else
+  changes, so every other network keeps its rank. That can reverse a swap that was planned for later
+  (see NOTES.md).
 - **The best month.** Every open month is tried, and its bill and missed promises are the whole
   year's with the swap made from that month. A swap that's already planned, from some month to
   December, is moved to the month that's tried, and is left out of the figures for no swap. The best
   has the lowest bill, then the fewest missed promises, and then is the earliest. If it doesn't keep
-  the most promises, the cheapest month that does is picked out too. Choosing a month makes just the
-  change that was priced.
+  the most promises, the cheapest month that does is picked out too. Making the swap changes the lists
+  just as they were priced, and moves no third network.
 - **Closed months.** No edit changes a closed month's lists, demand or coverage, apart from the names
   in them. Renaming changes only the name, and editing a network only its name and deal. Closing and
   reopening go one month at a time, and undo does neither. That undo leaves a closed month's entries
-  alone is only tested.
+  alone is only tested. A closed month's cost isn't fixed, since a change of deal or terms reprices
+  the whole year.
 - **Networks and deals.** After any edit, and in any file that's accepted, every network is in one
   deal that exists, each open month lists each network once, and no name is repeated within its kind
   and country. Removing a network or a deal leaves the other networks their own deals, order and
