@@ -3,15 +3,6 @@
 ## Open questions
 SPEC.md is a brief, so these were decided here. The owner may want another answer.
 
-- **What is the best month for a swap?** The open month that gives the lowest bill for the whole
-  year, over all deals. A tie goes to fewer missed promises, and then to the earlier month. A missed
-  promise costs only what the deal's minimum payment makes it cost, so if a dearer month keeps more
-  promises, that month is pointed out too.
-- **What if the proposed swap is already planned?** If the rising network is already ahead from some
-  open month to December, the months are compared as if it weren't, and choosing one moves the swap
-  there. So a later choice puts the old order back in the months between. A spell that ends before
-  December, such as one for the summer, is taken as a separate decision: it's never shortened, and
-  "With no swap" includes it.
 - **What does a reorder do to changes that are already planned for later months?** It can reverse
   one. A reorder puts one network ahead of another: from the chosen month on, the two trade places in
   each month where it isn't ahead yet. Every other network keeps the rank that was planned for it, so
@@ -25,8 +16,6 @@ SPEC.md is a brief, so these were decided here. The owner may want another answe
 - **Should demand be typed with something other than spaces between the months?** `5 200` is read as
   5 GB and then 200 GB, and not as 5,200. An empty cell in a pasted row is skipped, so the figures
   after it land a month early. Neither gets a warning.
-- **Does a price step apply to the traffic above it, or to all of it?** Each deal says which.
-- **Can a network cover part of a region?** No. To model that, split the region.
 - **Can anything else change a closed month?** Its lists, demand and coverage are all fixed until the
   manager reopens it, so even a region with no demand can't be removed if it had coverage then. But a
   deal is for the whole year, so correcting its terms, or moving a network to another deal, reprices
@@ -57,9 +46,19 @@ SPEC.md is a brief, so these were decided here. The owner may want another answe
 - A region's demand is at most 1,000,000,000 GB in a month. Prices have up to four decimals, and
   payments two. Numbers are typed without commas, so that 2,50 can't be read as 250.
 - A partner with no agreement gets a deal at its standard rate.
+- Each deal says whether a price step applies to the traffic above it, or to all of it.
 - A step is passed when the year's volume is above it, and a promise is met at exactly its volume.
 - A deal's charge is rounded once, for the year, and half a cent goes up.
 - Uncovered demand costs nothing.
+- A network can't cover part of a region. To model that, split the region.
+- The best month for a swap is the open month that gives the lowest bill for the whole year, over all
+  deals. A tie goes to fewer missed promises, and then to the earlier month. A missed promise costs
+  only what the deal's minimum payment makes it cost, so if a dearer month keeps more promises, that
+  month is pointed out too.
+- A swap is already planned if the rising network is ahead from some open month to December. Then the
+  months are compared as if it weren't, and choosing one moves the swap there. So a later choice puts
+  the old order back in the months between. A spell that ends before December, such as one for the
+  summer, is a separate decision: it's never shortened, and "With no swap" includes it.
 - Names that differ only in case are the same name. Networks and regions need be unique only within
   their country.
 - A new network goes to the bottom of each open month's list, and covers nothing. It joins a closed
