@@ -13,6 +13,9 @@ pub const escape = "\x1b"
 // Ctrl-U empties a field.
 pub const clear = "\x15"
 
+// What a terminal sends for a paste.
+pub fn pasted(text: Str) -> Text { "\x1b[200~{text}\x1b[201~" }
+
 pub type Desk { pub app: App, pub session: ui.Session, pub screen: Text = "" }
 
 pub fn Desk.new(plan: Plan) -> Desk {

@@ -1,8 +1,14 @@
-// A small plan that tests in several files start from.
+// Small plans that tests in several files start from.
 import ./country { Network }
 import ./deal { Deal, Terms }
 import ./name { Name }
 import ./plan { Plan }
+import ./saved
+
+const summer_file: [u8] = embed "../examples/summer.json"
+
+// README.md's example. Its bill is 645,370.00, and April is its first open month.
+pub fn summer() -> Plan { saved.decode(summer_file) }
 
 // France lists Alpha and then Beta, and Spain lists Gamma and then Delta. Alpha and Delta are in
 // the deal Group, and the other two are in Spot. Each month's demand, in GB, is:
