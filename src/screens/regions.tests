@@ -1,4 +1,6 @@
+import /src/amounts { Demand }
 import /src/keyboard { Desk, clear, down, escape, left, pasted, right }
+import /src/month { Month, month_names }
 import /src/samples { closed_for, summer, two_countries }
 
 test "each region shows where its traffic lands" {
@@ -61,4 +63,73 @@ test "pasted demand goes into its own months, which the notice names" {
   expect desk.shows("Demand set for April. Nothing changed.")
   desk.press("\r5*\r")
   expect desk.shows("Demand set for April to December.")
+}
+
+type Cell = empty | figure(Demand)
+type Cells = List<Cell> where it.size <= 14
+
+// The ways in which a spreadsheet's cells can reach the form.
+type Delivery =
+  | row
+  | padded_row
+  | column
+  | windows_column
+  | one_paste_each
+  | typed_with_spaces
+  // A terminal that doesn't mark its pastes sends them as keys.
+  | row_as_keys
+
+fn keys_for(cells: [Cell], delivery: Delivery) -> Text {
+  texts = cells.map(cell => if cell is :figure(gb) { "{gb}" } else { "" })
+  match delivery {
+    :row => pasted(texts.join("\t") + "\n")
+    :padded_row => pasted(texts.map(text => " {text}  \t").join(""))
+    :column => pasted(texts.join("\r"))
+    :windows_column => pasted(texts.join("\r\n") + "\r\n")
+    :one_paste_each => texts.map(text => pasted("{text}\n")).join("")
+    :typed_with_spaces => texts.join(" ")
+    :row_as_keys => texts.join("\t")
+  }
+}
+
+fn expect_own_months(cells: [Cell], start: Month, delivery: Delivery) {
+  var desk = Desk(two_countries())
+  desk.press("3" + right.repeat(start) + "\r" + keys_for(cells, delivery) + "\r")
+
+  last = cells.find_last_where(cell => cell is :figure(_)) else -1
+  gap = cells[..last + 1].find(:empty)
+  if last < 0 or start + last >= 12 or gap is not none {
+    expect desk.app.plan.value == two_countries() and desk.app.dialog is some(:form(_))
+    if gap is some(at) and start + at < 12 {
+      expect desk.shows("no figure for {month_names[start + at]}")
+    }
+
+    return
+  }
+
+  for month, gb in desk.app.plan.countries[0].regions[0].demand {
+    expect gb == if cells.get(month - start) is some(:figure(own)) { own } else { 100 }
+  }
+
+  expect desk.app.notice.text.contains(month_names[start])
+    and desk.app.notice.text.contains(month_names[start + last])
+}
+
+test "each figure goes into the month of its own cell, or nothing is entered" (
+  cells: Cells,
+  start: Month,
+  delivery: Delivery,
+) {
+  expect_own_months(cells, start, delivery)
+}
+
+test "an empty cell is noticed wherever it is, however the cells arrive" {
+  cells = List.filled_by(3, at => each(Cell.figure(at + 1), :empty))
+  expect_own_months(cells, each(0, 10), each(Delivery.all))
+}
+
+test "two rows aren't read as one" {
+  var desk = Desk(two_countries())
+  desk.press("3\r" + pasted(each("1\t2\n3\t4\n", "1\t\n3\t4\n", "1\t2\n\t4\n")) + "\r")
+  expect desk.app.plan.value == two_countries() and desk.app.notice.is_problem
 }
