@@ -13,9 +13,6 @@ SPEC.md is a brief, so these were decided here. The owner may want another answe
   isn't the same as `u`. In the example, ticking Brio Mobile for the Riviera in April and unticking it
   erases its coverage from June, and Esc doesn't bring it back. Likewise `+` and then `-` in April
   erases a swap of the same two networks that was planned for September.
-- **Should demand be typed with something other than spaces between the months?** `5 200` is read as
-  5 GB and then 200 GB, and not as 5,200. An empty cell in a pasted row is skipped, so the figures
-  after it land a month early. Neither gets a warning.
 - **Can anything else change a closed month?** Its lists, demand and coverage are all fixed until the
   manager reopens it, so even a region with no demand can't be removed if it had coverage then. But a
   deal is for the whole year, so correcting its terms, or moving a network to another deal, reprices
@@ -40,11 +37,15 @@ SPEC.md is a brief, so these were decided here. The owner may want another answe
 9. Every network is in exactly one deal, and on each open month's list once. Removing a network or a
    deal leaves the other networks their own deals, order and coverage.
 10. An edit that's refused changes nothing.
+11. A demand figure goes into the month of its own cell, or nothing is entered.
 
 ## Other rules
 - A file holds one year, January to December, in one currency. Volumes are whole GB.
 - A region's demand is at most 1,000,000,000 GB in a month. Prices have up to four decimals, and
   payments two. Numbers are typed without commas, so that 2,50 can't be read as 250.
+- In demand, the Tab key counts as a pasted tab. Where there are no tabs, a space at the start is an
+  empty cell, and so is a second space in a row. Where there are, a line break before the last figure
+  is refused, so two rows aren't read as one. The field shows a line break as ↵.
 - A partner with no agreement gets a deal at its standard rate.
 - Each deal says whether a price step applies to the traffic above it, or to all of it.
 - A step is passed when the year's volume is above it, and a promise is met at exactly its volume.

@@ -35,9 +35,14 @@ Everywhere, ↑ ↓ select a row, ← → a month and `[` `]` a country. `a` add
 planned, select a month before it, press `b`, and choose its new month.
 
 Demand is typed in GB: `500` sets the selected month, `500 650 900` sets three months, and `500*`
-repeats until December. A deal has a price per GB, and may have steps (`1000=2.50` means 2.50 above
-1,000 GB in the year), a promised volume and a minimum payment. It costs what its traffic does, or
-its minimum if that's more.
+repeats until December. A spreadsheet's row or column can be pasted too. Where there are tabs, only
+they separate the months, and a space inside a figure is refused. Otherwise each space or line break
+does, so **`5 200` is two months, and not 5,200**, even in a pasted column. An empty cell is refused,
+unless it comes after the last figure. The notice names the months that were set. In a terminal that
+doesn't mark its pastes, a line break is Enter, so paste only rows there.
+
+A deal has a price per GB, and may have steps (`1000=2.50` means 2.50 above 1,000 GB in the year), a
+promised volume and a minimum payment. It costs what its traffic does, or its minimum if that's more.
 
 ## How sure is it?
 
@@ -85,6 +90,7 @@ These hold for every plan, in any call that doesn't panic.
 - What the screens show, including each country's totals and the marks beside the months of a swap,
   and which edit each key or form asks for. Random keys, which also close, reopen and undo, are
   checked against the closed months' own lists, demand and coverage.
+- That typed or pasted demand goes into the months of its own cells, with random rows and columns.
 - When the file is saved, and what happens with damaged input, failing disks, power cuts and two
   copies of the program at once.
 - A plan with 250 countries and 12,500 regions, which is run through the built program.

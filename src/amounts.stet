@@ -19,6 +19,7 @@ pub type Cents = i128
 pub table AmountError | message: Str {
   volume              | "A volume is a whole number of GB, such as 25000."
   demand              | "A month's demand is a whole number of GB, from 0 to 1000000000."
+  split_demand        | "A figure can't have a space or a line break inside its cell."
   price               | "A price is a number with up to four decimals, such as 1.25."
   steps               | "Write each step as GB=price, in rising order, such as 1000=2.50 5000=1.75."
   payment             | "A payment is a number with up to two decimals, such as 50000."

@@ -3,7 +3,7 @@ import ./advice { Advice, advise }
 import ./amounts { AmountError, Cents, money_change }
 import ./country { Country, NetworkId, Swap }
 import ./forecast { Forecast }
-import ./forms { Form }
+import ./forms { EmptyCell, Form }
 import ./month { Month, month_names }
 import ./name { NameError }
 import ./plan { Plan, Refusal }
@@ -122,32 +122,40 @@ fn App.adopt(edit self, take plan: Frozen<Plan>, done: Str) {
 
 fn nearest_row(row: Size, count: Size) -> Size { min(row, max(count - 1, 0)) }
 
-// Makes a change that can be undone. If it's refused, this shows why and returns false.
-fn App.change(
+// The plan that an edit would give. If it's refused, this shows why.
+fn App.attempt(
   edit self,
-  done: Str,
-  action: fn(edit Plan) fails NameError | AmountError | Refusal,
-) -> Bool {
+  action: fn(edit Plan) fails NameError | AmountError | EmptyCell | Refusal,
+) -> Plan? {
   var changed = copy @plan.value
   action(edit changed) catch problem {
     @refuse(match problem {
       NameError(error) => error.message
       AmountError(error) => error.message
+      EmptyCell(cell) => "There's no figure for {month_names[cell.month]}. For no demand, enter 0."
       Refusal(refusal) => refusal.message
     })
 
-    return false
+    return none
   }
 
+  changed
+}
+
+// Takes on an edited plan, as one change that can be undone.
+fn App.accept(edit self, take changed: Plan, done: Str) {
   if changed == @plan.value {
     @notice = Notice { text: "Nothing changed." }
-    return true
+    return
   }
 
   // Undo stops where a month was closed or reopened, so it never changes a closed month.
   if changed.closed == @plan.closed { @earlier_plans.push(@plan) } else { @earlier_plans.clear() }
   @adopt(Frozen.of(changed), done)
-  true
+}
+
+fn App.change(edit self, done: Str, action: fn(edit Plan) fails Refusal) {
+  @accept(@attempt(action) else return, done)
 }
 
 pub fn App.undo(edit self) {
@@ -159,13 +167,16 @@ pub fn App.undo(edit self) {
 
 // A form that's refused stays open, to be corrected.
 pub fn App.submit(edit self, form: Form) {
-  if not @change("Entered", (edit plan) => form.apply(edit plan)) { return }
+  changed = @attempt((edit plan) => form.apply(edit plan)) else return
+  done = form.summary() catch _ { panic("a form that was applied can be read") }
+  is_unchanged = changed == @plan.value
+  @accept(changed, done)
   @dialog = none
   match form {
     :country(at, _) => @country = at else @plan.countries.size - 1
     :network(country, at, _) => @network = at else @plan.countries[country].networks.size - 1
     :region(country, at, _) => @region = at else @plan.countries[country].regions.size - 1
-    :demand(_, _, _, _) => {}
+    :demand(_, _, _, _) => if is_unchanged { @notice.text = "{done}. {@notice.text}" }
     :deal(at, _) => @deal = at else @plan.deals.size - 1
   }
 }
@@ -191,7 +202,7 @@ pub fn App.reorder(edit self, swap: Swap, start: Month) {
 
   country = @country
   done = "{@describe(swap)} from {month_names[start]}"
-  _ = @change(done, (edit plan) => plan.reorder(country, swap, start))
+  @change(done, (edit plan) => plan.reorder(country, swap, start))
 }
 
 // Has a swap in the selected country begin in `start`, as the advice priced it.
@@ -204,14 +215,14 @@ pub fn App.schedule(edit self, swap: Swap, start: Month) {
 
   country = @country
   done = "{@describe(swap)} from {month_names[start]}"
-  _ = @change(done, (edit plan) => plan.schedule(country, swap, start))
+  @change(done, (edit plan) => plan.schedule(country, swap, start))
 }
 
 // Changes whether a network covers the selected region, from the selected month onward.
 pub fn App.toggle_coverage(edit self, network: NetworkId) {
   (country, region, start) = (@country, @region, @month)
   covers = not @plan.countries[country].regions[region].covered_by[start].has(network)
-  _ = @change("Coverage changed from {month_names[start]}", (edit plan) => {
+  @change("Coverage changed from {month_names[start]}", (edit plan) => {
     plan.set_coverage(country, region, start, network, covers)
   })
 }
@@ -246,16 +257,16 @@ pub fn App.confirm(edit self, question: Question) {
   (country, network, region, deal) = (@country, @network, @region, @deal)
   match question {
     :close_month => {
-      _ = @change("{month_names[closed]} is closed", (edit plan) => plan.close_month())
+      @change("{month_names[closed]} is closed", (edit plan) => plan.close_month())
       @month = Month.of(@plan.closed) else 11
     }
     :reopen_month => {
-      _ = @change("{month_names[closed - 1]} is open", (edit plan) => plan.reopen_month())
+      @change("{month_names[closed - 1]} is open", (edit plan) => plan.reopen_month())
       @month = @plan.closed
     }
-    :remove_network => _ = @change("Removed", (edit plan) => plan.remove_network(country, network))
-    :remove_region => _ = @change("Removed", (edit plan) => plan.remove_region(country, region))
-    :remove_deal => _ = @change("Removed", (edit plan) => plan.remove_deal(deal))
-    :remove_country => _ = @change("Removed", (edit plan) => plan.remove_country(country))
+    :remove_network => @change("Removed", (edit plan) => plan.remove_network(country, network))
+    :remove_region => @change("Removed", (edit plan) => plan.remove_region(country, region))
+    :remove_deal => @change("Removed", (edit plan) => plan.remove_deal(deal))
+    :remove_country => @change("Removed", (edit plan) => plan.remove_country(country))
   }
 }

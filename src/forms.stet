@@ -4,9 +4,9 @@ import ./amounts {
 }
 import ./country { Network, NetworkId }
 import ./deal { Deal, Step, Steps, Terms }
-import ./month { Month }
+import ./month { Month, month_names }
 import ./name { Name }
-import ./plan { Plan }
+import ./plan { Plan, Refusal }
 
 // `at` is the position of what's being edited, or none for something new.
 pub type Form =
@@ -43,14 +43,43 @@ pub fn Form.apply(self, edit plan: Plan) {
   }
 }
 
+// What to say once the form has been applied.
+pub fn Form.summary(self) -> Text {
+  :demand(_, _, start, typed) = self else return "Entered"
+  count = parse_figures(typed, start).size
+  if count == 1 { return "Demand set for {month_names[start]}" }
+  link = if count == 2 { "and" } else { "to" }
+  "Demand set for {month_names[start]} {link} {month_names[start + count - 1]}"
+}
+
+// Stands for a line break in the demand field, which shows a pasted column as a row.
+pub const line_break = "↵"
+
+// A month that was left without a figure, though a later one has one.
+pub data EmptyCell { month: Month }
+
 // Reads one figure for each month from `start`. A * after the last one repeats it until December.
+// No cell is skipped, since the figures after it would land in the wrong months.
 fn parse_figures(typed: Str, start: Month) -> List<Demand> {
+  text = typed.replace(line_break, "\n")
+  filled = text.trim_end().trim_suffix("*").trim_end()
+  if filled.is_empty() { fail AmountError.demand }
+  cells = if text.has('\t') { filled.split('\t').list() } else { filled.split_in(space_or_break) }
+
   var figures = List<Demand>()
-  for word in typed.trim().trim_suffix("*").words() { figures.push(parse_demand(word)) }
-  last = figures.last() else fail AmountError.demand
-  if typed.trim().ends_with("*") { figures.grow_to(12 - start, last) }
+  for at, cell in cells {
+    month = Month.of(start + at) else fail Refusal.past_december
+    figure = cell.trim_chars(" ")
+    if figure.is_empty() { fail EmptyCell { month } }
+    if figure.find_in(space_or_break) is not none { fail AmountError.split_demand }
+    figures.push(parse_demand(figure))
+  }
+
+  if text.trim_end().ends_with("*") { figures.grow_to(12 - start, figures[figures.size - 1]) }
   figures
 }
+
+const space_or_break = ascii_set(" \n")
 
 fn NetworkDraft.parse(self) -> Network { Network { name: Name(@name), deal: @deal } }
 

@@ -3,7 +3,7 @@ import extra/term_ui as ui
 import /src/app { App, Question }
 import /src/country { NetworkId }
 import /src/deal { Deal }
-import /src/forms { DealDraft, Form, NetworkDraft }
+import /src/forms { DealDraft, Form, NetworkDraft, line_break }
 import /src/month { month_names }
 import ./swaps
 import ./widgets { bad, muted }
@@ -113,7 +113,16 @@ fn network_fields(edit draft: NetworkDraft, deals: [Deal]) -> Bool {
 }
 
 fn demand_field(edit figures: Text) -> Bool {
-  is_entered = field("GB", edit figures)
+  // A terminal that doesn't mark its pastes sends a row's tabs as keys.
+  ui.intercept_keys(event => {
+    is_tab = event is :key(:tab, :plain)
+    if is_tab { figures.push('\t') }
+    is_tab
+  })
+
+  // A field of one row would drop a paste's last line break, and turn the others into spaces.
+  is_entered = field("GB", edit figures, max_rows: 3)
+  if figures.has('\n') { figures = figures.replace("\n", line_break) }
   ui.label("")
   for (example, meaning) in [
     ("500", "sets this month"),
@@ -148,11 +157,11 @@ fn deal_fields(edit draft: DealDraft) -> Bool {
   is_entered
 }
 
-fn field(label: Str, edit typed: Text, placeholder: Str = "") -> Bool {
+fn field(label: Str, edit typed: Text, placeholder: Str = "", max_rows: Size = 1) -> Bool {
   var is_entered = false
   ui.row(() => {
     ui.label(label, width: :fixed(label_width))
-    is_entered = ui.text_input(label, edit typed, placeholder: placeholder)
+    is_entered = ui.text_input(label, edit typed, placeholder: placeholder, max_rows: max_rows)
   })
 
   is_entered

@@ -133,3 +133,11 @@ test "two rows aren't read as one" {
   desk.press("3\r" + pasted(each("1\t2\n3\t4\n", "1\t\n3\t4\n", "1\t2\n\t4\n")) + "\r")
   expect desk.app.plan.value == two_countries() and desk.app.notice.is_problem
 }
+
+test "a refused column is shown as a row, which Ctrl-U empties" {
+  var desk = Desk(two_countries())
+  desk.press("3\r" + pasted("1\r\r3\r") + "\r")
+  expect desk.shows("GB 1↵↵3↵")
+  desk.press("{clear}7\r")
+  expect desk.shows("Jan 7 Feb 100")
+}
