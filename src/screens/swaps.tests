@@ -2,7 +2,7 @@ import /src/keyboard { Desk, down, escape, left, up }
 import /src/model { Change, plan_after }
 import /src/month { Month }
 import /src/plan { Plan }
-import /src/samples { closed_for, two_countries }
+import /src/samples { closed_for, summer, two_countries }
 
 test "a swap is compared in every open month, and made in the best" {
   var desk = Desk(closed_for(2))
@@ -55,6 +55,23 @@ test "a swap that's already planned can be put off to a cheaper month" {
 
   desk.press("u")
   expect desk.shows("May-Dec Delta > Gamma")
+}
+
+test "a swap that's planned from the first open month is moved from a closed month's list" {
+  var desk = Desk(summer())
+  desk.press("2{down}+")
+  expect desk.app.dialog is none and desk.shows("Year's bill 649,960.00")
+
+  desk.press("{left}b\r")
+  expect desk.shows("Aurora FR over Brio Mobile") and desk.shows("It's already planned from April.")
+  expect desk.shows("With no swap, the bill is 645,370.00") and desk.shows("October is best")
+  expect desk.shows("April 649,960.00") and desk.shows("October 612,600.00")
+  some(:best_month(_, advice, _)) = copy desk.app.dialog else panic("the months are shown")
+  expect advice.choices.map(choice => choice.start) == [3, 4, 5, 6, 7, 8, 9, 10, 11]
+
+  desk.press("{up}\r")
+  expect desk.app.dialog is none and desk.shows("Year's bill 614,310.00")
+  expect desk.shows("Jan-Aug Brio Mobile > Aurora FR") and desk.shows("Sep-Dec Aurora FR > Brio")
 }
 
 // Each country in a drawn plan has at least three networks.
