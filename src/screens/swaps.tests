@@ -1,4 +1,4 @@
-import /src/keyboard { Desk, down, escape, left, up }
+import /src/keyboard { Desk, down, escape, left, right, up }
 import /src/model { Change, plan_after }
 import /src/month { Month }
 import /src/plan { Plan }
@@ -72,6 +72,22 @@ test "a swap that's planned from the first open month is moved from a closed mon
   desk.press("{up}\r")
   expect desk.app.dialog is none and desk.shows("Year's bill 614,310.00")
   expect desk.shows("Jan-Aug Brio Mobile > Aurora FR") and desk.shows("Sep-Dec Aurora FR > Brio")
+}
+
+test "b compares the open months from any month's list, unless there are none" {
+  (closed, selected) = (each(0..13), each(0..12))
+  var desk = Desk(closed_for(closed))
+  desk.press("2]" + left.repeat(11) + right.repeat(selected) + "b")
+  if closed == 12 {
+    expect desk.shows("Every month is closed.") and desk.app.dialog is none
+    return
+  }
+
+  desk.press("\r")
+  expect desk.app.dialog is some(:best_month(swap, advice, _))
+    and swap == Swap { rising: 1, falling: 0 }
+    and advice.choices.map(choice => Int(choice.start))
+      == List.filled_by(12 - closed, at => closed + at)
 }
 
 // Each country in a drawn plan has at least three networks.
