@@ -3,6 +3,9 @@
 ## Open questions
 SPEC.md is a brief, so these were decided here. The owner may want another answer.
 
+- **How is a swap moved if no month's list has the old order?** That's so if it's planned from January,
+  or for a network that was added after the last month closed. `b` then proposes only the opposite
+  swap. Put the old order back with `-` in the swap's first month, and then press `b`.
 - **What does a reorder do to changes that are already planned for later months?** It can reverse
   one. A reorder puts one network ahead of another: from the chosen month on, the two trade places in
   each month where it isn't ahead yet. Every other network keeps the rank that was planned for it, so

@@ -32,7 +32,8 @@ Everywhere, ↑ ↓ select a row, ← → a month and `[` `]` a country. `a` add
 `u` undoes. `c` closes the first open month, `o` reopens the last closed one, and `q` quits.
 
 `b` proposes trading two networks' places in the selected month's list. To move a swap that's already
-planned, select a month before it, press `b`, and choose its new month.
+planned, select a month before it, even a closed one, press `b`, and choose its new month. Only open
+months are compared or changed.
 
 Demand is typed in GB: `500` sets the selected month, `500 650 900` sets three months, and `500*`
 repeats until December. A spreadsheet's row or column can be pasted too. Where there are tabs, only

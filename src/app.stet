@@ -98,6 +98,11 @@ pub fn App.open_unless_closed(edit self, take dialog: Dialog) {
   if @plan.is_closed(@month) { @refuse(Refusal.month_closed.message) } else { @open(dialog) }
 }
 
+// Opens a dialog that's of use in any month, so long as some month is open.
+pub fn App.open_unless_all_closed(edit self, take dialog: Dialog) {
+  if @plan.closed == 12 { @refuse(Refusal.all_closed.message) } else { @open(dialog) }
+}
+
 pub fn App.cancel(edit self) {
   @notice = Notice {}
   @dialog = none
@@ -227,10 +232,7 @@ pub fn App.toggle_coverage(edit self, network: NetworkId) {
   })
 }
 
-pub fn App.ask_to_close(edit self) {
-  if @plan.closed == 12 { return @refuse(Refusal.all_closed.message) }
-  @open(:confirm(:close_month))
-}
+pub fn App.ask_to_close(edit self) { @open_unless_all_closed(:confirm(:close_month)) }
 
 pub fn App.ask_to_reopen(edit self) {
   if @plan.closed == 0 { return @refuse(Refusal.none_closed.message) }

@@ -187,7 +187,24 @@ test "no key changes a closed month or outdates the advice, in any screen or dia
 
   // A rename and two latecomers give undo and remove something to work on.
   desk.press("2eX\raLate\r3aNew\r")
-  desk.press(each("1", "2", "2{left}", "2d", "2b", "2b\r", "3", "3{left}", "3v", "3\r", "4", "o"))
+  desk.press(
+    each(
+      "1",
+      "2",
+      "2{left}",
+      "2d",
+      "2b",
+      "2b\r",
+      "2{left}b",
+      "2{left}b\r",
+      "3",
+      "3{left}",
+      "3v",
+      "3\r",
+      "4",
+      "o",
+    )
+  )
   press_and_check(edit desk, keystrokes[each(0..keystrokes.size)])
 }
 

@@ -108,6 +108,6 @@ fn keys(edit app: App, country: Country) {
   }
 
   if list.size > 1 and ui.is_pressed(:char('b'), help: "best month for a swap") {
-    app.open_unless_closed(:swap_partner(max(rank - 1, 0)))
+    app.open_unless_all_closed(:swap_partner(max(rank - 1, 0)))
   }
 }
