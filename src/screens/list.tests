@@ -1,6 +1,6 @@
-import /src/keyboard { Desk, clear, down, left, right }
+import /src/keyboard { Desk, clear, down, escape, left, right, up }
 import /src/plan { Plan }
-import /src/samples { closed_for, two_countries }
+import /src/samples { closed_for, summer, two_countries }
 
 test "moving a network redistributes the traffic and reprices the year" {
   var desk = Desk(two_countries())
@@ -40,4 +40,34 @@ test "an empty plan says what to enter first" {
   expect desk.shows("Add a country first")
   desk.press("1aFrance\r\ra")
   expect desk.shows("A network needs a deal.")
+}
+
+test "a reorder asks before it undoes a later one" {
+  var desk = Desk(summer())
+  desk.press("2{right.repeat(3)}{down}{down}+{left.repeat(3)}{up}")
+  planned = copy desk.app.plan.value
+  expect desk.shows("Jul-Dec Brio Mobile > Cimes > Aurora FR")
+
+  reorder = each("+", "b\r{up.repeat(9)}\r")
+  desk.press(reorder)
+  expect desk.shows("Cimes is planned to pass Aurora FR in July.")
+  desk.press("n")
+  expect desk.app.plan.value == planned and desk.app.dialog is none
+
+  desk.press(reorder + "y")
+  expect desk.shows("Apr-Jun Aurora FR > Brio Mobile > Cimes")
+  expect desk.shows("Jul-Dec Aurora FR > Cimes > Brio Mobile")
+  expect desk.shows("Year's bill 649,960.00")
+  desk.press("u")
+  expect desk.app.plan.value == planned
+}
+
+test "bringing a swap forward asks, but taking it back in its own month doesn't" {
+  var desk = Desk(summer())
+  desk.press("2{right.repeat(5)}{down}+{left.repeat(5)}+")
+  expect desk.shows("Aurora FR is planned to pass Brio Mobile in September.")
+  desk.press(escape)
+  expect desk.shows("Year's bill 614,310.00")
+  desk.press("{right.repeat(5)}-")
+  expect desk.app.dialog is none and desk.shows("Year's bill 645,370.00")
 }
