@@ -1,0 +1,1 @@
+// The passes that are planned in a country's lists.

@@ -1,0 +1,124 @@
+// Checks the question about planned passes against a slow model, which knows networks by name.
+import ./country { Swap }
+import ./keyboard { Desk, down, escape, up }
+import ./model { plan_after }
+import ./month { Month, month_names }
+import ./plan { Plan }
+
+type Rank = Int where 0 <= it < 4
+
+// Each time that a network of the first country passes another: the month, and the two names.
+fn passes_by_name(plan: Plan) -> List<(Int, Text, Text)> {
+  lists = plan.countries[0].lists.map(list => plan.countries[0].network_names(list))
+  var found = List<(Int, Text, Text)>()
+  for month in 1..12 {
+    for rank, ahead in lists[month] {
+      for behind in lists[month][rank + 1..] {
+        order = lists[month - 1].filter(name => name == ahead or name == behind)
+        if order == [behind, ahead] { found.push((month, ahead, behind)) }
+      }
+    }
+  }
+
+  found
+}
+
+// The first of the open months at the end of the year in which the rising network is ahead.
+fn moved_from(plan: Plan, swap: Swap) -> Int {
+  var first = 12
+  while first > plan.closed {
+    order = plan.countries[0].lists[first - 1].filter(id => id == swap.rising or id == swap.falling)
+    if order[0] != swap.rising { break }
+    first -= 1
+  }
+
+  first
+}
+
+// Presses the keys of an edit that's to give `wanted`, and answers any question both ways.
+fn expect_asked_first(edit desk: Desk, keys: Str, wanted: Plan, uncounted: [Int]) {
+  (before, selected) = (copy desk.app.plan.value, desk.app.month)
+  kept = passes_by_name(wanted)
+  lost = passes_by_name(before).filter(pass => not kept.has(pass) and not uncounted.has(pass.0))
+
+  desk.press(keys)
+  if lost.first() is some((earliest, _, _)) {
+    expect desk.app.plan.value == before
+    expect lost.any(
+      ((month, ahead, behind)) => month == earliest
+        and desk.shows("{ahead} is planned to pass {behind} in {month_names[month]}.")
+    )
+
+    desk.press(if earliest % 2 == 0 { "n" } else { escape })
+    expect desk.app.plan.value == before and desk.app.month == selected
+    desk.press(keys + "y")
+  }
+
+  expect desk.app.plan.value == wanted and desk.app.dialog is none
+  if wanted != before {
+    desk.press("u")
+    expect desk.app.plan.value == before
+  }
+}
+
+// Tries `+`, `-` and a choice of `start` in `b`, on two networks of the selected month's list.
+fn try_reorders(plan: Plan, selected: Month, upper: Rank, lower: Rank, start: Month) {
+  list = plan.countries[0].lists[selected]
+  if lower >= list.size { return }
+  var desk = Desk(plan)
+  desk.app.month = selected
+  desk.press("2")
+
+  for (key, rank, rising) in [("+", lower, lower), ("-", upper, upper + 1)] {
+    var wanted = copy plan
+    wanted.reorder(0, Swap { rising: list[rising], falling: list[rising - 1] }, selected) catch _ {}
+    desk.app.network = list[rank]
+    expect_asked_first(edit desk, key, wanted, [selected])
+  }
+
+  swap = Swap { rising: list[lower], falling: list[upper] }
+  chosen = max(start, plan.closed)
+  var moved = copy plan
+  moved.schedule(0, swap, chosen)
+  desk.app.network = swap.rising
+  partner = up.repeat(3) + down.repeat(upper)
+  keys = "b{partner}\r{up.repeat(11)}{down.repeat(chosen - plan.closed)}\r"
+  expect_asked_first(edit desk, keys, moved, [chosen, moved_from(plan, swap)])
+}
+
+// A swap of neighbors: its month, and the rank of the one that falls.
+type Move { start: Month, upper: Int } where 0 <= upper < 3
+type Moves = List<Move> where 2 <= it.size <= 6
+
+test "a reorder asks exactly when it would remove a pass that's planned for another month" (
+  moves: Moves,
+  is_latecomer: Bool,
+  selected: Month,
+  start: Month,
+) {
+  // The fourth network may be missing from the closed month's list.
+  var plan = plan_after(
+    if is_latecomer {
+      [:close, :replace_network(0, 3, 0)]
+    } else {
+      [:replace_network(0, 3, 0), :close]
+    }
+  )
+
+  for move in moves {
+    month = max(move.start, 1)
+    list = copy plan.countries[0].lists[month]
+    plan.reorder(0, Swap { rising: list[move.upper + 1], falling: list[move.upper] }, month)
+  }
+
+  for (upper, lower) in [(0, 1), (0, 3), (1, 2)] {
+    try_reorders(plan, selected, upper, lower, start)
+  }
+}
+
+test "moving a swap asks about the other passes that it would remove" {
+  (rising, falling) = each((0, 1), (2, 0), (2, 1), (1, 2))
+  plan = plan_after([:close, :reorder(0, 3, 1, 0), :reorder(0, 6, rising, falling)])
+  (upper, lower) = each((0, 1), (0, 2), (1, 2))
+  try_reorders(plan, each(0, 1), upper, lower, each(1, 3, 6, 8))
+}
