@@ -6,16 +6,9 @@ SPEC.md is a brief, so these were decided here. The owner may want another answe
 - **How is a swap moved if no month's list has the old order?** That's so if it's planned from January,
   or for a network that was added after the last month closed. `b` then proposes only the opposite
   swap. Put the old order back with `-` in the swap's first month, and then press `b`.
-- **What does a reorder do to changes that are already planned for later months?** It can reverse
-  one. A reorder puts one network ahead of another: from the chosen month on, the two trade places in
-  each month where it isn't ahead yet. Every other network keeps the rank that was planned for it, so
-  the two pass any that's between them. Start with A > B > C, put C over B from July, and then B over
-  A from March: July goes from A > C > B to B > C > A. C is still second, but is behind B again, and
-  there's no warning. A plan holds each month's list, and not the swaps that led to it.
 - **Should an edit ask before it replaces what's planned for later?** It doesn't, so doing the opposite
   isn't the same as `u`. In the example, ticking Brio Mobile for the Riviera in April and unticking it
-  erases its coverage from June, and Esc doesn't bring it back. Likewise `+` and then `-` in April
-  erases a swap of the same two networks that was planned for September.
+  erases its coverage from June, and Esc doesn't bring it back.
 - **Can anything else change a closed month?** Its lists, demand and coverage are all fixed until the
   manager reopens it, so even a region with no demand can't be removed if it had coverage then. But a
   deal is for the whole year, so correcting its terms, or moving a network to another deal, reprices
@@ -41,6 +34,9 @@ SPEC.md is a brief, so these were decided here. The owner may want another answe
    deal leaves the other networks their own deals, order and coverage.
 10. An edit that's refused changes nothing.
 11. A demand figure goes into the month of its own cell, or nothing is entered.
+12. A reorder removes a pass that's planned for another month only after a yes, unless it's in the
+    month that `b` is moving a swap from.
+13. Saying no to a question changes nothing.
 
 ## Other rules
 - A file holds one year, January to December, in one currency. Volumes are whole GB.
@@ -55,6 +51,13 @@ SPEC.md is a brief, so these were decided here. The owner may want another answe
 - A deal's charge is rounded once, for the year, and half a cent goes up.
 - Uncovered demand costs nothing.
 - A network can't cover part of a region. To model that, split the region.
+- A reorder puts one network ahead of another: from the chosen month on, the two trade places in each
+  month where it isn't ahead yet. Every other network keeps the rank that was planned for it, so the
+  two pass any that's between them. Start with A > B > C, put C over B from July, and then B over A
+  from March: after a yes, July goes from A > C > B to B > C > A. A plan holds each month's list, and
+  not the swaps that led to it.
+- If a reorder would remove several passes from the earliest month, its question names one of them.
+  Saying no to a choice in `b` goes back to the list, with the same month selected.
 - The best month for a swap is the open month that gives the lowest bill for the whole year, over all
   deals. A tie goes to fewer missed promises, and then to the earlier month. A missed promise costs
   only what the deal's minimum payment makes it cost, so if a dearer month keeps more promises, that

@@ -35,6 +35,17 @@ Everywhere, ↑ ↓ select a row, ← → a month and `[` `]` a country. `a` add
 planned, select a month before it, even a closed one, press `b`, and choose its new month. Only open
 months are compared or changed.
 
+## Questions
+
+Besides removing something, and closing or reopening a month, these ask first. `y` makes one change,
+which `u` undoes, and `n` or Esc changes nothing.
+
+- **A reorder that would remove a planned pass.** One network *passes* another in a month if it's ahead
+  then, and was behind the month before. Bringing a pass forward removes it too. Passes in the month
+  that the edit starts from don't count, nor do those in the month that `b` is moving its swap from.
+
+## Demand and deals
+
 Demand is typed in GB: `500` sets the selected month, `500 650 900` sets three months, and `500*`
 repeats until December. A spreadsheet's row or column can be pasted too. Where there are tabs, only
 they separate the months, and a space inside a figure is refused. Otherwise each space or line break
@@ -61,8 +72,8 @@ These hold for every plan, in any call that doesn't panic.
   current plan's.
 - **Reordering.** A reorder by `+` or `-` is refused exactly when it starts in a closed month. From
   the chosen month on, the two networks trade places wherever the rising one is behind. Nothing else
-  changes, so every other network keeps its rank. That can reverse a swap that was planned for later
-  (see NOTES.md).
+  changes, so every other network keeps its rank. After a yes, that can reverse a swap that was planned
+  for later (see NOTES.md).
 - **The best month.** Every open month is tried, and its bill and missed promises are the whole
   year's with the swap made from that month. A swap that's already planned, from some month to
   December, is moved to the month that's tried, and is left out of the figures for no swap. The best

@@ -1,11 +1,13 @@
 // The state of the interface, and what the manager can do to it. There are no ports here.
+import extra/tui
 import ./advice { Advice, advise }
 import ./amounts { AmountError, Cents, money_change }
 import ./country { Country, NetworkId, Swap }
 import ./forecast { Forecast }
 import ./forms { EmptyCell, Form }
 import ./month { Month, month_names }
-import ./name { NameError }
+import ./name { Name, NameError }
+import ./passes { Pass, first_lost_pass }
 import ./plan { Plan, Refusal }
 
 pub table Screen | title: Str {
@@ -23,6 +25,8 @@ pub type Question =
   | remove_network
   | remove_region
   | remove_deal
+  | reorder(swap: Swap, start: Month, lost: Pass)
+  | schedule(swap: Swap, start: Month, lost: Pass)
 
 pub type Dialog =
   | form(Form)
@@ -197,8 +201,34 @@ pub fn App.propose(edit self, swap: Swap) {
   @open(:best_month(swap, found, found.best))
 }
 
+// Reorders the selected country's list, but asks first if that would remove a later pass.
+pub fn App.request_reorder(edit self, swap: Swap, start: Month) {
+  country = @country
+  changed = @attempt((edit plan) => plan.reorder(country, swap, start)) else return
+  match first_lost_pass(@plan.countries[country].lists, changed.countries[country].lists, [start]) {
+    some(lost) => @open(:confirm(:reorder(swap, start, lost)))
+    none => @reorder(swap, start)
+  }
+}
+
+// Has a swap begin in `start`, but asks first if that would remove a pass from a month other than
+// that one and the one that the swap is moving from.
+pub fn App.request_schedule(edit self, swap: Swap, start: Month) {
+  country = @country
+  changed = @attempt((edit plan) => plan.schedule(country, swap, start)) else return
+  uncounted = [start, @plan.planned_start(country, swap) else start]
+  match first_lost_pass(
+    @plan.countries[country].lists,
+    changed.countries[country].lists,
+    uncounted,
+  ) {
+    some(lost) => @open(:confirm(:schedule(swap, start, lost)))
+    none => @schedule(swap, start)
+  }
+}
+
 // Reorders the selected country's list from `start` onward.
-pub fn App.reorder(edit self, swap: Swap, start: Month) {
+fn App.reorder(edit self, swap: Swap, start: Month) {
   claim if start < old @plan.closed {
     @plan == old @plan
   } else {
@@ -210,8 +240,9 @@ pub fn App.reorder(edit self, swap: Swap, start: Month) {
   @change(done, (edit plan) => plan.reorder(country, swap, start))
 }
 
-// Has a swap in the selected country begin in `start`, as the advice priced it.
-pub fn App.schedule(edit self, swap: Swap, start: Month) {
+// Has a swap in the selected country begin in `start`, as the advice priced it, and shows that
+// month.
+fn App.schedule(edit self, swap: Swap, start: Month) {
   claim if start < old @plan.closed {
     @plan == old @plan
   } else {
@@ -221,6 +252,7 @@ pub fn App.schedule(edit self, swap: Swap, start: Month) {
   country = @country
   done = "{@describe(swap)} from {month_names[start]}"
   @change(done, (edit plan) => plan.schedule(country, swap, start))
+  @month = start
 }
 
 // Changes whether a network covers the selected region, from the selected month onward.
@@ -239,6 +271,13 @@ pub fn App.ask_to_reopen(edit self) {
   @open(:confirm(:reopen_month))
 }
 
+// A name may be of any length, and a question has to fit the screen.
+fn in_question(name: Name) -> Text { tui.truncate(name.text, 200) }
+
+fn App.network_in_question(self, id: NetworkId) -> Text {
+  in_question(@plan.countries[@country].networks[id].name)
+}
+
 pub fn App.wording(self, question: Question) -> Text {
   match question {
     :close_month => "Close {month_names[@plan.closed]}, and lock its lists, demand and coverage?"
@@ -250,6 +289,10 @@ pub fn App.wording(self, question: Question) -> Text {
     :remove_deal => "Remove the deal {@plan.deals[@deal].name.text}?"
     :remove_country =>
       "Remove {@plan.countries[@country].name.text}, with its networks and regions?"
+    :reorder(_, _, lost) | :schedule(_, _, lost) =>
+      "{@network_in_question(lost.swap.rising)} is planned to pass "
+        + "{@network_in_question(lost.swap.falling)} in {month_names[lost.month]}.\n"
+        + "This reorder removes that from the month. Go ahead?"
   }
 }
 
@@ -270,5 +313,7 @@ pub fn App.confirm(edit self, question: Question) {
     :remove_region => @change("Removed", (edit plan) => plan.remove_region(country, region))
     :remove_deal => @change("Removed", (edit plan) => plan.remove_deal(deal))
     :remove_country => @change("Removed", (edit plan) => plan.remove_country(country))
+    :reorder(swap, start, _) => @reorder(swap, start)
+    :schedule(swap, start, _) => @schedule(swap, start)
   }
 }

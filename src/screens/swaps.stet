@@ -62,8 +62,7 @@ pub fn month_dialog(edit app: App, swap: Swap, advice: Advice, selected: Size) {
     if ui.is_pressed(:escape) { app.cancel() }
     if ui.is_pressed(:enter) {
       app.dialog = none
-      app.month = advice.choices[row].start
-      app.schedule(swap, app.month)
+      app.request_schedule(swap, advice.choices[row].start)
     }
   })
 }
