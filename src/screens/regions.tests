@@ -141,3 +141,18 @@ test "a refused column is shown as a row, which Ctrl-U empties" {
   desk.press("{clear}7\r")
   expect desk.shows("Jan 7 Feb 100")
 }
+
+test "a tick asks before it replaces coverage that starts later" {
+  var desk = Desk(summer())
+  desk.press("3{down}v ")
+  expect desk.shows("Brio Mobile's coverage of Riviera is planned to start in June.")
+  desk.press("n")
+  expect desk.shows("[ ] Brio Mobile") and desk.app.plan.value == summer()
+
+  desk.press(" y")
+  expect desk.shows("[x] Brio Mobile") and desk.shows("Year's bill 654,360.00")
+  desk.press("{down}{down} ")
+  expect desk.shows("[x] Cimes")
+  desk.press("\ruu")
+  expect desk.app.plan.value == summer()
+}
