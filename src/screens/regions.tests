@@ -156,3 +156,38 @@ test "a tick asks before it replaces coverage that starts later" {
   desk.press("\ruu")
   expect desk.app.plan.value == summer()
 }
+
+// Beta covers the Alps in January if `at_first`, and that changes in each of the `turns`.
+test "a tick asks exactly when the coverage starts or stops in a later month" (
+  at_first: Bool,
+  turns: List<Month>,
+  selected: Month,
+  declines_by_escape: Bool,
+) {
+  var plan = two_countries(), is_covered = at_first
+  for month in 0..12 {
+    if month > 0 and turns.has(month) { is_covered = not is_covered }
+    plan.set_coverage(0, 1, month, 1, is_covered)
+  }
+
+  // Another network's changes, and another region's, don't count.
+  plan.set_coverage(0, 1, 10, 0, true)
+  plan.set_coverage(0, 0, 9, 1, false)
+
+  was_ticked = plan.countries[0].regions[1].covered_by[selected].has(1)
+  var desk = Desk(plan)
+  desk.press("3{down}{right.repeat(selected)}v{down} ")
+  if turns.filter(month => month > selected).min() is some(earliest) {
+    turn = if was_ticked { "stop" } else { "start" }
+    expect desk.shows("Beta's coverage of Alps is planned to {turn} in {month_names[earliest]}.")
+    desk.press(if declines_by_escape { escape } else { "n" })
+    expect desk.app.plan.value == plan and desk.app.dialog is some(:coverage(1))
+    desk.press(" y")
+  }
+
+  var wanted = copy plan
+  wanted.set_coverage(0, 1, selected, 1, not was_ticked)
+  expect desk.app.plan.value == wanted and desk.app.dialog is some(:coverage(1))
+  desk.press("\ru")
+  expect desk.app.plan.value == plan
+}
