@@ -6,9 +6,6 @@ SPEC.md is a brief, so these were decided here. The owner may want another answe
 - **How is a swap moved if no month's list has the old order?** That's so if it's planned from January,
   or for a network that was added after the last month closed. `b` then proposes only the opposite
   swap. Put the old order back with `-` in the swap's first month, and then press `b`.
-- **Should an edit ask before it replaces what's planned for later?** It doesn't, so doing the opposite
-  isn't the same as `u`. In the example, ticking Brio Mobile for the Riviera in April and unticking it
-  erases its coverage from June, and Esc doesn't bring it back.
 - **Can anything else change a closed month?** Its lists, demand and coverage are all fixed until the
   manager reopens it, so even a region with no demand can't be removed if it had coverage then. But a
   deal is for the whole year, so correcting its terms, or moving a network to another deal, reprices
@@ -34,8 +31,8 @@ SPEC.md is a brief, so these were decided here. The owner may want another answe
    deal leaves the other networks their own deals, order and coverage.
 10. An edit that's refused changes nothing.
 11. A demand figure goes into the month of its own cell, or nothing is entered.
-12. A reorder removes a pass that's planned for another month only after a yes, unless it's in the
-    month that `b` is moving a swap from.
+12. A reorder or a tick removes a change that's planned for another month only after a yes, unless
+    it's in the month that `b` is moving a swap from.
 13. Saying no to a question changes nothing.
 
 ## Other rules
@@ -71,7 +68,8 @@ SPEC.md is a brief, so these were decided here. The owner may want another answe
 - A new network goes to the bottom of each open month's list, and covers nothing. It joins a closed
   month's list only if that month is reopened. So one that's added when every month is closed
   isn't shown until December is reopened.
-- Setting coverage from a month replaces what was set for that network and region in later months.
+- Setting coverage from a month replaces what was set for that network and region in later months. So
+  unticking doesn't bring back what a tick replaced, though `u` does.
 - Months close in order, and reopen in reverse, each after a question.
 - A network that's listed or covers a region in a closed month can't be removed, nor a region with
   demand or coverage in one, nor a country that has either. A deal that has networks can't be removed.

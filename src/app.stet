@@ -27,6 +27,7 @@ pub type Question =
   | remove_deal
   | reorder(swap: Swap, start: Month, lost: Pass)
   | schedule(swap: Swap, start: Month, lost: Pass)
+  | toggle_coverage(network: NetworkId, next_change: Month)
 
 pub type Dialog =
   | form(Form)
@@ -255,8 +256,16 @@ fn App.schedule(edit self, swap: Swap, start: Month) {
   @month = start
 }
 
+// Ticks or unticks a network, but asks first if its coverage starts or stops in a later month.
+pub fn App.request_toggle(edit self, network: NetworkId) {
+  match @plan.countries[@country].regions[@region].next_coverage_change(@month, network) {
+    some(month) => @open(:confirm(:toggle_coverage(network, month)))
+    none => @toggle_coverage(network)
+  }
+}
+
 // Changes whether a network covers the selected region, from the selected month onward.
-pub fn App.toggle_coverage(edit self, network: NetworkId) {
+fn App.toggle_coverage(edit self, network: NetworkId) {
   (country, region, start) = (@country, @region, @month)
   covers = not @plan.countries[country].regions[region].covered_by[start].has(network)
   @change("Coverage changed from {month_names[start]}", (edit plan) => {
@@ -293,6 +302,13 @@ pub fn App.wording(self, question: Question) -> Text {
       "{@network_in_question(lost.swap.rising)} is planned to pass "
         + "{@network_in_question(lost.swap.falling)} in {month_names[lost.month]}.\n"
         + "This reorder removes that from the month. Go ahead?"
+    :toggle_coverage(network, month) => {
+      region = @plan.countries[@country].regions[@region]
+      turn = if region.covered_by[month].has(network) { "start" } else { "stop" }
+      "{@network_in_question(network)}'s coverage of {in_question(region.name)} is planned to "
+        + "{turn} in {month_names[month]}.\n"
+        + "This replaces its coverage for the rest of the year. Go ahead?"
+    }
   }
 }
 
@@ -315,5 +331,17 @@ pub fn App.confirm(edit self, question: Question) {
     :remove_country => @change("Removed", (edit plan) => plan.remove_country(country))
     :reorder(swap, start, _) => @reorder(swap, start)
     :schedule(swap, start, _) => @schedule(swap, start)
+    :toggle_coverage(ticked, _) => {
+      @toggle_coverage(ticked)
+      @dialog = :coverage(ticked)
+    }
+  }
+}
+
+// Answers no, which goes back to the dialog that the work was being done in, if there was one.
+pub fn App.decline(edit self, question: Question) {
+  match question {
+    :toggle_coverage(network, _) => @open(:coverage(network))
+    else => @cancel()
   }
 }

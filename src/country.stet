@@ -270,6 +270,15 @@ pub fn Region.set_coverage(edit self, start: Month, network: NetworkId, is_cover
   for month in start..12 { set_member(edit @covered_by[month], network, is_covered) }
 }
 
+// The first month after `start` in which a network's coverage starts or stops.
+pub fn Region.next_coverage_change(self, start: Month, network: NetworkId) -> Month? {
+  for month in start + 1..12 {
+    if @covered_by[month].has(network) != @covered_by[start].has(network) { return month }
+  }
+
+  none
+}
+
 // Whether `after` is `before`, in any order, with just this network put in or left out.
 spec fn is_set(after: [NetworkId], before: [NetworkId], network: NetworkId, is_in: Bool) -> Bool {
   after.has(network) == is_in

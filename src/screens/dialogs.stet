@@ -25,7 +25,7 @@ fn question_dialog(edit app: App, question: Question) {
     ui.text(app.wording(question))
     ui.label("y yes  n no", style: muted)
     if ui.is_pressed(:char('y')) { app.confirm(question) }
-    if ui.is_pressed(:char('n')) or ui.is_pressed(:escape) { app.cancel() }
+    if ui.is_pressed(:char('n')) or ui.is_pressed(:escape) { app.decline(question) }
   })
 }
 
@@ -47,7 +47,7 @@ fn coverage_dialog(edit app: App, selected: NetworkId) {
 
       app.dialog = :coverage(network)
       ui.label("↑↓ choose  Space tick  Enter done", style: muted)
-      if ui.is_pressed(:char(' ')) { app.toggle_coverage(network) }
+      if ui.is_pressed(:char(' ')) { app.request_toggle(network) }
       if ui.is_pressed(:enter) or ui.is_pressed(:escape) { app.dialog = none }
     },
   )
