@@ -6,11 +6,6 @@ SPEC.md is a brief, so these were decided here. The owner may want another answe
 - **How is a swap moved if no month's list has the old order?** That's so if it's planned from January,
   or for a network that was added after the last month closed. `b` then proposes only the opposite
   swap. Put the old order back with `-` in the swap's first month, and then press `b`.
-- **Can anything else change a closed month?** Its lists, demand and coverage are all fixed until the
-  manager reopens it, so even a region with no demand can't be removed if it had coverage then. But a
-  deal is for the whole year, so correcting its terms, or moving a network to another deal, reprices
-  the closed months too, with no question asked, and a network can't change deals in mid-year. A new
-  name shows in closed months as well.
 - **Where should a plan go if it can't be saved at the end?** It's printed, and `q` doesn't ask first.
   A plan that's longer than the terminal's scrollback can't be recovered from there. The program
   could write a second file, but may touch only the one that it's given.
@@ -71,6 +66,9 @@ SPEC.md is a brief, so these were decided here. The owner may want another answe
 - Setting coverage from a month replaces what was set for that network and region in later months. So
   unticking doesn't bring back what a tick replaced, though `u` does.
 - Months close in order, and reopen in reverse, each after a question.
+- A closed month's lists, demand and coverage are fixed until it's reopened, though a new name shows
+  there. A deal is for the whole year, so a network can't change deals in mid-year. Correcting a deal's
+  terms reprices the closed months with no question asked, and moving a network does after a yes.
 - A network that's listed or covers a region in a closed month can't be removed, nor a region with
   demand or coverage in one, nor a country that has either. A deal that has networks can't be removed.
 - Undo goes back as far as the last time that a month was closed or reopened, or the file was opened.

@@ -44,6 +44,7 @@ which `u` undoes, and `n` or Esc changes nothing.
   then, and was behind the month before. Bringing a pass forward removes it too. Passes in the month
   that the edit starts from don't count, nor do those in the month that `b` is moving its swap from.
 - **A tick or an untick,** if that network's coverage of the region starts or stops in a later month.
+- **Moving a network to another deal,** if it carried traffic in closed months, since those move too.
 
 ## Demand and deals
 

@@ -4,11 +4,12 @@ import ./advice { Advice, advise }
 import ./amounts { AmountError, Cents, money_change }
 import ./country { Country, NetworkId, Swap }
 import ./forecast { Forecast }
-import ./forms { EmptyCell, Form }
+import ./forms { EmptyCell, Form, NetworkDraft }
 import ./month { Month, month_names }
 import ./name { Name, NameError }
 import ./passes { Pass, first_lost_pass }
 import ./plan { Plan, Refusal }
+import ./traffic { carried_when_closed }
 
 pub table Screen | title: Str {
   countries      | "Countries"
@@ -28,6 +29,7 @@ pub type Question =
   | reorder(swap: Swap, start: Month, lost: Pass)
   | schedule(swap: Swap, start: Month, lost: Pass)
   | toggle_coverage(network: NetworkId, next_change: Month)
+  | move_network(network: NetworkId, draft: NetworkDraft, closed_gb: Size)
 
 pub type Dialog =
   | form(Form)
@@ -175,8 +177,21 @@ pub fn App.undo(edit self) {
   @adopt(earlier, "Undone")
 }
 
-// A form that's refused stays open, to be corrected.
+// Enters a form, but asks first if that would move traffic in closed months to another deal.
 pub fn App.submit(edit self, form: Form) {
+  :network(at, some(id), draft) = form else return @enter(form)
+  country = @plan.countries[at]
+  if draft.deal == country.networks[id].deal { return @enter(form) }
+  gb = carried_when_closed(country.value, id, @plan.closed)
+  if gb == 0 { return @enter(form) }
+
+  // There's no point in asking about a form that would be refused.
+  if @attempt((edit plan) => form.apply(edit plan)) is none { return }
+  @open(:confirm(:move_network(id, draft, gb)))
+}
+
+// A form that's refused stays open, to be corrected.
+fn App.enter(edit self, form: Form) {
   changed = @attempt((edit plan) => form.apply(edit plan)) else return
   done = form.summary() catch _ { panic("a form that was applied can be read") }
   is_unchanged = changed == @plan.value
@@ -309,6 +324,9 @@ pub fn App.wording(self, question: Question) -> Text {
         + "{turn} in {month_names[month]}.\n"
         + "This replaces its coverage for the rest of the year. Go ahead?"
     }
+    :move_network(network, draft, gb) =>
+      "{@network_in_question(network)} carried {gb.with_commas()} GB in closed months.\n"
+        + "Move its whole year, with those GB, to {in_question(@plan.deals[draft.deal].name)}?"
   }
 }
 
@@ -335,6 +353,7 @@ pub fn App.confirm(edit self, question: Question) {
       @toggle_coverage(ticked)
       @dialog = :coverage(ticked)
     }
+    :move_network(moved, draft, _) => @enter(:network(country, moved, draft))
   }
 }
 
@@ -342,6 +361,7 @@ pub fn App.confirm(edit self, question: Question) {
 pub fn App.decline(edit self, question: Question) {
   match question {
     :toggle_coverage(network, _) => @open(:coverage(network))
+    :move_network(network, draft, _) => @open(:form(:network(@country, network, draft)))
     else => @cancel()
   }
 }

@@ -1,6 +1,6 @@
 // Where one country's demand lands in one month.
 import ./country { Country, NetworkId, Region }
-import ./month { Month }
+import ./month { Month, MonthCount }
 
 // `carried` has the GB of each of the country's networks, by its id.
 pub data Traffic { carried: List<Size>, uncovered: Size }
@@ -63,4 +63,9 @@ pub fn route(country: Country, month: Month) -> Traffic {
 
 pub fn route_year(country: Country) -> List<Traffic> {
   List.filled_by(12, month => route(country, month))
+}
+
+// The GB that a network carried in the months that are closed.
+pub fn carried_when_closed(country: Country, network: NetworkId, closed: MonthCount) -> Size {
+  List.filled_by(closed, month => route(country, month).carried[network]).sum()
 }

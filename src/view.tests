@@ -1,7 +1,10 @@
 import ./keyboard { Desk, clear, down, escape, left, right, up }
 import ./advice { advise }
 import ./forecast { Forecast }
+import ./country { Network, Swap }
+import ./deal { Deal, Terms }
 import ./month { MonthCount }
+import ./name { Name }
 import ./plan { Plan }
 import ./samples { closed_for, two_countries }
 import ./saved
@@ -222,4 +225,20 @@ test "every screen and dialog can be drawn at any size" (columns: u8, rows: u8, 
   desk.press(keys[choice % keys.size])
   desk.session.resize((Int(columns), Int(rows)))
   desk.draw()
+}
+
+test "the questions about planned work fit 80 by 24, however long the names are" {
+  long = each("Long ", "長").repeat(400)
+  var plan = closed_for(1)
+  plan.replace_network(0, 0, Network { name: Name("A{long}"), deal: 0 })
+  plan.replace_network(0, 1, Network { name: Name("B{long}"), deal: 1 })
+  plan.replace_deal(1, Deal { name: Name(long), terms: Terms { price: 1 } })
+  plan.rename_region(0, 0, Name(long))
+  plan.reorder(0, Swap { rising: 1, falling: 0 }, 6)
+  plan.set_coverage(0, 0, 6, 0, false)
+
+  (keys, fact) = each(("2-", "July."), ("3v ", "July."), ("2e{down}\r", "100"))
+  var desk = Desk(plan)
+  desk.press(keys)
+  expect desk.shows("Are you sure?") and desk.shows(fact) and desk.shows("y yes n no")
 }

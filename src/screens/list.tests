@@ -71,3 +71,41 @@ test "bringing a swap forward asks, but taking it back in its own month doesn't"
   desk.press("{right.repeat(5)}-")
   expect desk.app.dialog is none and desk.shows("Year's bill 645,370.00")
 }
+
+test "moving a network's closed months to another deal asks first" {
+  var desk = Desk(summer())
+  desk.press("2e{down}\r")
+  expect desk.shows("Brio Mobile carried 16,000 GB in closed months.") and desk.shows("to Costa?")
+  desk.press(each("n", escape))
+  expect desk.shows("Edit the network") and desk.app.plan.value == summer()
+  desk.press("\ry")
+  expect desk.shows("Year's bill 642,150.00") and desk.app.dialog is none
+  desk.press("u")
+  expect desk.app.plan.value == summer()
+}
+
+test "a rename, or a move of a network that carried nothing, asks nothing" {
+  (keys, row) = each(("2[{down}e{up}\r", "Tejo Costa"), ("2eX\r", "Brio MobileX Brio"))
+  var desk = Desk(summer())
+  desk.press(keys)
+  expect desk.app.dialog is none and desk.shows(row)
+}
+
+test "a move with a new name is checked before it's asked about, and is one change" {
+  var desk = Desk(summer())
+  desk.press("2e{down}{clear}Cimes\r")
+  expect desk.shows("That name is already in use.")
+  desk.press("{clear}Vivo\rn")
+  expect desk.shows("Name Vivo")
+  desk.press("\ry")
+  expect desk.shows("1 Vivo Costa")
+  desk.press("u")
+  expect desk.app.plan.value == summer()
+}
+
+test "the question about a move gives the GB of just the closed months" {
+  closed = each(0..13)
+  var desk = Desk(closed_for(closed))
+  desk.press("2{down}e{up}\r")
+  expect if closed == 0 { desk.app.dialog is none } else { desk.shows("carried {closed * 10} GB") }
+}
