@@ -6,9 +6,6 @@ SPEC.md is a brief, so these were decided here. The owner may want another answe
 - **How is a swap moved if no month's list has the old order?** That's so if it's planned from January,
   or for a network that was added after the last month closed. `b` then proposes only the opposite
   swap. Put the old order back with `-` in the swap's first month, and then press `b`.
-- **Where should a plan go if it can't be saved at the end?** It's printed, and `q` doesn't ask first.
-  A plan that's longer than the terminal's scrollback can't be recovered from there. The program
-  could write a second file, but may touch only the one that it's given.
 
 ## Rules that must always hold
 1. Every GB of demand goes to exactly one network, or is reported as uncovered.
@@ -77,4 +74,8 @@ SPEC.md is a brief, so these were decided here. The owner may want another answe
   is rewritten at the next change.
 - If a save fails, the screen says so, and it's tried again every two seconds. A file that somebody
   else has changed isn't overwritten, and saving resumes if it's moved away. A plan that still can't
-  be saved at the end is printed, and the program exits with 1.
+  be saved at the end is printed, and the program exits with 1. A plan that's longer than the
+  terminal's scrollback can't be recovered from there, but no second file is written, since the
+  program may touch only the one that it's given.
+- `q` tries to save before it asks. Saving is still tried while the question is open, and if that
+  works, the question says so and yes exits with 0.

@@ -46,6 +46,9 @@ which `u` undoes, and `n` or Esc changes nothing.
 - **A tick or an untick,** if that network's coverage of the region starts or stops in a later month.
 - **Moving a network to another deal,** if it carried traffic in closed months, since those move too.
 
+If the plan can't be saved, `q` asks too, and yes prints the plan and quits. Ctrl-C and signals never
+ask.
+
 ## Demand and deals
 
 Demand is typed in GB: `500` sets the selected month, `500 650 900` sets three months, and `500*`

@@ -30,6 +30,7 @@ pub type Question =
   | schedule(swap: Swap, start: Month, lost: Pass)
   | toggle_coverage(network: NetworkId, next_change: Month)
   | move_network(network: NetworkId, draft: NetworkDraft, closed_gb: Size)
+  | quit_unsaved
 
 pub type Dialog =
   | form(Form)
@@ -327,6 +328,9 @@ pub fn App.wording(self, question: Question) -> Text {
     :move_network(network, draft, gb) =>
       "{@network_in_question(network)} carried {gb.with_commas()} GB in closed months.\n"
         + "Move its whole year, with those GB, to {in_question(@plan.deals[draft.deal].name)}?"
+    // Saving is still being tried while this is asked.
+    :quit_unsaved if @save_problem is none => "The plan has been saved after all. Quit?"
+    :quit_unsaved => "The plan can't be saved. Quit anyway, and print it instead?"
   }
 }
 
@@ -354,6 +358,7 @@ pub fn App.confirm(edit self, question: Question) {
       @dialog = :coverage(ticked)
     }
     :move_network(moved, draft, _) => @enter(:network(country, moved, draft))
+    :quit_unsaved => {}  // The dialog ends the program.
   }
 }
 

@@ -43,6 +43,11 @@ fn State.save(edit self, path: Path) {
   @app.save_problem = none
 }
 
+// Shows a failure on the screen.
+fn State.try_to_save(edit self, path: Path) {
+  @save(path) catch e { @app.save_problem = "{e}" }
+}
+
 fn autosave(path: Path, edit state: State) {
   if state.is_saved() { return }
   is_due = if state.app.save_problem is none {
@@ -51,9 +56,13 @@ fn autosave(path: Path, edit state: State) {
     ui.every("retry", retry_delay)
   }
 
-  if is_due {
-    state.save(path) catch e { state.app.save_problem = "{e}" }
-  }
+  if is_due { state.try_to_save(path) }
+}
+
+// Only a save can tell whether the plan can be saved, so this doesn't go by the last one.
+fn quit_or_ask(path: Path, edit state: State) {
+  if not state.is_saved() { state.try_to_save(path) }
+  if state.is_saved() { ui.quit() } else { state.app.open(:confirm(:quit_unsaved)) }
 }
 
 // Takes over the terminal, runs the view until it ends, and then puts the terminal back.
@@ -64,6 +73,7 @@ fn run_on_screen(path: Path, edit state: State) -> ui.Ending {
     ui.run(edit state, options, (edit draft, edit provider) => with ui.View = edit provider {
       autosave(path, edit draft)
       view.show(edit draft.app)
+      if ui.is_pressed(:char('q')) { quit_or_ask(path, edit draft) }
     })
   })
 

@@ -5,7 +5,7 @@ import server/scenarios {
   wait, write_file,
 }
 import sim
-import ./samples { two_countries }
+import ./samples { summer, two_countries }
 
 fn with_machine(scene: fn()) { scenarios.run(main, autostart: false, scene) }
 
@@ -73,13 +73,81 @@ test "two managers at once don't overwrite each other" with scenarios {
   with_machine(() => {
     first = open_plan()
     second = open_plan()
-    first.type_text("aFrance\rq")
-    second.type_text("aSpain\rq")
+    first.type_text("aFrance\rqy")
+    second.type_text("aSpain\rqy")
     codes = (first.wait_for_exit(5s), second.wait_for_exit(5s))
     (loser, unsaved) = if codes.0 == 0 { (second, "Spain") } else { (first, "France") }
     expect (codes, saved_countries()) == ((0, 1), ["France"])
       or (codes, saved_countries()) == ((1, 0), ["Spain"])
     expect loser.terminal_output().contains(`"name": "` + unsaved)
+  })
+}
+
+fn open_example() -> HostProcess {
+  write_file("plan.json", saved.encode(summer() catch _ { panic("it's valid") }))
+  open_plan()
+}
+
+test "q asks before it leaves a plan that can't be saved" with scenarios {
+  with_machine(() => {
+    process = open_example()
+    write_file("plan.json", "somebody else's")
+    process.type_text("2-q")
+    expect shows(process, "The plan can't be saved.") and shows(process, "y yes")
+
+    process.type_text(each("n", "\x1b"))
+    expect process.wait_for_exit(5s) is none and not shows(process, "Are you sure?")
+    expect shows(process, "Apr-Dec  Aurora FR > Brio Mobile")
+
+    process.type_text("qy")
+    expect process.wait_for_exit(5s) == 1 and read_file("plan.json") == "somebody else's"
+    expect process.terminal_output().contains(`"bill": "649960.00"`)
+  })
+}
+
+test "q asks nothing if the plan can be saved, even if the last try failed" with scenarios {
+  with_machine(() => {
+    process = open_example()
+    if each(false, true) {
+      write_file("plan.json", "somebody else's")
+      process.type_text("2-")
+      expect shows(process, "Not saved")
+      remove_file("plan.json")
+      process.type_text("q")
+    } else {
+      process.type_text("2-q")
+    }
+
+    expect process.wait_for_exit(1s) == 0
+    expect (read_file("plan.json") else "").contains(`"bill": "649960.00"`)
+    expect not process.terminal_output().contains("Are you sure?")
+  })
+}
+
+test "the question says so if a save succeeds while it's open" with scenarios {
+  with_machine(() => {
+    process = open_plan()
+    write_file("plan.json", "somebody else's")
+    process.type_text("aFrance\rq")
+    expect shows(process, "The plan can't be saved.")
+    remove_file("plan.json")
+    wait(3s)
+    expect shows(process, "saved after all")
+    process.type_text("y")
+    expect process.wait_for_exit(1s) == 0 and saved_countries() == ["France"]
+  })
+}
+
+test "Ctrl-C and signals never ask, or wait for an answer" with scenarios {
+  with_machine(() => {
+    process = open_example()
+    write_file("plan.json", "somebody else's")
+    process.type_text(each("2-", "2-q"))
+    wait(10ms)
+    if each(false, true) { process.type_text("\x03") } else { process.signal(each(:term, :hup)) }
+    expect process.wait_for_exit(10s) is some(code) and code != 0
+    expect process.terminal_output().contains(`"bill": "649960.00"`)
+    expect read_file("plan.json") == "somebody else's"
   })
 }
 

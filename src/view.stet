@@ -82,6 +82,7 @@ fn totals(app: App) {
   ])
 }
 
+// main.stet handles q, since what it does depends on a save.
 fn shared_keys(edit app: App) {
   ui.label("←→ month  [ ] country  c close a month  o reopen  u undo  q quit", style: muted)
   for at, screen in Screen.all {
@@ -95,5 +96,4 @@ fn shared_keys(edit app: App) {
   if ui.is_pressed(:char('c')) { app.ask_to_close() }
   if ui.is_pressed(:char('o')) { app.ask_to_reopen() }
   if ui.is_pressed(:char('u')) { app.undo() }
-  if ui.is_pressed(:char('q')) { ui.quit() }
 }

@@ -24,7 +24,11 @@ fn question_dialog(edit app: App, question: Question) {
   ui.dialog("question", "Are you sure?", width: :fixed(66), gap: 1, () => {
     ui.text(app.wording(question))
     ui.label("y yes  n no", style: muted)
-    if ui.is_pressed(:char('y')) { app.confirm(question) }
+    if ui.is_pressed(:char('y')) {
+      app.confirm(question)
+      if question is :quit_unsaved { ui.quit() }
+    }
+
     if ui.is_pressed(:char('n')) or ui.is_pressed(:escape) { app.decline(question) }
   })
 }
