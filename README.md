@@ -85,6 +85,11 @@ These hold for every plan, in any call that doesn't panic.
   has the lowest bill, then the fewest missed promises, and then is the earliest. If it doesn't keep
   the most promises, the cheapest month that does is picked out too. Making the swap changes the lists
   just as they were priced, and moves no third network.
+- **Planned work.** Until you say yes, `+`, `-` and a choice in `b` remove no pass, except in the month
+  that the edit starts from and the one that `b` is moving its swap from. Each makes its change or asks,
+  and yes makes the change that was asked about. Until you say yes, a tick removes no later start or
+  stop of the region's coverage. Saying no changes neither the plan, nor what undo would do, nor the
+  selection. That nothing is asked needlessly, and that a tick is then made, are only tested.
 - **Closed months.** No edit changes a closed month's lists, demand or coverage, apart from the names
   in them. Renaming changes only the name, and editing a network only its name and deal. Closing and
   reopening go one month at a time, and undo does neither. That undo leaves a closed month's entries
@@ -107,6 +112,8 @@ These hold for every plan, in any call that doesn't panic.
 - What the screens show, including each country's totals and the marks beside the months of a swap,
   and which edit each key or form asks for. Random keys, which also close, reopen and undo, are
   checked against the closed months' own lists, demand and coverage.
+- What each question says, and when a network's move or `q` asks one. The questions about passes and
+  coverage are compared with models, on random plans.
 - That typed or pasted demand goes into the months of its own cells, with random rows and columns.
 - When the file is saved, and what happens with damaged input, failing disks, power cuts and two
   copies of the program at once.

@@ -7,7 +7,7 @@ import ./forecast { Forecast }
 import ./forms { EmptyCell, Form, NetworkDraft }
 import ./month { Month, month_names }
 import ./name { Name, NameError }
-import ./passes { Pass, first_lost_pass }
+import ./passes { Pass, first_lost_pass, keeps_passes }
 import ./plan { Plan, Refusal }
 import ./traffic { carried_when_closed }
 
@@ -220,6 +220,25 @@ pub fn App.propose(edit self, swap: Swap) {
 
 // Reorders the selected country's list, but asks first if that would remove a later pass.
 pub fn App.request_reorder(edit self, swap: Swap, start: Month) {
+  require @country < @plan.countries.size
+  spec was = old @plan.value
+  spec at = old @country
+
+  // Until there's a yes, no other month loses a pass.
+  claim every month in 0..12 {
+    month == start or keeps_passes(was.countries[at].lists, @plan.countries[at].lists, month)
+  }
+
+  claim if start < was.closed {
+    @plan.value == was and @dialog == old @dialog
+  } else {
+    @plan.is_reorder_of(was, at, swap, start) and @dialog == old @dialog
+      or @plan.value == was
+        and @dialog is some(:confirm(:reorder(asked, from, _)))
+        and asked == swap
+        and from == start
+  }
+
   country = @country
   changed = @attempt((edit plan) => plan.reorder(country, swap, start)) else return
   match first_lost_pass(@plan.countries[country].lists, changed.countries[country].lists, [start]) {
@@ -231,6 +250,27 @@ pub fn App.request_reorder(edit self, swap: Swap, start: Month) {
 // Has a swap begin in `start`, but asks first if that would remove a pass from a month other than
 // that one and the one that the swap is moving from.
 pub fn App.request_schedule(edit self, swap: Swap, start: Month) {
+  require @country < @plan.countries.size
+  spec was = old @plan.value
+  spec at = old @country
+
+  // Until there's a yes, no other month loses a pass.
+  claim every month in 0..12 {
+    month == start
+      or was.planned_start(at, swap) == month
+      or keeps_passes(was.countries[at].lists, @plan.countries[at].lists, month)
+  }
+
+  claim if start < was.closed {
+    @plan.value == was and @dialog == old @dialog
+  } else {
+    @plan.is_schedule_of(was, at, swap, start) and @dialog == old @dialog
+      or @plan.value == was
+        and @dialog is some(:confirm(:schedule(asked, from, _)))
+        and asked == swap
+        and from == start
+  }
+
   country = @country
   changed = @attempt((edit plan) => plan.schedule(country, swap, start)) else return
   uncounted = [start, @plan.planned_start(country, swap) else start]
@@ -274,6 +314,17 @@ fn App.schedule(edit self, swap: Swap, start: Month) {
 
 // Ticks or unticks a network, but asks first if its coverage starts or stops in a later month.
 pub fn App.request_toggle(edit self, network: NetworkId) {
+  spec was = (old @plan).countries[old @country].regions[old @region]
+
+  // Until there's a yes, no later month loses a start or a stop of any network's coverage.
+  claim every month in old @month + 1..12 {
+    every id: NetworkId {
+      if was.changes_coverage_in(month, id) {
+        @plan.countries[@country].regions[@region].changes_coverage_in(month, id)
+      }
+    }
+  }
+
   match @plan.countries[@country].regions[@region].next_coverage_change(@month, network) {
     some(month) => @open(:confirm(:toggle_coverage(network, month)))
     none => @toggle_coverage(network)
@@ -335,6 +386,15 @@ pub fn App.wording(self, question: Question) -> Text {
 }
 
 pub fn App.confirm(edit self, question: Question) {
+  // A yes makes the reorder that was asked about.
+  claim if question is :reorder(swap, start, _) and start >= old @plan.closed {
+    @plan.is_reorder_of(old @plan.value, old @country, swap, start)
+  }
+
+  claim if question is :schedule(swap, start, _) and start >= old @plan.closed {
+    @plan.is_schedule_of(old @plan.value, old @country, swap, start)
+  }
+
   @dialog = none
   closed = @plan.closed
   (country, network, region, deal) = (@country, @network, @region, @deal)
@@ -364,6 +424,8 @@ pub fn App.confirm(edit self, question: Question) {
 
 // Answers no, which goes back to the dialog that the work was being done in, if there was one.
 pub fn App.decline(edit self, question: Question) {
+  claim self == App { ..old self, dialog: @dialog, notice: @notice }
+
   match question {
     :toggle_coverage(network, _) => @open(:coverage(network))
     :move_network(network, draft, _) => @open(:form(:network(@country, network, draft)))

@@ -270,8 +270,15 @@ pub fn Region.set_coverage(edit self, start: Month, network: NetworkId, is_cover
   for month in start..12 { set_member(edit @covered_by[month], network, is_covered) }
 }
 
+pub spec fn Region.changes_coverage_in(self, month: Month, network: NetworkId) -> Bool {
+  month > 0 and @covered_by[month].has(network) != @covered_by[month - 1].has(network)
+}
+
 // The first month after `start` in which a network's coverage starts or stops.
 pub fn Region.next_coverage_change(self, start: Month, network: NetworkId) -> Month? {
+  claim if result is some(first) { first > start and @changes_coverage_in(first, network) }
+  claim every month in start + 1..(result else 12) { not @changes_coverage_in(month, network) }
+
   for month in start + 1..12 {
     if @covered_by[month].has(network) != @covered_by[start].has(network) { return month }
   }

@@ -67,5 +67,9 @@ pub fn route_year(country: Country) -> List<Traffic> {
 
 // The GB that a network carried in the months that are closed.
 pub fn carried_when_closed(country: Country, network: NetworkId, closed: MonthCount) -> Size {
+  claim result == range_list(0, closed).sum(month => {
+    landing_on(network, country.lists[month], country.regions, month)
+  })
+
   List.filled_by(closed, month => route(country, month).carried[network]).sum()
 }
