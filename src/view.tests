@@ -71,6 +71,7 @@ const keystrokes: List<Text> = [
   "e",
   "d",
   "y",
+  "n",
   "c",
   "o",
   "u",
@@ -161,6 +162,8 @@ fn press_and_check(edit desk: Desk, keys: Str) {
     expect advice == advise(after, desk.app.country, swap)
   }
 
+  if keys == "n" or keys == escape { expect after == before }
+
   // A month closes or reopens only after a yes.
   expect (after.closed - before.closed).abs() <= keys.count("y")
   closed = min(before.closed, after.closed)
@@ -208,6 +211,16 @@ test "no key changes a closed month or outdates the advice, in any screen or dia
       "o",
     )
   )
+  press_and_check(edit desk, keystrokes[each(0..keystrokes.size)])
+}
+
+test "no key changes a closed month while a question about planned work is open" {
+  var desk = Desk(closed_for(2))
+
+  // Beta leads in April alone, and Alpha stops covering Paris in May.
+  desk.press("2{right}-{right}+3v \r{left}{left}")
+  desk.press(each("2-", "2b\r{up.repeat(9)}\r", "3v ", "2e{down}\r"))
+  expect desk.shows("Are you sure?")
   press_and_check(edit desk, keystrokes[each(0..keystrokes.size)])
 }
 

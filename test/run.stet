@@ -72,6 +72,10 @@ fn main() {
     ("", "Year's bill 645,370.00"),
     ("2b\r", "October is best, and saves 32,770.00."),
     ("\x1b[A\r", "Promises met 2/2"),
+    ("\x1b[D-", "Aurora FR is planned to pass Brio Mobile in September."),
+    ("n3\r\x1b[200~100\t\t300\x1b[201~\r", "There's no figure for September."),
+    ("\x15100\t200\r", "Demand set for August and September."),
+    ("u", "Undone."),
   ])
   if not summer.contains(`"bill": "614310.00"`) { panic("the example's new bill wasn't saved") }
 
