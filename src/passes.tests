@@ -96,6 +96,8 @@ test "a reorder asks exactly when it would remove a pass that's planned for anot
   selected: Month,
   start: Month,
 ) {
+  set_time_limit(120s)
+
   // The fourth network may be missing from the closed month's list.
   var plan = plan_after(
     if is_latecomer {

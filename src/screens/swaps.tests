@@ -99,6 +99,7 @@ fn take_month(edit desk: Desk, swap: Swap, start: Month) -> Advice {
   desk.draw()
   some(:best_month(_, advice, _)) = copy desk.app.dialog else panic("a month is open")
   desk.press(up.repeat(11) + down.repeat(start - desk.app.plan.closed) + "\r")
+  if desk.app.dialog is some(:confirm(:schedule(_, _, _))) { desk.press("y") }
 
   shown = advice.choices[start - desk.app.plan.closed]
   expect desk.app.year.bill() == shown.bill
@@ -132,4 +133,9 @@ test "a change of mind about the month gives the advice and the plan of a first 
 test "a swap can be moved to or from either end of the year" {
   plan = plan_after([:replace_region(0, 1)])
   expect_same_as_first_choice(plan, Swap { rising: 1, falling: 0 }, each(0, 11), each(0, 11))
+}
+
+test "a change of mind is like a first choice when only that one removes a pass" {
+  plan = plan_after([:schedule(0, 2, 0, 1)])
+  expect_same_as_first_choice(plan, Swap { rising: 2, falling: 0 }, 2, 0)
 }
