@@ -1,11 +1,10 @@
 # Notes
 
 ## Open questions
-SPEC.md is a brief, so these were decided here. The owner may want another answer.
+SPEC.md is a brief, so this was decided here. The owner may want another answer.
 
-- **How is a swap moved if no month's list has the old order?** That's so if it's planned from January,
-  or for a network that was added after the last month closed. `b` then proposes only the opposite
-  swap. Put the old order back with `-` in the swap's first month, and then press `b`.
+- **What becomes of a rescue if `u` takes back the adding of its deal?** It lasts until a screen's
+  number is pressed, like any other. It has no rows, and says that the deal is no longer in the plan.
 
 ## Rules that must always hold
 1. Every GB of demand goes to exactly one network, or is reported as uncovered.
@@ -23,9 +22,13 @@ SPEC.md is a brief, so these were decided here. The owner may want another answe
    deal leaves the other networks their own deals, order and coverage.
 10. An edit that's refused changes nothing.
 11. A demand figure goes into the month of its own cell, or nothing is entered.
-12. A reorder or a tick removes a change that's planned for another month only after a yes, unless
-    it's in the month that `b` is moving a swap from.
+12. A reorder, a suggestion or a tick removes a change that's planned for another month than its
+    first only after a yes, unless it's in the month that `b` is moving a swap from.
 13. Saying no to a question changes nothing.
+14. Taking a suggestion gives exactly the bill and promises that it showed, and leaves no deal
+    further short.
+15. No safe spell is better than the one that's shown for its country, and no country with one that
+    helps is left out.
 
 ## Other rules
 - A file holds one year, January to December, in one currency. Volumes are whole GB.
@@ -56,7 +59,22 @@ SPEC.md is a brief, so these were decided here. The owner may want another answe
 - A swap is already planned if the rising network is ahead from some open month to December. Then the
   months are compared as if it weren't, and choosing one moves the swap there. So a later choice puts
   the old order back in the months between. A spell that ends before December, such as one for the
-  summer, is a separate decision: it's never shortened, and "With no swap" includes it.
+  summer, is a separate decision: `b` never shortens it, and "With no swap" includes it.
+- If no month's list has the old order, `b` proposes only the opposite swap. That's so for a swap
+  that's planned from January, or for a network that was added after the last month closed. To move
+  it, put the old order back with `-` in the swap's first month, and then press `b`.
+- A country's best spell gives the lowest bill, and then the fewest missed promises. Further ties go
+  to fewer months, the earlier start, the pair that's closer together on the list of the spell's first
+  month, and then the higher pair. Rows go by bill, then missed promises, and then in the order of the
+  Countries screen. In a rescue, the smallest remaining shortfall comes before all of those.
+- A suggestion's missed promises are counted over all deals, including those that it doesn't touch.
+- The rows follow every change at once, and the top one is then selected. The selected country and
+  month never affect them, and move to a spell's own only once it's made.
+- A rescue stays with its deal when `u` renames that deal or brings back another.
+- If every month is closed and the rescued promise is met, the screen gives the first as its reason.
+- With 250 countries of five networks and 50 regions each, and 400 deals, the rows are ready within a
+  second. Moving among them, opening a plan and editing on other screens never wait for a search.
+  Suggestions aren't saved.
 - Names that differ only in case are the same name. Networks and regions need be unique only within
   their country.
 - A new network goes to the bottom of each open month's list, and covers nothing. It joins a closed
