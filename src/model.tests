@@ -8,7 +8,7 @@ import ./deal { Deal, Step, Terms }
 import ./forecast { Forecast, volumes_by_country }
 import ./month { Month }
 import ./name { Name }
-import ./plan { Plan }
+import ./plan { Plan, Spell }
 import ./saved
 
 // With so few of each thing, random changes often meet.
@@ -32,6 +32,8 @@ pub type Change =
   | cover(country: Pick, region: Pick, start: Month, network: NetworkPick, is_covered: Bool)
   | reorder(country: Pick, start: Month, rising: NetworkPick, falling: NetworkPick)
   | schedule(country: Pick, start: Month, rising: NetworkPick, falling: NetworkPick)
+  // Its months may come in either order.
+  | spell(country: Pick, one: Month, other: Month, rising: NetworkPick, falling: NetworkPick)
   // These three remove something and add it again at the end, so the others' positions change.
   | replace_network(country: Pick, network: NetworkPick, deal: Pick)
   | replace_region(country: Pick, region: Pick)
@@ -66,8 +68,9 @@ fn Model.apply(edit self, change: Change) {
         if is_covered { _ = @coverage.add(key) } else { _ = @coverage.swap_remove(key) }
       }
     }
-    :reorder(country, start, rising, falling) => if start >= @closed {
-      for month in start..12 {
+    :reorder(country, start, rising, falling) => @apply(:spell(country, start, 11, rising, falling))
+    :spell(country, one, other, rising, falling) => if min(one, other) >= @closed {
+      for month in min(one, other)..=max(one, other) {
         list = @lists[(country, month)]
         if list.filter(n => n == rising or n == falling) == [falling, rising] {
           @lists[(country, month)] =
@@ -195,6 +198,14 @@ fn apply(edit plan: Plan, change: Change) {
       } else {
         plan.schedule(country, swap, start)
       }
+    }
+    :spell(country, one, other, rising, falling) => {
+      swap = Swap {
+        rising: find_network(plan, country, rising) else return,
+        falling: find_network(plan, country, falling) else return,
+      }
+
+      plan.make_spell(Spell { country, swap, first: min(one, other), last: max(one, other) })
     }
     :replace_network(country, network, deal) => {
       if find_network(plan, country, network) is some(id) { plan.remove_network(country, id) }

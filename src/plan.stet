@@ -41,6 +41,9 @@ pub table Refusal | message: Str {
   none_closed     | "No month is closed."
 }
 
+// A swap in one country that lasts from one month to that or a later one.
+pub data Spell { country: Size, swap: Swap, first: Month, last: Month } where first <= last
+
 // Whether nothing differs from `before`, apart from one country.
 spec fn Plan.differs_only_in(self, country: Size, before: Plan) -> Bool {
   @closed == before.closed
@@ -429,5 +432,32 @@ pub fn Plan.schedule(edit self, country: Size, swap: Swap, start: Month) {
   @countries[country].edit_value(changed => {
     if planned is some(first) { changed.reorder(swap.reversed(), first, end: start) }
     changed.reorder(swap, start)
+  })
+}
+
+// Whether this is `before` with a swap made in just a spell's months. Only one plan fits that
+// description.
+pub spec fn Plan.is_spell_of(self, before: Plan, spell: Spell) -> Bool {
+  if not @differs_only_in(spell.country, before) or spell.country >= @countries.size {
+    return false
+  }
+
+  (now, was) = (@countries[spell.country].value, before.countries[spell.country].value)
+  now == Country { ..was, lists: now.lists } and every month in 0..12 {
+    if spell.first <= month <= spell.last {
+      is_swapped(now.lists[month], was.lists[month], spell.swap)
+    } else {
+      now.lists[month] == was.lists[month]
+    }
+  }
+}
+
+pub fn Plan.make_spell(edit self, spell: Spell) {
+  claim fails == (spell.first < old @closed)
+  claim if succeeds { @is_spell_of(old self, spell) }
+
+  if @is_closed(spell.first) { fail Refusal.month_closed }
+  @countries[spell.country].edit_value(changed => {
+    changed.reorder(spell.swap, spell.first, end: spell.last + 1)
   })
 }

@@ -147,3 +147,15 @@ test "the networks that remain keep their coverage and their deals" {
   expect france.lists[0] == [0] and france.regions.all(region => region.covered_by[0] == [0])
   expect plan.deals.map(deal => deal.name.text) == ["Spot"]
 }
+
+test "a spell changes just its own months, and is refused if it starts in a closed one" {
+  var plan = closed_for(2)
+  spell = Spell { country: 1, swap: Swap { rising: 1, falling: 0 }, first: 2, last: 3 }
+  expect plan.make_spell(Spell { ..spell, first: 1 }) fails Refusal.month_closed
+  expect plan == closed_for(2)
+
+  plan.make_spell(spell)
+  leaders = plan.countries[1].lists.map(list => list[0])
+  expect leaders == [0, 0, 1, 1, 0, 0, 0, 0, 0, 0, 0, 0]
+  expect plan.countries[0] == closed_for(2).countries[0]
+}
