@@ -182,7 +182,7 @@ pub spec fn is_swapped(after: [NetworkId], before: [NetworkId], swap: Swap) -> B
 }
 
 // Has the two networks trade places, unless the rising one is ahead already.
-fn put_ahead(edit list: List<NetworkId>, swap: Swap) {
+pub fn put_ahead(edit list: List<NetworkId>, swap: Swap) {
   claim is_swapped(list, old list, swap)
   claim not is_pending(swap, list)
   claim is_permutation(list, old list)

@@ -1,7 +1,7 @@
 // What a plan comes to over the year: each deal's volume and bill, and the demand that's uncovered.
 import ./amounts { Cents }
 import ./country { Country }
-import ./deal { owed }
+import ./deal { Terms, owed }
 import ./month { Month }
 import ./plan { Plan }
 import ./traffic { landing_on, route, route_year }
@@ -104,6 +104,10 @@ fn month_volumes(plan: Plan, month: Month) -> Volumes {
   volumes
 }
 
+pub fn Outcome.new(terms: Terms, volume: Size) -> Outcome {
+  Outcome { volume, bill: terms.bill(volume), shortfall: terms.shortfall(volume) }
+}
+
 pub fn Forecast.new(plan: Plan) -> Forecast {
   claim result.months.size == 12 and result.deals.size == plan.deals.size
 
@@ -128,9 +132,7 @@ pub fn Forecast.new(plan: Plan) -> Forecast {
 
   months = List.filled_by(12, month => month_volumes(plan, month))
   deals = List.filled_by(plan.deals.size, at => {
-    terms = plan.deals[at].terms
-    volume = months.sum(month => month.by_deal[at])
-    Outcome { volume, bill: terms.bill(volume), shortfall: terms.shortfall(volume) }
+    Outcome(plan.deals[at].terms, months.sum(month => month.by_deal[at]))
   })
 
   Forecast { months, deals }

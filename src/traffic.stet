@@ -34,8 +34,11 @@ pub spec fn landing_on(
 }
 
 pub fn route(country: Country, month: Month) -> Traffic {
-  spec list = country.lists[month]
+  route_by(country.lists[month], country, month)
+}
 
+// Where the demand would land if this were the month's list.
+pub fn route_by(list: [NetworkId], country: Country, month: Month) -> Traffic {
   // No GB is lost, and none is counted twice.
   claim result.carried.sum() + result.uncovered == country.regions.sum(r => r.demand[month])
   claim result.carried.size == country.networks.size
@@ -52,7 +55,7 @@ pub fn route(country: Country, month: Month) -> Traffic {
       carried[network] == landing_on(network, list, country.regions[..at], month)
     }
 
-    match landing(country.lists[month], region, month) {
+    match landing(list, region, month) {
       some(network) => carried[network] += region.demand[month]
       none => uncovered += region.demand[month]
     }
