@@ -1,0 +1,180 @@
+// Compares the search with a slow model, which makes every spell and prices the whole year again.
+import random
+import ./amounts
+import ./country { Network }
+import ./deal { Deal, Step, Terms }
+import ./name { Name }
+import ./samples { closed_for, summer, two_countries }
+
+// Three countries that share three deals. The figures are few and small, so that spells often tie.
+fn drawn_plan(seed: u64) -> Plan {
+  var rng = random.new(seed), plan = Plan()
+  for deal in 0..3 {
+    terms = Terms {
+      price: amounts.TenThousandths(1 + rng.below(3)),
+      steps: [Step { above: rng.below(40), price: amounts.TenThousandths(1 + rng.below(3)) }],
+      stepping: if rng.below(2) == 0 { :retroactive } else { :graduated },
+      promise: rng.below(2) * rng.below(40),
+      minimum: amounts.Hundredths(rng.below(2) * rng.below(60)),
+    }
+
+    plan.add_deal(Deal { name: Name("{deal}"), terms })
+  }
+
+  for country in 0..3 {
+    add_drawn_country(edit plan, 2 + (country + 1) % 3, edit rng)
+  }
+
+  for _ in 0..rng.below(13) { plan.close_month() }
+  plan
+}
+
+fn add_drawn_country(edit plan: Plan, count: Size, edit rng: random.Rng) {
+  country = plan.countries.size
+  plan.add_country(Name("{country}"))
+  for id in 0..count {
+    plan.add_network(country, Network { name: Name("{id}"), deal: rng.below(3) })
+  }
+
+  for region in 0..2 {
+    plan.add_region(country, Name("{region}"))
+    plan.set_demand(country, region, 0, List.filled_by(12, _ => rng.below(3)))
+    for id in 0..count { plan.set_coverage(country, region, 0, id, rng.below(3) > 0) }
+    plan.set_coverage(country, region, rng.below(12), rng.below(count), rng.below(2) == 0)
+  }
+
+  for _ in 0..4 {
+    plan.reorder(
+      country,
+      Swap { rising: rng.below(count), falling: rng.below(count) },
+      rng.below(12),
+    )
+  }
+}
+
+fn every_spell(plan: Plan, country: Size) -> List<Spell> {
+  var spells = List<Spell>()
+  for first in plan.closed..12 {
+    for rising in plan.countries[country].lists[first] {
+      for falling in plan.countries[country].lists[first].filter(id => id != rising) {
+        for last in first..12 {
+          spells.push(Spell { country, swap: Swap { rising, falling }, first, last })
+        }
+      }
+    }
+  }
+
+  spells
+}
+
+// Each row's spell, and the year that it gives.
+fn model_rows(plan: Plan) -> List<(Spell, Forecast)> {
+  now = Forecast(plan)
+  var rows = List<(Spell, Forecast)>()
+  for country in 0..plan.countries.size {
+    var helping = List<(Spell, Forecast)>()
+    for spell in every_spell(plan, country) {
+      var changed = copy plan
+      changed.make_spell(spell)
+      year = Forecast(changed)
+      harms = List.filled_by(3, deal => year.deals[deal].shortfall > now.deals[deal].shortfall)
+      if not harms.has(true) and year.bill() < now.bill() { helping.push((spell, year)) }
+    }
+
+    best = helping.min_by(((spell, year)) => {
+      list = plan.countries[country].lists[spell.first]
+      ranks = List
+        .filled_by(list.size, rank => rank)
+        .filter(rank => list[rank] == spell.swap.rising or list[rank] == spell.swap.falling)
+      ties = (spell.last - spell.first, spell.first, ranks[1] - ranks[0], ranks[0])
+      (year.bill(), year.missed_promises(), ties)
+    })
+
+    if best is some(row) { rows.push(row) }
+  }
+
+  // The sort is stable, so equal rows stay in the order of their countries.
+  rows.sorted_by(((_, year)) => (year.bill(), year.missed_promises()))
+}
+
+test "the rows are those that trying every spell gives" (seed: u64) {
+  set_time_limit(120s)
+  plan = drawn_plan(seed)
+  now = Forecast(plan)
+  (rows, wanted) = (suggest(plan, now), model_rows(plan))
+  expect rows.map(row => row.spell) == wanted.map(row => row.0)
+  for at, (_, year) in wanted {
+    expect now.bill() + rows[at].bill_change() == year.bill()
+    expect now.missed_promises() + rows[at].missed_change() == year.missed_promises()
+  }
+}
+
+fn spells_for(plan: Plan) -> List<Spell> { suggest(plan, Forecast(plan)).map(row => row.spell) }
+
+test "of two pairs that cost the same, the closer one is suggested" {
+  expect spells_for(summer())
+    == [Spell { country: 0, swap: Swap { rising: 1, falling: 0 }, first: 8, last: 10 }]
+}
+
+test "of equal spells, the shortest and then the earliest is suggested" {
+  // Group's minimum has paid for 300 GB more, which Madrid has in any six months.
+  var plan = two_countries()
+  plan.set_demand(1, 0, 0, [0, 50, 0, 50, 50, 50, 50, 50, 50, 50, 50, 50])
+  expect spells_for(plan)
+    == [Spell { country: 1, swap: Swap { rising: 1, falling: 0 }, first: 3, last: 8 }]
+}
+
+test "there's nothing to suggest with no open month, no country or no second network" {
+  var lonely = Plan()
+  lonely.add_country(Name("Atlantis"))
+  expect spells_for(each(closed_for(12), Plan(), lonely)).is_empty()
+}
+
+// Dear costs 2 and has promised 10 GB. Cheap and Promised cost 1, and the second has promised 10.
+fn three_deals() -> Plan {
+  var plan = Plan()
+  for (name, price, promise) in [("Dear", 2, 10), ("Cheap", 1, 0), ("Promised", 1, 10)] {
+    terms = Terms { price: amounts.TenThousandths(price), promise }
+    plan.add_deal(Deal { name: Name(name), terms })
+  }
+
+  plan
+}
+
+// The country has a network in each of these deals. Each region has 10 GB, in January alone.
+fn add_country(edit plan: Plan, deals: [Size], coverage: [List<Size>]) {
+  country = plan.countries.size
+  plan.add_country(Name("{country}"))
+  for id, deal in deals {
+    plan.add_network(country, Network { name: Name("{id}"), deal })
+  }
+
+  for region, covering in coverage {
+    plan.add_region(country, Name("{region}"))
+    plan.set_demand(country, region, 0, [10])
+    for id in covering { plan.set_coverage(country, region, 0, id, true) }
+  }
+}
+
+fn in_january(country: Size, rising: Size, falling: Size) -> Spell {
+  Spell { country, swap: Swap { rising, falling }, first: 0, last: 0 }
+}
+
+test "of two pairs that are equally close, the higher one is suggested" {
+  // Dear's promise can spare only one of the two regions.
+  var plan = three_deals()
+  add_country(edit plan, [0, 1, 0, 1], [[0, 1], [2, 3]])
+  expect spells_for(plan) == [in_january(0, 1, 0)]
+
+  plan.reorder(0, Swap { rising: 2, falling: 0 }, 0)
+  plan.reorder(0, Swap { rising: 3, falling: 1 }, 0)
+  expect spells_for(plan) == [in_january(0, 3, 2)]
+}
+
+test "of equal bills, fewer missed promises come first, and then the earlier country" {
+  var plan = three_deals()
+  add_country(edit plan, [0, 1], [[0, 1]])
+  add_country(edit plan, [0, 1, 2], [[0, 1, 2]])
+  add_country(edit plan, [0, 1], [[0, 1]])
+  expect spells_for(plan) == [in_january(1, 2, 0), in_january(0, 1, 0), in_january(2, 1, 0)]
+}
