@@ -8,7 +8,9 @@ import ./forms { EmptyCell, Form, NetworkDraft }
 import ./month { Month, month_names }
 import ./name { Name, NameError }
 import ./passes { Pass, first_lost_pass, keeps_passes }
-import ./plan { Plan, Refusal }
+import ./plan { Plan, Refusal, Spell }
+import ./quotes { Quote }
+import ./suggestions { suggest }
 import ./traffic { carried_when_closed }
 
 pub table Screen | title: Str {
@@ -16,6 +18,7 @@ pub table Screen | title: Str {
   list           | "List"
   regions        | "Regions"
   deals          | "Deals"
+  suggestions    | "Suggestions"
 }
 
 // What the manager is asked to confirm.
@@ -50,13 +53,18 @@ pub type App {
   pub readonly revision: Int = 0,
   pub readonly opening_bill: Cents,
   earlier_plans: List<Frozen<Plan>> = [],
+  pub readonly screen: Screen = :countries,
+  // The rows of Suggestions. They're kept so that moving among them needs no search.
+  pub readonly suggestions: Frozen<List<Quote>>,
   // The selection. A position is 0 if there's nothing to select.
-  pub screen: Screen = :countries,
   pub month: Month,
   pub country: Size = 0,
   pub network: NetworkId = 0,
   pub region: Size = 0,
   pub deal: Size = 0,
+  pub suggestion: Size = 0,
+  // Among the deals that the selected suggestion would change.
+  pub changed_deal: Size = 0,
   pub dialog: Dialog? = none,
   pub notice: Notice = Notice {},
   // Why the last save failed, until one succeeds.
@@ -75,7 +83,18 @@ pub type App {
 pub fn App.new(take plan: Plan) -> App {
   year = Forecast(plan)
   month = Month.of(plan.closed) else 11
-  App { plan: Frozen.of(plan), opening_bill: year.bill(), year: Frozen.of(year), month }
+  App {
+    plan: Frozen.of(plan),
+    opening_bill: year.bill(),
+    year: Frozen.of(year),
+    suggestions: Frozen.of([]),
+    month,
+  }
+}
+
+// No other screen waits for a search.
+fn suggestions_on(screen: Screen, plan: Plan, year: Forecast) -> List<Quote> {
+  if screen is :suggestions { suggest(plan, year) } else { [] }
 }
 
 pub fn App.selected_country(self) -> read Country? {
@@ -94,6 +113,8 @@ pub fn App.move_country(edit self, by: Int) {
 pub fn App.go_to(edit self, screen: Screen) {
   @notice = Notice {}
   @screen = screen
+  @suggestions = Frozen.of(suggestions_on(screen, @plan.value, @year.value))
+  (@suggestion, @changed_deal) = (0, 0)
 }
 
 pub fn App.open(edit self, take dialog: Dialog) {
@@ -129,6 +150,8 @@ fn App.adopt(edit self, take plan: Frozen<Plan>, done: Str) {
   @plan = plan
   @year = Frozen.of(year)
   @revision += 1
+  @suggestions = Frozen.of(suggestions_on(@screen, @plan.value, @year.value))
+  (@suggestion, @changed_deal) = (0, 0)
   @country = nearest_row(@country, @plan.countries.size)
   @deal = nearest_row(@deal, @plan.deals.size)
 }
@@ -207,9 +230,12 @@ fn App.enter(edit self, form: Form) {
   }
 }
 
-pub fn App.describe(self, swap: Swap) -> Text {
-  networks = @plan.countries[@country].networks
-  "{networks[swap.rising].name.text} over {networks[swap.falling].name.text}"
+pub fn App.describe(self, swap: Swap) -> Text { @plan.countries[@country].describe(swap) }
+
+pub fn App.describe_spell(self, spell: Spell) -> Text {
+  (first, last) = (month_names[spell.first], month_names[spell.last])
+  months = if spell.first == spell.last { " in {first}" } else { ", {first} to {last}" }
+  @plan.countries[spell.country].describe(spell.swap) + months
 }
 
 // Compares the months for a swap in the selected country, and changes nothing yet.

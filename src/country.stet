@@ -59,6 +59,10 @@ pub data Swap { rising: NetworkId, falling: NetworkId }
 
 pub fn Swap.reversed(self) -> Swap { Swap { rising: @falling, falling: @rising } }
 
+pub fn Country.describe(self, swap: Swap) -> Text {
+  "{@networks[swap.rising].name.text} over {@networks[swap.falling].name.text}"
+}
+
 pub fn Country.find_network(self, name: Name) -> NetworkId? {
   @networks.find_where(network => network.name.matches(name))
 }

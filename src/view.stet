@@ -9,6 +9,7 @@ import ./screens/deals
 import ./screens/dialogs
 import ./screens/list
 import ./screens/regions
+import ./screens/suggestions
 import ./screens/widgets { bad, good, muted, plain, selected, strong, uncovered_style }
 
 // This runs again after every key or timer, so change the state only inside a handler, such as
@@ -23,6 +24,7 @@ pub fn show(edit app: App) {
     :list => list.show(edit app)
     :regions => regions.show(edit app)
     :deals => deals.show(edit app)
+    :suggestions => suggestions.show(edit app)
   }
 
   notice = if app.dialog is some(:form(_)) { "" } else { app.notice.text[..] }
@@ -41,7 +43,7 @@ fn screen_bar(app: App) {
 
   ui.row(() => {
     ui.styled_text(runs, wraps: false)
-    ui.label("Roaming Partner Rankings ", style: muted, align: :right, width: :fill)
+    ui.label("Roaming Partner Rankings", style: muted, align: :right, width: :fill)
   })
 }
 

@@ -8,6 +8,7 @@ import ./name { Name }
 import ./plan { Plan }
 import ./samples { closed_for, two_countries }
 import ./saved
+import ./suggestions as search
 import ./traffic { route }
 
 test "the first screen has the year's totals and each country's list" {
@@ -65,6 +66,7 @@ const keystrokes: List<Text> = [
   "2",
   "3",
   "4",
+  "5",
   "[",
   "]",
   "a",
@@ -158,6 +160,8 @@ fn press_and_check(edit desk: Desk, keys: Str) {
   desk.press(keys)
   after = desk.app.plan.value
   expect desk.app.year.value == Forecast(after)
+  expect desk.app.suggestions.value
+    == if desk.app.screen is :suggestions { search.suggest(after, Forecast(after)) } else { [] }
   if desk.app.dialog is some(:best_month(swap, advice, _)) {
     expect advice == advise(after, desk.app.country, swap)
   }
@@ -208,6 +212,7 @@ test "no key changes a closed month or outdates the advice, in any screen or dia
       "3v",
       "3\r",
       "4",
+      "5",
       "o",
     )
   )
@@ -233,7 +238,7 @@ test "a reopened month can be corrected, and undo stops at the reopening" {
 }
 
 test "every screen and dialog can be drawn at any size" (columns: u8, rows: u8, choice: u8) {
-  keys = ["1", "1d", "2", "2a", "2b", "2b\r", "3", "3\r", "3v", "4", "4e"]
+  keys = ["1", "1d", "2", "2a", "2b", "2b\r", "3", "3\r", "3v", "4", "4e", "5"]
   var desk = Desk(two_countries())
   desk.press(keys[choice % keys.size])
   desk.session.resize((Int(columns), Int(rows)))

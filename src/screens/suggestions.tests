@@ -1,0 +1,105 @@
+import /src/country { Network }
+import /src/deal { Deal, Terms }
+import /src/keyboard { Desk, clear, down, left, right }
+import /src/name { Name }
+import /src/plan { Plan }
+import /src/samples { summer }
+
+// Whether the screen has just these rows, in this order.
+fn Desk.has_rows(self, rows: [Str]) -> Bool {
+  lines = @screen.lines().map(line => line.replace("│", "").words().list().join(" "))
+  shown = lines.filter(line => line.contains(" over ") and not line.contains("╭"))
+  shown.filter(line => not line.ends_with(".")) == rows.map(row => Text(row))
+}
+
+const autumn_row = "France Aurora FR over Brio Mobile Sep-Nov -36,000.00 0"
+
+test "the example has one suggestion, whichever country and month are selected" {
+  var desk = Desk(summer())
+  desk.press(each("5", "]{right.repeat(8)}5", "5[{left}"))
+  expect desk.has_rows([autumn_row]) and desk.shows("the savings don't add up.")
+  expect desk.shows("France: Aurora FR over Brio Mobile, September to November")
+  expect desk.shows("The year's bill would be 609,370.00, with 0 promises missed.")
+  expect desk.shows("Aurora Group 151,500 met 348,150.00")
+  expect desk.shows("Brio 88,600 met 137,470.00") and not desk.shows("Costa")
+  expect desk.shows("5 Suggestions Roaming Partner Rankings")
+}
+
+test "a spell may cut an earlier swap short, and the details follow the selection" {
+  var desk = Desk(summer())
+  desk.press("2{right.repeat(5)}{down}+5")
+  expect desk.shows("Year's bill 614,310.00") and desk.has_rows([
+    "France Brio Mobile over Aurora FR Oct -5,655.00 0",
+    "Spain Costa Móvil over Aurora ES Nov-Dec -5,340.00 0",
+  ])
+  expect desk.shows("France: Brio Mobile over Aurora FR in October")
+  desk.press(down)
+  expect desk.shows("Spain: Costa Móvil over Aurora ES, November to December")
+  expect desk.shows("The year's bill would be 608,970.00")
+  desk.press("u")
+  expect desk.has_rows([autumn_row])
+}
+
+test "no spell is suggested that leaves a deal further short" {
+  var desk = Desk(summer())
+  desk.press("4{down}e\t\t\t{clear}100000\r5")
+  expect desk.has_rows(["France Aurora FR over Brio Mobile Oct-Nov -21,750.00 1"])
+  expect desk.shows("Aurora Group 139,500 10,500 short")
+  desk.press("4e\t\t\t{clear}120000\r5")
+  expect desk.has_rows([]) and desk.shows("No safe spell helps")
+}
+
+test "the rows follow closing and reopening" {
+  var desk = Desk(summer())
+  desk.press("5" + "cy".repeat(6))
+  expect desk.has_rows(["France Aurora FR over Brio Mobile Oct-Dec -32,770.00 1"])
+  desk.press("cycy")
+  december = "France Aurora FR over Brio Mobile Dec -11,020.00 1"
+  expect desk.has_rows([december])
+  desk.press("cy")
+  expect desk.has_rows([]) and desk.shows("Every month is closed.")
+  desk.press("oy")
+  expect desk.has_rows([december])
+}
+
+// Each country has a network in each deal, and the first deal is the dearest. Its network shares a
+// region with each of the others, so putting it last changes every deal.
+fn wide_plan(countries: Size, deals: Size, name_ending: Str) -> Plan {
+  var plan = Plan()
+  for deal in 0..deals {
+    terms = Terms { price: if deal == 0 { 2 } else { 1 } }
+    plan.add_deal(Deal { name: Name("D{deal}{name_ending}"), terms })
+  }
+
+  for country in 0..countries {
+    plan.add_country(Name("C{country}{name_ending}"))
+    for deal in 0..deals {
+      plan.add_network(country, Network { name: Name("N{deal}{name_ending}"), deal })
+    }
+
+    for region in 0..deals - 1 {
+      plan.add_region(country, Name("R{region}"))
+      plan.set_demand(country, region, 0, [1000; 12])
+      for id in [0, region + 1] { plan.set_coverage(country, region, 0, id, true) }
+    }
+  }
+
+  plan
+}
+
+test "long names leave room for both networks and every figure" {
+  var desk = Desk(wide_plan(20, 5, each(" long", "長").repeat(400)))
+  desk.press("5")
+  expect desk.shows("… N4") and desk.shows("over N0") and desk.shows("Jan-Dec -48,000.00 0")
+  for deal in 0..5 { expect desk.shows("│D{deal}") }
+  expect desk.shows("12,000 none 12,000.00") and desk.shows("q quit")
+}
+
+test "every row and every changed deal can be reached" {
+  var desk = Desk(wide_plan(5, 9, ""))
+  desk.press("5" + down.repeat(4))
+  expect desk.shows("C4 N8 over N0 Jan-Dec -96,000.00 0") and desk.shows("9 deals (Tab, then ↑↓)")
+  expect desk.shows("D0 384,000 none 768,000.00")
+  desk.press("\t" + down.repeat(8))
+  expect desk.shows("D8 12,000 none 12,000.00") and desk.app.suggestion == 4
+}
