@@ -31,6 +31,7 @@ pub type Question =
   | remove_deal
   | reorder(swap: Swap, start: Month, lost: Pass)
   | schedule(swap: Swap, start: Month, lost: Pass)
+  | spell(spell: Spell, lost: Pass)
   | toggle_coverage(network: NetworkId, next_change: Month)
   | move_network(network: NetworkId, draft: NetworkDraft, closed_gb: Size)
   | quit_unsaved
@@ -310,6 +311,23 @@ pub fn App.request_schedule(edit self, swap: Swap, start: Month) {
   }
 }
 
+// Makes a spell, but asks first if that would remove a pass from any month but its first.
+pub fn App.request_spell(edit self, spell: Spell) {
+  changed = @attempt((edit plan) => plan.make_spell(spell)) else return
+  (before, after) = (@plan.countries[spell.country].lists, changed.countries[spell.country].lists)
+  match first_lost_pass(before, after, [spell.first]) {
+    some(lost) => @open(:confirm(:spell(spell, lost)))
+    none => @make_spell(spell)
+  }
+}
+
+// Makes a spell, and selects its country and its first month.
+fn App.make_spell(edit self, spell: Spell) {
+  @change(@describe_spell(spell), (edit plan) => plan.make_spell(spell))
+  @country = spell.country
+  @month = spell.first
+}
+
 // Reorders the selected country's list from `start` onward.
 fn App.reorder(edit self, swap: Swap, start: Month) {
   claim if start < old @plan.closed {
@@ -380,6 +398,12 @@ fn App.network_in_question(self, id: NetworkId) -> Text {
   in_question(@plan.countries[@country].networks[id].name)
 }
 
+fn lost_pass_question(country: Country, lost: Pass) -> Text {
+  "{in_question(country.networks[lost.swap.rising].name)} is planned to pass "
+    + "{in_question(country.networks[lost.swap.falling].name)} in {month_names[lost.month]}.\n"
+    + "This reorder removes that from the month. Go ahead?"
+}
+
 pub fn App.wording(self, question: Question) -> Text {
   match question {
     :close_month => "Close {month_names[@plan.closed]}, and lock its lists, demand and coverage?"
@@ -392,9 +416,8 @@ pub fn App.wording(self, question: Question) -> Text {
     :remove_country =>
       "Remove {@plan.countries[@country].name.text}, with its networks and regions?"
     :reorder(_, _, lost) | :schedule(_, _, lost) =>
-      "{@network_in_question(lost.swap.rising)} is planned to pass "
-        + "{@network_in_question(lost.swap.falling)} in {month_names[lost.month]}.\n"
-        + "This reorder removes that from the month. Go ahead?"
+      lost_pass_question(@plan.countries[@country].value, lost)
+    :spell(spell, lost) => lost_pass_question(@plan.countries[spell.country].value, lost)
     :toggle_coverage(network, month) => {
       region = @plan.countries[@country].regions[@region]
       turn = if region.covered_by[month].has(network) { "start" } else { "stop" }
@@ -439,6 +462,7 @@ pub fn App.confirm(edit self, question: Question) {
     :remove_country => @change("Removed", (edit plan) => plan.remove_country(country))
     :reorder(swap, start, _) => @reorder(swap, start)
     :schedule(swap, start, _) => @schedule(swap, start)
+    :spell(spell, _) => @make_spell(spell)
     :toggle_coverage(ticked, _) => {
       @toggle_coverage(ticked)
       @dialog = :coverage(ticked)

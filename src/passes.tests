@@ -1,5 +1,6 @@
 // Checks the question about planned passes against a slow model, which knows networks by name.
 import ./country { Swap }
+import ./deal { Deal, Terms }
 import ./keyboard { Desk, down, escape, up }
 import ./model { plan_after }
 import ./month { Month, month_names }
@@ -90,6 +91,14 @@ fn try_reorders(plan: Plan, selected: Month, upper: Rank, lower: Rank, start: Mo
 type Move { start: Month, upper: Int } where 0 <= upper < 3
 type Moves = List<Move> where 2 <= it.size <= 6
 
+fn make_moves(edit plan: Plan, moves: Moves) {
+  for move in moves {
+    month = max(move.start, 1)
+    list = copy plan.countries[0].lists[month]
+    plan.reorder(0, Swap { rising: list[move.upper + 1], falling: list[move.upper] }, month)
+  }
+}
+
 test "a reorder asks exactly when it would remove a pass that's planned for another month" (
   moves: Moves,
   is_latecomer: Bool,
@@ -107,12 +116,7 @@ test "a reorder asks exactly when it would remove a pass that's planned for anot
     }
   )
 
-  for move in moves {
-    month = max(move.start, 1)
-    list = copy plan.countries[0].lists[month]
-    plan.reorder(0, Swap { rising: list[move.upper + 1], falling: list[move.upper] }, month)
-  }
-
+  make_moves(edit plan, moves)
   for (upper, lower) in [(0, 1), (0, 3), (1, 2)] {
     try_reorders(plan, selected, upper, lower, start)
   }
@@ -123,4 +127,25 @@ test "moving a swap asks about the other passes that it would remove" {
   plan = plan_after([:close, :reorder(0, 3, 1, 0), :reorder(0, 6, rising, falling)])
   (upper, lower) = each((0, 1), (0, 2), (1, 2))
   try_reorders(plan, each(0, 1), upper, lower, each(1, 3, 6, 8))
+}
+
+test "a suggestion asks exactly when it would remove a pass from any month but its first" (
+  moves: Moves,
+) {
+  var plan = plan_after([:replace_network(0, 3, 0), :close])
+
+  // With no promises to keep, nearly every plan has a saving.
+  for deal, terms in [Terms { price: 3 }, Terms { price: 2 }, Terms { price: 1 }] {
+    plan.replace_deal(deal, Deal { ..plan.deals[deal], terms })
+  }
+
+  make_moves(edit plan, moves)
+  var desk = Desk(plan)
+  desk.press("5")
+  row = desk.app.suggestions.find_where(quote => quote.spell.country == 0) else return
+  spell = desk.app.suggestions[row].spell
+  var wanted = copy plan
+  wanted.make_spell(spell)
+  desk.press(down.repeat(row))
+  expect_asked_first(edit desk, "\r", wanted, [spell.first])
 }

@@ -99,6 +99,7 @@ const keystrokes: List<Text> = [
   "\r7*\r",
   "b\r\r",
   "v \r",
+  "5\r",
 ]
 
 // The GB of each listed network in the first few months, by rank, and any that are uncovered.

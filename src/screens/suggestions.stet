@@ -41,6 +41,7 @@ pub fn show(edit app: App) {
   if app.suggestions.is_empty() { return }
   quote = copy app.suggestions[app.suggestion]
   details(edit app, quote)
+  if ui.is_pressed(:enter, help: "make the swap") { app.request_spell(quote.spell) }
 }
 
 fn why_none(app: App) -> Text {

@@ -1,6 +1,6 @@
-import /src/country { Network }
+import /src/country { Network, Swap }
 import /src/deal { Deal, Terms }
-import /src/keyboard { Desk, clear, down, left, right }
+import /src/keyboard { Desk, clear, down, escape, left, right }
 import /src/name { Name }
 import /src/plan { Plan }
 import /src/samples { summer }
@@ -58,8 +58,52 @@ test "the rows follow closing and reopening" {
   expect desk.has_rows([december])
   desk.press("cy")
   expect desk.has_rows([]) and desk.shows("Every month is closed.")
+  closed = copy desk.screen
+  desk.press("\r")
+  expect desk.screen == closed
   desk.press("oy")
   expect desk.has_rows([december])
+}
+
+test "Enter makes the spell, as one change, and selects where it starts" {
+  var desk = Desk(summer())
+  desk.press("]5\r")
+  expect desk.app.dialog is none and desk.shows("Year's bill 609,370.00")
+  expect desk.shows("Aurora FR over Brio Mobile, September to November. Year's bill -36,000.00.")
+  expect desk.has_rows([]) and desk.shows("No safe spell helps") and desk.shows("Promises met 2/2")
+  desk.press("2")
+  expect desk.shows("France: list in September") and desk.shows("Sep-Nov Aurora FR > Brio Mobile")
+  expect desk.shows("Dec-Dec Brio Mobile > Aurora FR")
+  desk.press("5u")
+  expect desk.app.plan.value == summer() and desk.shows("Year's bill 645,370.00")
+  expect desk.has_rows([autumn_row])
+}
+
+test "taking one row can make another unsafe" {
+  var desk = Desk(summer())
+  desk.press("2{right.repeat(5)}{down}+5{down}\r")
+  expect desk.shows("Year's bill 608,970.00") and desk.has_rows([])
+  desk.press("2")
+  expect desk.shows("Spain: list in November")
+}
+
+test "Enter asks before it removes a planned pass" {
+  var desk = Desk(summer())
+  desk.press("2{right.repeat(6)}{down}{down}+]5")
+  (planned, shown) = (copy desk.app.plan.value, copy desk.screen)
+  expect desk.has_rows([autumn_row])
+  desk.press("\r")
+  expect desk.shows("Cimes is planned to pass Aurora FR in October.")
+  desk.press(each("n", escape))
+  expect desk.app.plan.value == planned and desk.screen == shown and desk.app.country == 1
+
+  desk.press("\ry2")
+  expect desk.shows("Year's bill 609,370.00") and desk.shows("France: list in September")
+  expect desk.shows("Sep-Sep Aurora FR > Brio Mobile > Cimes")
+  expect desk.shows("Oct-Nov Aurora FR > Cimes > Brio Mobile")
+  expect desk.shows("Dec-Dec Brio Mobile > Cimes > Aurora FR")
+  desk.press("u")
+  expect desk.app.plan.value == planned
 }
 
 // Each country has a network in each deal, and the first deal is the dearest. Its network shares a
@@ -102,4 +146,19 @@ test "every row and every changed deal can be reached" {
   expect desk.shows("D0 384,000 none 768,000.00")
   desk.press("\t" + down.repeat(8))
   expect desk.shows("D8 12,000 none 12,000.00") and desk.app.suggestion == 4
+}
+
+test "no returns to the same row, and yes to the top one" {
+  // The planned swap leaves less to save in C2, so its row is the last.
+  var plan = wide_plan(3, 3, "")
+  plan.reorder(2, Swap { rising: 2, falling: 1 }, 6)
+  var desk = Desk(plan)
+  desk.press("5{down}{down}\r")
+  expect desk.shows("N2 is planned to pass N1 in July.")
+  desk.press("n")
+  expect desk.app.suggestion == 2 and desk.shows("╭ C2:")
+  desk.press("\ry")
+  expect desk.app.suggestion == 0 and desk.shows("╭ C0:") and desk.app.screen is :suggestions
+  desk.press(down)
+  expect desk.shows("╭ C1:")
 }
