@@ -55,6 +55,8 @@ pub type App {
   pub readonly opening_bill: Cents,
   earlier_plans: List<Frozen<Plan>> = [],
   pub readonly screen: Screen = :countries,
+  // The deal that Suggestions is rescuing. It goes by name, since undo can move a deal.
+  pub readonly rescued: Name? = none,
   // The rows of Suggestions. They're kept so that moving among them needs no search.
   pub readonly suggestions: Frozen<List<Quote>>,
   // The selection. A position is 0 if there's nothing to select.
@@ -94,8 +96,10 @@ pub fn App.new(take plan: Plan) -> App {
 }
 
 // No other screen waits for a search.
-fn suggestions_on(screen: Screen, plan: Plan, year: Forecast) -> List<Quote> {
-  if screen is :suggestions { suggest(plan, year) } else { [] }
+fn suggestions_on(screen: Screen, rescued: Name?, plan: Plan, year: Forecast) -> List<Quote> {
+  if screen is not :suggestions { return [] }
+  name = rescued else return suggest(plan, year, :savings)
+  suggest(plan, year, :rescue(plan.find_deal(name) else return []))
 }
 
 pub fn App.selected_country(self) -> read Country? {
@@ -111,10 +115,19 @@ pub fn App.move_country(edit self, by: Int) {
   if not @plan.countries.is_empty() { @country = (@country + by).floor_mod(@plan.countries.size) }
 }
 
-pub fn App.go_to(edit self, screen: Screen) {
+pub fn App.go_to(edit self, screen: Screen) { @switch_to(screen, none) }
+
+// Opens Suggestions for the selected deal.
+pub fn App.rescue(edit self) {
+  if @year.deals[@deal].shortfall == 0 { return @refuse("That deal isn't short of a promise.") }
+  @switch_to(:suggestions, @plan.deals[@deal].name)
+}
+
+fn App.switch_to(edit self, screen: Screen, take rescued: Name?) {
   @notice = Notice {}
   @screen = screen
-  @suggestions = Frozen.of(suggestions_on(screen, @plan.value, @year.value))
+  @rescued = rescued
+  @suggestions = Frozen.of(suggestions_on(screen, @rescued, @plan.value, @year.value))
   (@suggestion, @changed_deal) = (0, 0)
 }
 
@@ -148,13 +161,21 @@ fn App.adopt(edit self, take plan: Frozen<Plan>, done: Str) {
   difference = year.bill() - @year.bill()
   effect = if difference == 0 { "" } else { " Year's bill {money_change(difference)}." }
   @notice = Notice { text: "{done}.{effect}" }
+  @rescued = @rescued.map(name => deal_name_after(name, @plan.value, plan.value))
   @plan = plan
   @year = Frozen.of(year)
   @revision += 1
-  @suggestions = Frozen.of(suggestions_on(@screen, @plan.value, @year.value))
+  @suggestions = Frozen.of(suggestions_on(@screen, @rescued, @plan.value, @year.value))
   (@suggestion, @changed_deal) = (0, 0)
   @country = nearest_row(@country, @plan.countries.size)
   @deal = nearest_row(@deal, @plan.deals.size)
+}
+
+// What a deal is called after one change or undo. If that added or removed a deal, it renamed none,
+// and otherwise it moved none.
+fn deal_name_after(name: Name, before: Plan, after: Plan) -> Name {
+  if after.deals.size != before.deals.size { return name }
+  after.deals[before.find_deal(name) else return name].name
 }
 
 fn nearest_row(row: Size, count: Size) -> Size { min(row, max(count - 1, 0)) }

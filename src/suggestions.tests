@@ -67,8 +67,12 @@ fn every_spell(plan: Plan, country: Size) -> List<Spell> {
   spells
 }
 
+fn left_to_rescue(year: Forecast, goal: Goal) -> Int {
+  if goal is :rescue(deal) { year.deals[deal].shortfall } else { 0 }
+}
+
 // Each row's spell, and the year that it gives.
-fn model_rows(plan: Plan) -> List<(Spell, Forecast)> {
+fn model_rows(plan: Plan, goal: Goal) -> List<(Spell, Forecast)> {
   now = Forecast(plan)
   var rows = List<(Spell, Forecast)>()
   for country in 0..plan.countries.size {
@@ -78,7 +82,9 @@ fn model_rows(plan: Plan) -> List<(Spell, Forecast)> {
       changed.make_spell(spell)
       year = Forecast(changed)
       harms = List.filled_by(3, deal => year.deals[deal].shortfall > now.deals[deal].shortfall)
-      if not harms.has(true) and year.bill() < now.bill() { helping.push((spell, year)) }
+      saves = goal is :savings and year.bill() < now.bill()
+      rescues = left_to_rescue(year, goal) < left_to_rescue(now, goal)
+      if not harms.has(true) and (saves or rescues) { helping.push((spell, year)) }
     }
 
     best = helping.min_by(((spell, year)) => {
@@ -87,21 +93,19 @@ fn model_rows(plan: Plan) -> List<(Spell, Forecast)> {
         .filled_by(list.size, rank => rank)
         .filter(rank => list[rank] == spell.swap.rising or list[rank] == spell.swap.falling)
       ties = (spell.last - spell.first, spell.first, ranks[1] - ranks[0], ranks[0])
-      (year.bill(), year.missed_promises(), ties)
+      (left_to_rescue(year, goal), year.bill(), year.missed_promises(), ties)
     })
 
     if best is some(row) { rows.push(row) }
   }
 
   // The sort is stable, so equal rows stay in the order of their countries.
-  rows.sorted_by(((_, year)) => (year.bill(), year.missed_promises()))
+  rows.sorted_by(((_, year)) => (left_to_rescue(year, goal), year.bill(), year.missed_promises()))
 }
 
-test "the rows are those that trying every spell gives" (seed: u64) {
-  set_time_limit(120s)
-  plan = drawn_plan(seed)
+fn expect_model_rows(plan: Plan, goal: Goal) {
   now = Forecast(plan)
-  (rows, wanted) = (suggest(plan, now), model_rows(plan))
+  (rows, wanted) = (suggest(plan, now, goal), model_rows(plan, goal))
   expect rows.map(row => row.spell) == wanted.map(row => row.0)
   for at, (_, year) in wanted {
     expect now.bill() + rows[at].bill_change() == year.bill()
@@ -109,7 +113,23 @@ test "the rows are those that trying every spell gives" (seed: u64) {
   }
 }
 
-fn spells_for(plan: Plan) -> List<Spell> { suggest(plan, Forecast(plan)).map(row => row.spell) }
+test "the rows are those that trying every spell gives" (seed: u64) {
+  set_time_limit(120s)
+  expect_model_rows(drawn_plan(seed), :savings)
+}
+
+test "a rescue's rows are those that trying every spell gives" (seed: u64, short_by: u8) {
+  set_time_limit(120s)
+  var plan = drawn_plan(seed)
+  deal = plan.deals[0]
+  promise = Forecast(plan).deals[0].volume + short_by % 16
+  plan.replace_deal(0, Deal { ..deal, terms: Terms { ..deal.terms, promise } })
+  expect_model_rows(plan, :rescue(0))
+}
+
+fn spells_for(plan: Plan) -> List<Spell> {
+  suggest(plan, Forecast(plan), :savings).map(row => row.spell)
+}
 
 test "of two pairs that cost the same, the closer one is suggested" {
   expect spells_for(summer())

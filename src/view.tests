@@ -6,6 +6,7 @@ import ./deal { Deal, Terms }
 import ./month { MonthCount }
 import ./name { Name }
 import ./plan { Plan }
+import ./quotes { Quote }
 import ./samples { closed_for, two_countries }
 import ./saved
 import ./suggestions as search
@@ -100,6 +101,8 @@ const keystrokes: List<Text> = [
   "b\r\r",
   "v \r",
   "5\r",
+  "s",
+  "4s",
 ]
 
 // The GB of each listed network in the first few months, by rank, and any that are uncovered.
@@ -156,13 +159,22 @@ fn is_one_renamed(before: [Text], after: [Text]) -> Bool {
     and List.filled_by(before.size, at => before[at] != after[at]).count(differs => differs) == 1
 }
 
+fn fresh_suggestions(app: App) -> List<Quote> {
+  if app.screen is not :suggestions { return [] }
+  goal: search.Goal = match app.rescued {
+    some(name) => :rescue(app.plan.find_deal(name) else return [])
+    none => :savings
+  }
+
+  search.suggest(app.plan.value, Forecast(app.plan.value), goal)
+}
+
 fn press_and_check(edit desk: Desk, keys: Str) {
   before = copy desk.app.plan.value
   desk.press(keys)
   after = desk.app.plan.value
   expect desk.app.year.value == Forecast(after)
-  expect desk.app.suggestions.value
-    == if desk.app.screen is :suggestions { search.suggest(after, Forecast(after)) } else { [] }
+  expect desk.app.suggestions.value == fresh_suggestions(desk.app)
   if desk.app.dialog is some(:best_month(swap, advice, _)) {
     expect advice == advise(after, desk.app.country, swap)
   }
@@ -214,6 +226,7 @@ test "no key changes a closed month or outdates the advice, in any screen or dia
       "3\r",
       "4",
       "5",
+      "4s",
       "o",
     )
   )
@@ -239,7 +252,7 @@ test "a reopened month can be corrected, and undo stops at the reopening" {
 }
 
 test "every screen and dialog can be drawn at any size" (columns: u8, rows: u8, choice: u8) {
-  keys = ["1", "1d", "2", "2a", "2b", "2b\r", "3", "3\r", "3v", "4", "4e", "5"]
+  keys = ["1", "1d", "2", "2a", "2b", "2b\r", "3", "3\r", "3v", "4", "4e", "5", "4s"]
   var desk = Desk(two_countries())
   desk.press(keys[choice % keys.size])
   desk.session.resize((Int(columns), Int(rows)))

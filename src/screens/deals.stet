@@ -31,6 +31,7 @@ pub fn show(edit app: App) {
   }
 
   if ui.is_pressed(:char('d'), help: "remove") { app.open(:confirm(:remove_deal)) }
+  if ui.is_pressed(:char('s'), help: "rescue the promise") { app.rescue() }
 }
 
 fn cell(deal: Deal, outcome: Outcome, column: Size) {

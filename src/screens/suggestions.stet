@@ -1,5 +1,6 @@
 // Each country's best spell, and what the selected one would do to the deals.
 import extra/term_ui as ui
+import extra/tui
 import /src/amounts { money, money_change }
 import /src/app { App }
 import /src/month { short_name }
@@ -13,14 +14,15 @@ import ./widgets {
 const most_deals_shown = 7
 
 pub fn show(edit app: App) {
-  ui.panel("Suggestions: savings", height: :fill, () => {
+  title = if app.rescued is some(name) { "rescue {name.text}" } else { "savings" }
+  ui.panel("Suggestions: {title}", height: :fill, () => {
     if app.suggestions.is_empty() { return hint(why_none(app)) }
     ui.text(
       "Each row is priced alone. Countries share deals, so the savings don't add up.",
       style: muted,
     )
 
-    columns = [
+    var columns: List<ui.TableColumn> = [
       text_column("Country", 4),
       text_column("Network", 5),
       text_column("", 7),
@@ -29,6 +31,7 @@ pub fn show(edit app: App) {
       number_column("Missed"),
     ]
 
+    if app.rescued is not none { columns.push(number_column("GB short")) }
     app.suggestion = ui.table_list(
       "suggestions",
       columns,
@@ -46,11 +49,25 @@ pub fn show(edit app: App) {
 
 fn why_none(app: App) -> Text {
   if app.plan.closed == 12 { return Refusal.all_closed.message }
-  "No safe spell helps: none lowers the year's bill."
+  name = app.rescued else return "No safe spell helps: none lowers the year's bill."
+  shown = tui.truncate(name.text, 200)
+  deal = app.plan.find_deal(name) else return "{shown} is no longer in the plan."
+  if app.year.deals[deal].shortfall == 0 { return "{shown}'s promise is met." }
+  "No safe spell helps: none reduces {shown}'s shortfall."
 }
 
 fn missed_after(app: App, quote: Quote) -> Int {
   app.year.missed_promises() + quote.missed_change()
+}
+
+fn shortfall_after(app: App, quote: Quote) -> Int {
+  name = app.rescued else panic("only a rescue shows a shortfall")
+  deal = app.plan.find_deal(name) else panic("a deal that's gone has no rows")
+  app.year.deals[deal].shortfall + quote.shortfall_change(deal)
+}
+
+fn problem_count(count: Int) {
+  number(count, if count > 0 { bad } else { plain })
 }
 
 // Each network has its own column, so that a long name can't hide the other.
@@ -67,10 +84,8 @@ fn cell(app: App, quote: Quote, column: Size) {
       change = quote.bill_change()
       ui.label(money_change(change), style: if change < 0 { good } else { plain }, align: :right)
     }
-    else => {
-      missed = missed_after(app, quote)
-      number(missed, if missed > 0 { bad } else { plain })
-    }
+    5 => problem_count(missed_after(app, quote))
+    else => problem_count(shortfall_after(app, quote))
   }
 }
 

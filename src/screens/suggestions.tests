@@ -1,6 +1,6 @@
 import /src/country { Network, Swap }
 import /src/deal { Deal, Terms }
-import /src/keyboard { Desk, clear, down, escape, left, right }
+import /src/keyboard { Desk, clear, down, escape, left, right, up }
 import /src/name { Name }
 import /src/plan { Plan }
 import /src/samples { summer }
@@ -47,6 +47,8 @@ test "no spell is suggested that leaves a deal further short" {
   expect desk.shows("Aurora Group 139,500 10,500 short")
   desk.press("4e\t\t\t{clear}120000\r5")
   expect desk.has_rows([]) and desk.shows("No safe spell helps")
+  desk.press("4{up}s")
+  expect desk.has_rows([]) and desk.shows("none reduces Aurora Group's shortfall.")
 }
 
 test "the rows follow closing and reopening" {
@@ -104,6 +106,61 @@ test "Enter asks before it removes a planned pass" {
   expect desk.shows("Dec-Dec Brio Mobile > Cimes > Aurora FR")
   desk.press("u")
   expect desk.app.plan.value == planned
+}
+
+test "a rescue shows only the spells that help its deal, and lasts through undo" {
+  var desk = Desk(summer())
+  desk.press("2{down}+5")
+  france = "France Brio Mobile over Aurora FR Jul-Dec -39,940.00 0"
+  savings = ["Spain Costa Móvil over Aurora ES Apr-Dec -43,980.00 1", france[..]]
+  expect desk.shows("Year's bill 649,960.00") and desk.has_rows(savings)
+  desk.press("4{down}s")
+  expect desk.shows("Suggestions: rescue Brio") and desk.has_rows(["{france} 0"])
+  desk.press("\r")
+  expect desk.shows("Year's bill 610,020.00") and desk.shows("Brio's promise is met.")
+  desk.press("\ru")
+  expect desk.shows("Suggestions: rescue Brio") and desk.has_rows(["{france} 0"])
+  desk.press(each("5", "15"))
+  expect desk.shows("Suggestions: savings") and desk.has_rows(savings)
+}
+
+test "a rescue may cost money, and is refused for a deal that isn't short" {
+  var desk = Desk(summer())
+  desk.press("4e\t\t\t\t{clear}0\r5")
+  expect desk.shows("Year's bill 591,820.00") and desk.has_rows([])
+  desk.press("4s")
+  expect desk.has_rows(["France Aurora FR over Brio Mobile Sep-Nov +17,550.00 0 0"])
+  desk.press("4{down.repeat(each(1, 2))}s")
+  expect desk.shows("That deal isn't short of a promise.") and desk.app.screen is :deals
+}
+
+test "a rescue puts the smallest remaining shortfall first" {
+  var desk = Desk(summer())
+  desk.press("2[{down}+5")
+  expect desk.shows("Year's bill 756,070.00") and desk.has_rows([
+    "Portugal Aurora PT over Tejo Apr-Dec -110,700.00 1",
+    "France Aurora FR over Brio Mobile Jun-Aug -72,255.00 0",
+  ])
+  desk.press("4s")
+  expect desk.has_rows([
+    "France Aurora FR over Brio Mobile Jun-Aug -72,255.00 0 0",
+    "Portugal Aurora PT over Tejo Apr-Dec -110,700.00 1 25,500",
+  ])
+}
+
+test "a rescue stays with its deal when undo renames it or moves it" {
+  var desk = Desk(summer())
+  desk.press("4aSpare\t1\raLate\t1\t\t5\r{up}dyeX\rs")
+  expect desk.shows("Suggestions: rescue LateX")
+  for _ in 0..2 {
+    desk.press("u")
+    expect desk.shows("No safe spell helps: none reduces Late's shortfall.")
+  }
+
+  desk.press("u")
+  expect desk.shows("Late is no longer in the plan.") and desk.has_rows([])
+  desk.press("\ru")
+  expect desk.shows("Late is no longer in the plan.") and desk.app.plan.value == summer()
 }
 
 // Each country has a network in each deal, and the first deal is the dearest. Its network shares a
