@@ -1,5 +1,5 @@
 // Types into the built program, PROGRAM, on a terminal of its own. It follows README.md's example,
-// and then works on a plan for the whole world.
+// and then works on two plans for the whole world.
 import exec
 import io
 import net
@@ -50,21 +50,34 @@ fn numbered(count: Size, template: Str) -> Text {
   List.filled_by(count, at => template.replace("#", "{at}")).join(",")
 }
 
-// 250 countries, each with 8 networks and 50 regions at the largest demand. The networks at one
-// rank share a deal that spans the world. The first deal's price is 2, and the others' is 1.
-fn world() -> Text {
-  all_year = `[{"from_month":1,"networks":[` + numbered(8, `"N#"`) + "]}]"
+// A country that has 50 regions at the largest demand. Its networks are N0, N1 and so on, in these
+// deals, and each covers every region.
+fn country(name: Str, deals: [Size]) -> Text {
+  all_year = `[{"from_month":1,"networks":[` + numbered(deals.size, `"N#"`) + "]}]"
   region =
     `{"name":"R#","demand_gb":[` + numbered(12, "1000000000") + `],"coverage":` + all_year + "}"
-  country = `{"name":"C#","networks":[`
-    + numbered(8, `{"name":"N#","deal":"D#"}`)
+  networks = List.filled_by(deals.size, id => "\{\"name\":\"N{id}\",\"deal\":\"D{deals[id]}\"}")
+  `{"name":"`
+    + name
+    + `","networks":[`
+    + networks.join(",")
     + `],"lists":`
     + all_year
     + `,"regions":[`
     + numbered(50, region)
     + "]}"
-  deals = numbered(8, `{"name":"D#","price":1}`).replace(`"D0","price":1`, `"D0","price":2`)
-  `{"closed_months":0,"deals":[` + deals + `],"countries":[` + numbered(250, country) + "]}"
+}
+
+// 250 countries, whose networks take the deals in turn. The first deal's price is 2, and the
+// others' is 1.
+fn world(networks: Size, deal_count: Size) -> Text {
+  deals =
+    numbered(deal_count, `{"name":"D#","price":1}`).replace(`"D0","price":1`, `"D0","price":2`)
+  countries = List.filled_by(250, at => {
+    country("C{at}", List.filled_by(networks, id => (at * networks + id) % deal_count))
+  })
+
+  `{"closed_months":0,"deals":[` + deals + `],"countries":[` + countries.join(",") + "]}"
 }
 
 fn main() {
@@ -79,11 +92,22 @@ fn main() {
   ])
   if not summer.contains(`"bill": "614310.00"`) { panic("the example's new bill wasn't saved") }
 
-  large = work_on(world(), [
+  large = work_on(world(8, 8), [
     ("", "Year's bill 300,000,000,000,000.00"),
     ("2b\r", "January is best, and saves 600,000,000,000.00."),
     ("\r4", "149,400,000,000,000"),
     ("3\r0*\r", "Year's bill -12,000,000,000.00."),
+    ("5", "C1: N1 over N0, January to December"),
   ])
   if not large.contains(`"bill": "299388000000000.00"`) { panic("the world's bill wasn't saved") }
+
+  // The dear deal leads in C0, C80, C160 and C240.
+  searched = work_on(world(5, 400), [
+    ("", "Year's bill 152,400,000,000,000.00"),
+    ("5\x1b[B", "C80: N1 over N0, January to December"),
+    ("\r", "Year's bill 151,800,000,000,000.00"),
+    ("4e\t\t\t2400000000000\rs", "C80: N0 over N1, January to December"),
+    ("\r", "D0's promise is met."),
+  ])
+  if not searched.contains(`"bill": "152400000000000.00"`) { panic("the rescue wasn't saved") }
 }

@@ -23,7 +23,7 @@ pub fn show(edit app: App) {
     )
 
     var columns: List<ui.TableColumn> = [
-      text_column("Country", 4),
+      text_column("Country", 5),
       text_column("Network", 5),
       text_column("", 7),
       ui.TableColumn { title: "Months", width: :fit },
