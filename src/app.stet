@@ -75,6 +75,7 @@ pub type App {
 }
   // The figures that the screens are given are never those of another plan.
   claim @year.value == Forecast(@plan.value)
+  claim @suggestions.value == suggestions_on(@screen, @rescued, @plan.value)
   // Undo has only plans with the same months closed to go back to.
   claim every earlier in @earlier_plans { earlier.closed == @plan.closed }
   // Saving goes by the revision, so a change that didn't raise it would be lost.
@@ -96,10 +97,10 @@ pub fn App.new(take plan: Plan) -> App {
 }
 
 // No other screen waits for a search.
-fn suggestions_on(screen: Screen, rescued: Name?, plan: Plan, year: Forecast) -> List<Quote> {
+fn suggestions_on(screen: Screen, rescued: Name?, plan: Plan) -> List<Quote> {
   if screen is not :suggestions { return [] }
-  name = rescued else return suggest(plan, year, :savings)
-  suggest(plan, year, :rescue(plan.find_deal(name) else return []))
+  name = rescued else return suggest(plan, :savings)
+  suggest(plan, :rescue(plan.find_deal(name) else return []))
 }
 
 pub fn App.selected_country(self) -> read Country? {
@@ -127,7 +128,7 @@ fn App.switch_to(edit self, screen: Screen, take rescued: Name?) {
   @notice = Notice {}
   @screen = screen
   @rescued = rescued
-  @suggestions = Frozen.of(suggestions_on(screen, @rescued, @plan.value, @year.value))
+  @suggestions = Frozen.of(suggestions_on(screen, @rescued, @plan.value))
   (@suggestion, @changed_deal) = (0, 0)
 }
 
@@ -165,7 +166,7 @@ fn App.adopt(edit self, take plan: Frozen<Plan>, done: Str) {
   @plan = plan
   @year = Frozen.of(year)
   @revision += 1
-  @suggestions = Frozen.of(suggestions_on(@screen, @rescued, @plan.value, @year.value))
+  @suggestions = Frozen.of(suggestions_on(@screen, @rescued, @plan.value))
   (@suggestion, @changed_deal) = (0, 0)
   @country = nearest_row(@country, @plan.countries.size)
   @deal = nearest_row(@deal, @plan.deals.size)
@@ -334,6 +335,22 @@ pub fn App.request_schedule(edit self, swap: Swap, start: Month) {
 
 // Makes a spell, but asks first if that would remove a pass from any month but its first.
 pub fn App.request_spell(edit self, spell: Spell) {
+  require spell.country < @plan.countries.size
+  spec was = old @plan.value
+  spec at = spell.country
+
+  // Until there's a yes, no other month loses a pass.
+  claim every month in 0..12 {
+    month == spell.first or keeps_passes(was.countries[at].lists, @plan.countries[at].lists, month)
+  }
+
+  claim if spell.first < was.closed {
+    @plan.value == was and @dialog == old @dialog
+  } else {
+    @plan.is_spell_of(was, spell) and @dialog == old @dialog
+      or @plan.value == was and @dialog is some(:confirm(:spell(asked, _))) and asked == spell
+  }
+
   changed = @attempt((edit plan) => plan.make_spell(spell)) else return
   (before, after) = (@plan.countries[spell.country].lists, changed.countries[spell.country].lists)
   match first_lost_pass(before, after, [spell.first]) {
@@ -344,6 +361,12 @@ pub fn App.request_spell(edit self, spell: Spell) {
 
 // Makes a spell, and selects its country and its first month.
 fn App.make_spell(edit self, spell: Spell) {
+  claim if spell.first < old @plan.closed {
+    @plan == old @plan
+  } else {
+    @plan.is_spell_of(old @plan.value, spell)
+  }
+
   @change(@describe_spell(spell), (edit plan) => plan.make_spell(spell))
   @country = spell.country
   @month = spell.first
@@ -463,6 +486,10 @@ pub fn App.confirm(edit self, question: Question) {
 
   claim if question is :schedule(swap, start, _) and start >= old @plan.closed {
     @plan.is_schedule_of(old @plan.value, old @country, swap, start)
+  }
+
+  claim if question is :spell(spell, _) and spell.first >= old @plan.closed {
+    @plan.is_spell_of(old @plan.value, spell)
   }
 
   @dialog = none

@@ -15,7 +15,7 @@ pub data Outcome { volume: Size, bill: Cents, shortfall: Size }
 pub data Forecast { months: List<Volumes>, deals: List<Outcome> }
 
 // What the first `count` networks of a country carry for a deal.
-spec fn carried_for(deal: Int, country: Country, count: Int, month: Month) -> Int {
+pub spec fn carried_for(deal: Int, country: Country, count: Int, month: Month) -> Int {
   if count <= 0 or count > country.networks.size { return 0 }
   carried_for(deal, country, count - 1, month)
     + if country.networks[count - 1].deal == deal {
@@ -25,7 +25,7 @@ spec fn carried_for(deal: Int, country: Country, count: Int, month: Month) -> In
     }
 }
 
-spec fn counted_for(deal: Int, countries: [Frozen<Country>], month: Month) -> Int {
+pub spec fn counted_for(deal: Int, countries: [Frozen<Country>], month: Month) -> Int {
   countries.sum(country => carried_for(deal, country.value, country.networks.size, month))
 }
 
@@ -104,7 +104,20 @@ fn month_volumes(plan: Plan, month: Month) -> Volumes {
   volumes
 }
 
+pub spec fn Outcome.is_for(self, terms: Terms, volume: Int) -> Bool {
+  @volume == volume
+    and @bill == owed(terms, volume)
+    and @shortfall == max(terms.promise - volume, 0)
+}
+
+pub spec fn Forecast.is_for(self, plan: Plan) -> Bool {
+  @deals.size == plan.deals.size
+    and every at, outcome in @deals { outcome.is_for(plan.deals[at].terms, year_volume(plan, at)) }
+}
+
 pub fn Outcome.new(terms: Terms, volume: Size) -> Outcome {
+  claim result.is_for(terms, volume)
+
   Outcome { volume, bill: terms.bill(volume), shortfall: terms.shortfall(volume) }
 }
 
@@ -124,6 +137,8 @@ pub fn Forecast.new(plan: Plan) -> Forecast {
   claim every at, outcome in result.deals {
     outcome.volume == year_volume(plan, at) and outcome.bill == deal_bill(plan, at)
   }
+
+  claim result.is_for(plan)
 
   // The totals leave out no deal and no month.
   claim result.bill() == year_bill(plan)

@@ -105,7 +105,7 @@ fn model_rows(plan: Plan, goal: Goal) -> List<(Spell, Forecast)> {
 
 fn expect_model_rows(plan: Plan, goal: Goal) {
   now = Forecast(plan)
-  (rows, wanted) = (suggest(plan, now, goal), model_rows(plan, goal))
+  (rows, wanted) = (suggest(plan, goal), model_rows(plan, goal))
   expect rows.map(row => row.spell) == wanted.map(row => row.0)
   for at, (_, year) in wanted {
     expect now.bill() + rows[at].bill_change() == year.bill()
@@ -127,9 +127,7 @@ test "a rescue's rows are those that trying every spell gives" (seed: u64, short
   expect_model_rows(plan, :rescue(0))
 }
 
-fn spells_for(plan: Plan) -> List<Spell> {
-  suggest(plan, Forecast(plan), :savings).map(row => row.spell)
-}
+fn spells_for(plan: Plan) -> List<Spell> { suggest(plan, :savings).map(row => row.spell) }
 
 test "of two pairs that cost the same, the closer one is suggested" {
   expect spells_for(summer())

@@ -166,7 +166,7 @@ fn fresh_suggestions(app: App) -> List<Quote> {
     none => :savings
   }
 
-  search.suggest(app.plan.value, Forecast(app.plan.value), goal)
+  search.suggest(app.plan.value, goal)
 }
 
 fn press_and_check(edit desk: Desk, keys: Str) {
