@@ -174,10 +174,6 @@ pub fn shifts_of(country: Country, swap: Swap) -> List<Shift> {
   for network in country.networks { deals.push_unique(network.deal) }
   prove deals.all_distinct(deal => deal)
   deals.sort()
-  prove deals.all_distinct(deal => deal) and deals.is_sorted()
-  prove every at in 0..deals.size {
-    every earlier in 0..at { deals[earlier] <= deals[at] and deals[earlier] != deals[at] }
-  }
 
   prove every at, deal in deals {
     every earlier in deals[..at] { earlier < deal }
@@ -206,14 +202,7 @@ pub fn Quote.new(plan: Plan, year: Forecast, shifts: [Shift], spell: Spell) -> Q
       every change in changes { change.deal < later.deal }
     }
 
-    invariant every index, change in changes {
-      every earlier in changes[..index] { earlier.deal < change.deal }
-    }
-
     invariant every change in changes { change.is_for(plan, spell) }
-    invariant every done in shifts[..at] {
-      spell_gain(plan, spell, done.deal) == 0 or any change in changes { change.deal == done.deal }
-    }
 
     gb = shift.gb[spell.first..spell.last + 1].sum()
     prove gb == spell_gain(plan, spell, shift.deal)

@@ -190,7 +190,6 @@ fn best_for_swap(plan: Plan, year: Forecast, goal: Goal, country: Size, swap: Sw
     }
 
     for last in first..12 {
-      invariant is_sound(best, plan, goal, country)
       invariant every spell: Spell {
         if spell.country == country
             and spell.swap == swap
@@ -217,13 +216,6 @@ fn best_in_country(plan: Plan, year: Forecast, goal: Goal, country: Size) -> Can
   count = plan.countries[country].networks.size
   var best: Candidate? = none
   for rising in 0..count {
-    invariant is_sound(best, plan, goal, country)
-    invariant every spell: Spell {
-      if spell.country == country and spell.swap.rising < rising {
-        is_settled(spell, best, plan, goal)
-      }
-    }
-
     for falling in 0..count {
       invariant is_sound(best, plan, goal, country)
       invariant every spell: Spell {

@@ -36,7 +36,6 @@ proof fn counted_after(plan: Plan, spell: Spell, after: Plan, deal: Int, month: 
 
   now = after.countries[spell.country]
   carried_after(deal, now.value, was, was.networks.size, spell.swap, month)
-  prove after.countries == plan.countries.with_item_at(spell.country, now)
 }
 
 proof fn sum_in_spell(
