@@ -51,6 +51,7 @@ SPEC.md is a brief, so this was decided here. The owner may want another answer.
 - If a reorder would remove several passes from the earliest month, its question names one of them.
   Saying no to a choice in `b` goes back to the list, with the same month selected.
 - The questions about a reorder, a tick or a move cut a name at 200 columns, so that they fit 80 by 24.
+  So does the reason why a rescue has no rows.
 - `b` is refused when all twelve months are closed.
 - The best month for a swap is the open month that gives the lowest bill for the whole year, over all
   deals. A tie goes to fewer missed promises, and then to the earlier month. A missed promise costs

@@ -3,7 +3,8 @@
 A full-screen terminal program for a mobile carrier's roaming manager. Enter a year's demand by
 region, each partner network's coverage, and the deals. It shows where the traffic would land,
 whether the volume promises would be met, and the year's bill. Reorder a country's preference list
-from any open month, or have it find the best month for a swap.
+from any open month, have it find the best month for a swap, or have it search for the swaps that
+save money or rescue a promise.
 
 ## Try it
 
@@ -13,7 +14,8 @@ from any open month, or have it find the best month for a swap.
 
 The example's bill is 645,370.00, with one promise missed. Press `2` for France's list, then `b` and
 Enter to compare the months for putting Aurora FR ahead of Brio Mobile. October is cheapest, and
-September also keeps the promise. Press Up and Enter to take September, and `q` to quit.
+September also keeps the promise. Press Up and Enter to take September, and `q` to quit. Or
+press `5` instead, which finds that September to November keeps both promises and costs less still.
 
 The file is JSON, and is saved after every change, with the lists and their expected bills. To start
 a plan of your own, name a file that doesn't exist. Add a deal and a country, then the country's
@@ -26,14 +28,36 @@ networks, and then its regions with their demand and coverage.
 | `1` Countries | Each country's list, demand and uncovered GB | Enter opens the list |
 | `2` List | One country's ranking, and each network's traffic | `+` `-` move a network from the selected month onward; `b` finds the best month for a swap |
 | `3` Regions | Demand, coverage, and where each region lands | Enter sets demand; `v` sets coverage from the selected month onward |
-| `4` Deals | Volumes, promises, bills and terms | |
+| `4` Deals | Volumes, promises, bills and terms | `s` suggests how to rescue the selected deal's promise |
+| `5` Suggestions | Each country's best safe swap that saves money | Enter makes it |
 
-Everywhere, ↑ ↓ select a row, ← → a month and `[` `]` a country. `a` adds, `e` edits, `d` removes and
-`u` undoes. `c` closes the first open month, `o` reopens the last closed one, and `q` quits.
+Everywhere, ↑ ↓ select a row, ← → a month and `[` `]` a country. `u` undoes, `c` closes the first
+open month, `o` reopens the last closed one, and `q` quits. On the first four screens, `a` adds, `e`
+edits and `d` removes.
 
 `b` proposes trading two networks' places in the selected month's list. To move a swap that's already
 planned, select a month before it, even a closed one, press `b`, and choose its new month. Only open
 months are compared or changed.
+
+## Suggestions
+
+A *spell* puts one network ahead of another in one country, from an open month to that or a later
+month. In each of those months, the two trade places if the rising one is behind. A spell is *safe* if
+it leaves no deal further short of its promise than it is now.
+
+`5` tries every spell, and gives a row to each country that has a safe one that lowers the year's bill.
+The row shows the best, with the change in the bill and how many promises would then be missed. Below
+are the deals whose GB it would change. If there are more than seven, Tab moves there to scroll them.
+Each row is priced alone, on today's plan. Countries share deals, so **the savings don't add up**.
+
+On Deals, `s` searches instead for the safe spells that reduce a deal's shortfall, even if they cost
+money. The one that leaves the smallest shortfall comes first. That lasts until you press a screen's
+number.
+
+Enter makes the selected spell, as one change that `u` undoes, and selects its country and first month.
+
+A search tries every pair of a country's networks, and the screen waits for it. With 50 regions in each
+country, it took 0.2 s for 250 countries of five networks, and 4 s for one country of 100.
 
 ## Questions
 
@@ -43,6 +67,7 @@ which `u` undoes, and `n` or Esc changes nothing.
 - **A reorder that would remove a planned pass.** One network *passes* another in a month if it's ahead
   then, and was behind the month before. Bringing a pass forward removes it too. Passes in the month
   that the edit starts from don't count, nor do those in the month that `b` is moving its swap from.
+  Taking a suggestion is a reorder too.
 - **A tick or an untick,** if that network's coverage of the region starts or stops in a later month.
 - **Moving a network to another deal,** if it carried traffic in closed months, since those move too.
 
@@ -85,11 +110,17 @@ These hold for every plan, in any call that doesn't panic.
   has the lowest bill, then the fewest missed promises, and then is the earliest. If it doesn't keep
   the most promises, the cheapest month that does is picked out too. Making the swap changes the lists
   just as they were priced, and moves no third network.
-- **Planned work.** Until you say yes, `+`, `-` and a choice in `b` remove no pass, except in the month
-  that the edit starts from and the one that `b` is moving its swap from. Each makes its change or asks,
-  and yes makes the change that was asked about. Until you say yes, a tick removes no later start or
-  stop of the region's coverage. Saying no changes neither the plan, nor what undo would do, nor the
-  selection. That nothing is asked needlessly, and that a tick is then made, are only tested.
+- **Suggestions.** Making a row's spell changes only that country's lists in those months. It gives
+  exactly the bill, the missed promises and the deals' figures that were worked out for the row, and
+  leaves no deal further short. Every row helps, no safe spell that helps is better than its country's
+  row, with ties as in NOTES.md, and no country that has one is left out. The rows are in order, one to
+  a country, and are always those of the current plan. Which deal a rescue is for, and that Enter takes
+  the selected row, are only tested.
+- **Planned work.** Until you say yes, `+`, `-`, a choice in `b` and a suggestion remove no pass, except
+  in the month that the edit starts from and the one that `b` is moving its swap from. Each makes its
+  change or asks, and yes makes the change that was asked about. Until you say yes, a tick removes no
+  later start or stop of the region's coverage. Saying no changes neither the plan, nor what undo would
+  do, nor the selection. That nothing is asked needlessly, and that a tick is then made, are only tested.
 - **Closed months.** No edit changes a closed month's lists, demand or coverage, apart from the names
   in them. Renaming changes only the name, and editing a network only its name and deal. Closing and
   reopening go one month at a time, and undo does neither. That undo leaves a closed month's entries
@@ -117,10 +148,12 @@ These hold for every plan, in any call that doesn't panic.
 - That typed or pasted demand goes into the months of its own cells, with random rows and columns.
 - When the file is saved, and what happens with damaged input, failing disks, power cuts and two
   copies of the program at once.
-- A plan with 250 countries and 12,500 regions, which is run through the built program.
+- Plans with 250 countries and 12,500 regions, which are run and searched in the built program. The
+  search's speed was timed by hand.
 
 As a check on the claims themselves, random edits are also made to a model that knows things by name
-and follows each GB. The plan, its forecast, the advice and the saved bills have to agree with it.
+and follows each GB. The plan, its forecast, the advice and the saved bills have to agree with it. The
+suggestions are compared with making every spell and pricing the whole year again.
 
 ### Checked at run time
 
