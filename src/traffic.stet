@@ -34,12 +34,22 @@ pub spec fn landing_on(
 }
 
 pub fn route(country: Country, month: Month) -> Traffic {
+  spec list = country.lists[month]
+
+  // No GB is lost, and none is counted twice.
+  claim result.carried.sum() + result.uncovered == country.regions.sum(r => r.demand[month])
+  claim result.carried.size == country.networks.size
+  claim every network in 0..country.networks.size {
+    result.carried[network] == landing_on(network, list, country.regions, month)
+  }
+
+  claim result.uncovered == landing_on(none, list, country.regions, month)
+
   route_by(country.lists[month], country, month)
 }
 
 // Where the demand would land if this were the month's list.
 pub fn route_by(list: [NetworkId], country: Country, month: Month) -> Traffic {
-  // No GB is lost, and none is counted twice.
   claim result.carried.sum() + result.uncovered == country.regions.sum(r => r.demand[month])
   claim result.carried.size == country.networks.size
   claim every network in 0..country.networks.size {
