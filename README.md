@@ -114,8 +114,8 @@ These hold for every plan, in any call that doesn't panic.
   exactly the bill, the missed promises and the deals' figures that were worked out for the row, and
   leaves no deal further short. Every row helps, no safe spell that helps is better than its country's
   row, with ties as in NOTES.md, and no country that has one is left out. The rows are in order, one to
-  a country, and are always those of the current plan. Which deal a rescue is for, and that Enter takes
-  the selected row, are only tested.
+  a country, and are always those of the current plan. That the screen asks for the right search,
+  savings or the chosen deal's rescue, and that Enter takes the selected row, are only tested.
 - **Planned work.** Until you say yes, `+`, `-`, a choice in `b` and a suggestion remove no pass, except
   in the month that the edit starts from and the one that `b` is moving its swap from. Each makes its
   change or asks, and yes makes the change that was asked about. Until you say yes, a tick removes no
