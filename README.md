@@ -57,7 +57,7 @@ number.
 Enter makes the selected spell, as one change that `u` undoes, and selects its country and first month.
 
 A search tries every pair of a country's networks, and the screen waits for it. With 50 regions in each
-country, it took 0.2 s for 250 countries of five networks, and 4 s for one country of 100.
+country, it took 0.2 s for 250 countries of five networks, and 2 s for one country of 100.
 
 ## Questions
 
