@@ -1,10 +1,13 @@
 # Notes
 
 ## Open questions
-SPEC.md is a brief, so this was decided here. The owner may want another answer.
+The owner may want another answer.
 
-- **What becomes of a rescue if `u` takes back the adding of its deal?** It lasts until a screen's
-  number is pressed, like any other. It has no rows, and says that the deal is no longer in the plan.
+- **Should `t` take a row that the rows above it have spoiled?** Its ticket says that it takes every
+  listed row. But rows are priced alone, so together they can break a promise or raise the bill, and
+  rule 14 forbids that. The rule was kept: `t` skips a row that no longer holds, and says how many it
+  skipped. That includes a row that would still save money, but not the amount that it showed, even if
+  the difference is only a cent of rounding. The new list prices it afresh, for another `t`.
 
 ## Rules that must always hold
 1. Every GB of demand goes to exactly one network, or is reported as uncovered.
@@ -29,6 +32,8 @@ SPEC.md is a brief, so this was decided here. The owner may want another answer.
     further short.
 15. No safe spell is better than the one that's shown for its country, and no country with one that
     helps is left out.
+16. One `u` puts back everything that one `t` changed.
+17. The count and the change in the bill in `t`'s notice are those of what was really done.
 
 ## Other rules
 - A file holds one year, January to December, in one currency. Volumes are whole GB.
@@ -51,7 +56,7 @@ SPEC.md is a brief, so this was decided here. The owner may want another answer.
 - If a reorder would remove several passes from the earliest month, its question names one of them.
   Saying no to a choice in `b` goes back to the list, with the same month selected.
 - The questions about a reorder, a tick or a move cut a name at 200 columns, so that they fit 80 by 24.
-  So does the reason why a rescue has no rows.
+  So does the reason why a rescue has no rows. `t`'s question cuts its country's name at 60.
 - `b` is refused when all twelve months are closed.
 - The best month for a swap is the open month that gives the lowest bill for the whole year, over all
   deals. A tie goes to fewer missed promises, and then to the earlier month. A missed promise costs
@@ -71,11 +76,17 @@ SPEC.md is a brief, so this was decided here. The owner may want another answer.
 - A suggestion's missed promises are counted over all deals, including those that it doesn't touch.
 - The rows follow every change at once, and the top one is then selected. The selected country and
   month never affect them, and move to a spell's own only once it's made.
-- A rescue stays with its deal when `u` renames that deal or brings back another.
+- `t` goes down the savings once, and takes each row that still *holds* after those taken above it: it
+  leaves no deal further short, changes the bill by exactly what it showed, and leaves the promise of
+  each deal that it changes met or missed as it showed. The top row always holds.
+- `t`'s question counts and names only the rows that it would take.
+- In a rescue that has no rows, `t` does nothing, and gives no refusal.
+- A rescue stays with its deal when `u` renames that deal or brings back another. If `u` takes back the
+  adding of its deal, it stays open, has no rows, and says that the deal is no longer in the plan.
 - If every month is closed and the rescued promise is met, the screen gives the first as its reason.
 - With 250 countries of five networks and 50 regions each, and 400 deals, the rows are ready within a
-  second. Moving among them, opening a plan and editing on other screens never wait for a search.
-  Suggestions aren't saved.
+  second, and `t` is done within two. Moving among them, opening a plan and editing on other screens
+  never wait for a search. Suggestions aren't saved.
 - Names that differ only in case are the same name. Networks and regions need be unique only within
   their country.
 - A new network goes to the bottom of each open month's list, and covers nothing. It joins a closed
