@@ -110,10 +110,12 @@ pub spec fn Outcome.is_for(self, terms: Terms, volume: Int) -> Bool {
     and @shortfall == max(terms.promise - volume, 0)
 }
 
-pub spec fn Forecast.is_for(self, plan: Plan) -> Bool {
-  @deals.size == plan.deals.size
-    and every at, outcome in @deals { outcome.is_for(plan.deals[at].terms, year_volume(plan, at)) }
+pub spec fn are_outcomes(deals: [Outcome], plan: Plan) -> Bool {
+  deals.size == plan.deals.size
+    and every at, outcome in deals { outcome.is_for(plan.deals[at].terms, year_volume(plan, at)) }
 }
+
+pub spec fn Forecast.is_for(self, plan: Plan) -> Bool { are_outcomes(@deals, plan) }
 
 pub fn Outcome.new(terms: Terms, volume: Size) -> Outcome {
   claim result.is_for(terms, volume)

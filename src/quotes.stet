@@ -6,7 +6,7 @@ import ./amounts { Cents }
 import ./country { Country, NetworkId, Swap, is_swapped, put_ahead }
 import ./deal { owed }
 import ./forecast {
-  Forecast, Outcome, carried_for, counted_for, year_bill, year_missed_promises, year_volume,
+  Outcome, are_outcomes, carried_for, counted_for, year_bill, year_missed_promises, year_volume,
 }
 import ./month { Month }
 import ./plan { Plan, Spell }
@@ -191,8 +191,8 @@ pub fn shifts_of(country: Country, swap: Swap) -> List<Shift> {
   shifts
 }
 
-pub fn Quote.new(plan: Plan, year: Forecast, shifts: [Shift], spell: Spell) -> Quote {
-  proved require year.is_for(plan) and spell.country < plan.countries.size
+pub fn Quote.new(plan: Plan, outcomes: [Outcome], shifts: [Shift], spell: Spell) -> Quote {
+  proved require are_outcomes(outcomes, plan) and spell.country < plan.countries.size
   proved require are_shifts(shifts, plan.countries[spell.country].value, spell.swap)
   claim result.spell == spell and result.is_for(plan)
 
@@ -207,7 +207,7 @@ pub fn Quote.new(plan: Plan, year: Forecast, shifts: [Shift], spell: Spell) -> Q
     gb = shift.gb[spell.first..spell.last + 1].sum()
     prove gb == spell_gain(plan, spell, shift.deal)
     if gb == 0 { continue }
-    before = year.deals[shift.deal]
+    before = outcomes[shift.deal]
     after = Outcome(plan.deals[shift.deal].terms, before.volume + gb)
     changes.push(DealChange { deal: shift.deal, before, after })
   }

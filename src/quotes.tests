@@ -1,9 +1,10 @@
+import ./forecast { Forecast }
 import ./model { Change, plan_after }
 import ./samples { summer }
 
 fn quote_for(plan: Plan, spell: Spell) -> Quote {
   shifts = shifts_of(plan.countries[spell.country].value, spell.swap)
-  Quote(plan, Forecast(plan), shifts, spell)
+  Quote(plan, Forecast(plan).deals, shifts, spell)
 }
 
 // Makes the spell, and prices the whole year again.

@@ -198,7 +198,7 @@ fn best_for_swap(plan: Plan, year: Forecast, goal: Goal, country: Size, swap: Sw
         }
       }
 
-      quote = Quote(plan, year, shifts, Spell { country, swap, first, last })
+      quote = Quote(plan, year.deals, shifts, Spell { country, swap, first, last })
       keep_better(edit best, candidate(plan, goal, quote))
     }
   }

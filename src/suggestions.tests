@@ -1,56 +1,8 @@
 // Compares the search with a slow model, which makes every spell and prices the whole year again.
-import random
 import ./amounts
-import ./country { Network }
-import ./deal { Deal, Step, Terms }
+import ./deal { Deal, Terms }
 import ./name { Name }
-import ./samples { closed_for, summer, two_countries }
-
-// Three countries that share three deals. The figures are few and small, so that spells often tie.
-fn drawn_plan(seed: u64) -> Plan {
-  var rng = random.new(seed), plan = Plan()
-  for deal in 0..3 {
-    terms = Terms {
-      price: amounts.TenThousandths(1 + rng.below(3)),
-      steps: [Step { above: rng.below(40), price: amounts.TenThousandths(1 + rng.below(3)) }],
-      stepping: if rng.below(2) == 0 { :retroactive } else { :graduated },
-      promise: rng.below(2) * rng.below(40),
-      minimum: amounts.Hundredths(rng.below(2) * rng.below(60)),
-    }
-
-    plan.add_deal(Deal { name: Name("{deal}"), terms })
-  }
-
-  for country in 0..3 {
-    add_drawn_country(edit plan, 2 + (country + 1) % 3, edit rng)
-  }
-
-  for _ in 0..rng.below(13) { plan.close_month() }
-  plan
-}
-
-fn add_drawn_country(edit plan: Plan, count: Size, edit rng: random.Rng) {
-  country = plan.countries.size
-  plan.add_country(Name("{country}"))
-  for id in 0..count {
-    plan.add_network(country, Network { name: Name("{id}"), deal: rng.below(3) })
-  }
-
-  for region in 0..2 {
-    plan.add_region(country, Name("{region}"))
-    plan.set_demand(country, region, 0, List.filled_by(12, _ => rng.below(3)))
-    for id in 0..count { plan.set_coverage(country, region, 0, id, rng.below(3) > 0) }
-    plan.set_coverage(country, region, rng.below(12), rng.below(count), rng.below(2) == 0)
-  }
-
-  for _ in 0..4 {
-    plan.reorder(
-      country,
-      Swap { rising: rng.below(count), falling: rng.below(count) },
-      rng.below(12),
-    )
-  }
-}
+import ./samples { add_country, closed_for, drawn_plan, summer, two_countries }
 
 fn every_spell(plan: Plan, country: Size) -> List<Spell> {
   var spells = List<Spell>()
@@ -157,21 +109,6 @@ fn three_deals() -> Plan {
   }
 
   plan
-}
-
-// The country has a network in each of these deals. Each region has 10 GB, in January alone.
-fn add_country(edit plan: Plan, deals: [Size], coverage: [List<Size>]) {
-  country = plan.countries.size
-  plan.add_country(Name("{country}"))
-  for id, deal in deals {
-    plan.add_network(country, Network { name: Name("{id}"), deal })
-  }
-
-  for region, covering in coverage {
-    plan.add_region(country, Name("{region}"))
-    plan.set_demand(country, region, 0, [10])
-    for id in covering { plan.set_coverage(country, region, 0, id, true) }
-  }
 }
 
 fn in_january(country: Size, rising: Size, falling: Size) -> Spell {
