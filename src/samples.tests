@@ -57,8 +57,8 @@ pub fn closed_for(months: Int) -> Plan {
   plan
 }
 
-// Three countries that share three deals. The figures are few and small, so that spells often tie.
-pub fn drawn_plan(seed: u64) -> Plan {
+// Countries that share three deals. The figures are few and small, so that spells often tie.
+pub fn drawn_plan(seed: u64, countries: Size = 3) -> Plan {
   var rng = random.new(seed), plan = Plan()
   for deal in 0..3 {
     terms = Terms {
@@ -72,7 +72,7 @@ pub fn drawn_plan(seed: u64) -> Plan {
     plan.add_deal(Deal { name: Name("{deal}"), terms })
   }
 
-  for country in 0..3 {
+  for country in 0..countries {
     add_drawn_country(edit plan, 2 + (country + 1) % 3, edit rng)
   }
 
@@ -80,7 +80,7 @@ pub fn drawn_plan(seed: u64) -> Plan {
   plan
 }
 
-pub fn add_drawn_country(edit plan: Plan, count: Size, edit rng: random.Rng) {
+fn add_drawn_country(edit plan: Plan, count: Size, edit rng: random.Rng) {
   country = plan.countries.size
   plan.add_country(Name("{country}"))
   for id in 0..count {
