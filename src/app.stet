@@ -2,6 +2,7 @@
 import extra/tui
 import ./advice { Advice, advise }
 import ./amounts { AmountError, Cents, money_change }
+import ./batch { take_rows }
 import ./country { Country, NetworkId, Swap }
 import ./forecast { Forecast }
 import ./forms { EmptyCell, Form, NetworkDraft }
@@ -32,6 +33,8 @@ pub type Question =
   | reorder(swap: Swap, start: Month, lost: Pass)
   | schedule(swap: Swap, start: Month, lost: Pass)
   | spell(spell: Spell, lost: Pass)
+  // `t` would remove a pass in this many countries, of which `first` has the highest row.
+  | savings(countries: Size, first: Size, lost: Pass)
   | toggle_coverage(network: NetworkId, next_change: Month)
   | move_network(network: NetworkId, draft: NetworkDraft, closed_gb: Size)
   | quit_unsaved
@@ -372,6 +375,34 @@ fn App.make_spell(edit self, spell: Spell) {
   @month = spell.first
 }
 
+// Takes the savings, but asks first if any that it takes would remove a pass, as Enter does.
+pub fn App.request_savings(edit self) {
+  if @rescued is not none {
+    return @refuse("A rescue's rows are alternatives to each other. Take one with Enter.")
+  }
+
+  batch = take_rows(@plan.value, @suggestions.value)
+  losses = batch.taken.filter_map(row => {
+    at = row.spell.country
+    (before, after) = (@plan.countries[at].lists, batch.plan.countries[at].lists)
+    (at, try first_lost_pass(before, after, [row.spell.first]))
+  })
+
+  match losses.first() {
+    some((country, lost)) => @open(:confirm(:savings(losses.size, country, lost)))
+    none => @take_savings()
+  }
+}
+
+// Takes each row that still holds, all as one change.
+fn App.take_savings(edit self) {
+  batch = take_rows(@plan.value, @suggestions.value)
+  skipped = @suggestions.size - batch.taken.size
+  var done = "Took {batch.taken.size.with_noun("suggestion", "suggestions")}"
+  if skipped > 0 { done.add("; {skipped} no longer held") }
+  @accept(batch.plan, done)
+}
+
 // Reorders the selected country's list from `start` onward.
 fn App.reorder(edit self, swap: Swap, start: Month) {
   claim if start < old @plan.closed {
@@ -442,10 +473,19 @@ fn App.network_in_question(self, id: NetworkId) -> Text {
   in_question(@plan.countries[@country].networks[id].name)
 }
 
+fn describe_pass(country: Country, pass: Pass) -> Text {
+  "{in_question(country.networks[pass.swap.rising].name)} is planned to pass "
+    + "{in_question(country.networks[pass.swap.falling].name)} in {month_names[pass.month]}."
+}
+
 fn lost_pass_question(country: Country, lost: Pass) -> Text {
-  "{in_question(country.networks[lost.swap.rising].name)} is planned to pass "
-    + "{in_question(country.networks[lost.swap.falling].name)} in {month_names[lost.month]}.\n"
-    + "This reorder removes that from the month. Go ahead?"
+  "{describe_pass(country, lost)}\nThis reorder removes that from the month. Go ahead?"
+}
+
+// The two networks' names leave less room for the country's.
+fn savings_question(countries: Size, first: Country, lost: Pass) -> Text {
+  "This removes planned passes in {countries.with_noun("country", "countries")}.\n"
+    + "In {tui.truncate(first.name.text, 60)}:\n{describe_pass(first, lost)}\nGo ahead?"
 }
 
 pub fn App.wording(self, question: Question) -> Text {
@@ -462,6 +502,8 @@ pub fn App.wording(self, question: Question) -> Text {
     :reorder(_, _, lost) | :schedule(_, _, lost) =>
       lost_pass_question(@plan.countries[@country].value, lost)
     :spell(spell, lost) => lost_pass_question(@plan.countries[spell.country].value, lost)
+    :savings(countries, first, lost) =>
+      savings_question(countries, @plan.countries[first].value, lost)
     :toggle_coverage(network, month) => {
       region = @plan.countries[@country].regions[@region]
       turn = if region.covered_by[month].has(network) { "start" } else { "stop" }
@@ -511,6 +553,7 @@ pub fn App.confirm(edit self, question: Question) {
     :reorder(swap, start, _) => @reorder(swap, start)
     :schedule(swap, start, _) => @schedule(swap, start)
     :spell(spell, _) => @make_spell(spell)
+    :savings(_, _, _) => @take_savings()
     :toggle_coverage(ticked, _) => {
       @toggle_coverage(ticked)
       @dialog = :coverage(ticked)

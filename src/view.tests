@@ -103,6 +103,8 @@ const keystrokes: List<Text> = [
   "5\r",
   "s",
   "4s",
+  "t",
+  "5t",
 ]
 
 // The GB of each listed network in the first few months, by rank, and any that are uncovered.

@@ -45,6 +45,8 @@ pub fn show(edit app: App) {
   quote = copy app.suggestions[app.suggestion]
   details(edit app, quote)
   if ui.is_pressed(:enter, help: "make the swap") { app.request_spell(quote.spell) }
+  help = if app.rescued is none { "take the savings" } else { "" }
+  if ui.is_pressed(:char('t'), help: help) { app.request_savings() }
 }
 
 fn why_none(app: App) -> Text {

@@ -1,5 +1,5 @@
 import /src/country { Network, Swap }
-import /src/deal { Deal, Terms }
+import /src/deal { Deal, Step, Terms }
 import /src/keyboard { Desk, clear, down, escape, left, right, up }
 import /src/name { Name }
 import /src/plan { Plan }
@@ -218,4 +218,158 @@ test "no returns to the same row, and yes to the top one" {
   expect desk.app.suggestion == 0 and desk.shows("╭ C0:") and desk.app.screen is :suggestions
   desk.press(down)
   expect desk.shows("╭ C1:")
+}
+
+// Aurora ES moves to Standard rate.
+fn after_spain_lapses() -> Desk {
+  var desk = Desk(summer())
+  desk.press("]2e{down.repeat(3)}\ry")
+  expect desk.shows("Year's bill 1,035,070.00")
+  desk
+}
+
+const lapsed_rows: [Str; 2] = [
+  "Spain Costa Móvil over Aurora ES Apr-Dec -219,900.00 1",
+  "France Aurora FR over Brio Mobile Jul-Dec -106,220.00 1",
+]
+
+test "t takes the example's one saving, and then does nothing" {
+  var desk = Desk(summer())
+  desk.press("5")
+  expect desk.shows("t take the savings")
+  desk.press("t")
+  expect desk.app.dialog is none and desk.shows("Took 1 suggestion. Year's bill -36,000.00.")
+  expect desk.shows("Year's bill 609,370.00") and desk.shows("April: open")
+  expect not desk.shows("t take")
+  taken = copy desk.screen
+  desk.press("t")
+  expect desk.screen == taken
+  desk.press("u")
+  expect desk.app.plan.value == summer() and desk.shows("Year's bill 645,370.00")
+}
+
+test "t takes every row as one change, whichever is selected" {
+  var desk = after_spain_lapses()
+  lapsed = copy desk.app.plan.value
+  desk.press("5")
+  expect desk.has_rows(lapsed_rows)
+  desk.press("{down}t")
+  expect desk.shows("Took 2 suggestions. Year's bill -326,120.00.")
+  expect desk.shows("Year's bill 708,950.00") and desk.has_rows([])
+  expect desk.app.screen is :suggestions and (desk.app.country, desk.app.month) == (1, 3)
+  desk.press("u")
+  expect desk.app.plan.value == lapsed and desk.shows("Year's bill 1,035,070.00")
+  expect desk.has_rows(lapsed_rows)
+}
+
+test "t asks before it removes a planned pass" {
+  var desk = after_spain_lapses()
+  desk.press("[{right.repeat(6)}{down}{down}+5{down}")
+  (planned, shown) = (copy desk.app.plan.value, copy desk.screen)
+  desk.press("t")
+  expect desk.shows("planned passes in 1 country.") and desk.shows("In France:")
+  expect desk.shows("Cimes is planned to pass Aurora FR in October.")
+  expect desk.app.plan.value == planned
+  desk.press(each("n", escape))
+  expect desk.app.plan.value == planned and desk.screen == shown
+  expect desk.shows("Year's bill 1,035,070.00") and desk.shows("╭ France:")
+
+  desk.press("ty")
+  expect desk.shows("Took 2 suggestions.") and desk.shows("Year's bill 708,950.00")
+  desk.press("2")
+  expect desk.shows("Jul-Sep Aurora FR > Brio Mobile > Cimes")
+  expect desk.shows("Oct-Dec Aurora FR > Cimes > Brio Mobile")
+  desk.press("u")
+  expect desk.app.plan.value == planned
+}
+
+test "t takes two rows that leave the same deal" {
+  var desk = after_spain_lapses()
+  desk.press("]{down}+4e\t\t\t{clear}0\t{clear}0\r5")
+  expect desk.shows("Year's bill 832,690.00") and desk.has_rows([
+    "Spain Costa Móvil over Aurora ES Apr-Dec -219,900.00 0",
+    "Portugal Aurora PT over Tejo Apr-Dec -51,660.00 0",
+  ])
+  desk.press("t")
+  expect desk.shows("Took 2 suggestions. Year's bill -271,560.00.")
+  desk.press("4")
+  expect desk.shows("Year's bill 561,130.00") and desk.shows("Standard rate 28,300")
+}
+
+test "a row that turns up afterward waits for another t" {
+  var desk = Desk(summer())
+  desk.press("4e\t\t\t\t{clear}380000\r5")
+  expect desk.shows("Year's bill 680,370.00")
+  expect desk.has_rows(["France Aurora FR over Brio Mobile Aug-Nov -58,910.00 0"])
+  desk.press("t")
+  expect desk.shows("Year's bill 621,460.00")
+  expect desk.has_rows(["Spain Costa Móvil over Aurora ES Nov -760.00 0"])
+  desk.press("t")
+  expect desk.shows("Year's bill 620,700.00")
+  desk.press("u")
+  expect desk.shows("Year's bill 621,460.00")
+}
+
+test "t is refused in a rescue" {
+  var desk = Desk(summer())
+  desk.press("4s")
+  expect desk.shows("make the swap") and not desk.shows("t take")
+  desk.press("t")
+  expect desk.app.notice.is_problem and desk.shows("A rescue's rows are alternatives")
+  expect desk.app.plan.value == summer() and desk.has_rows(["{autumn_row} 0"])
+}
+
+test "t does nothing on the other screens, or in a rescue that has no rows" {
+  var desk = Desk(summer())
+  desk.press(each("1", "2", "3", "4", "4s\r", "4aLate\t1\t\t5\rsu"))
+  (plan, shown) = (copy desk.app.plan.value, copy desk.screen)
+  desk.press("t")
+  expect desk.app.plan.value == plan and desk.screen == shown and not desk.shows("t take")
+}
+
+test "t skips a row that would now break a promise, and says so" {
+  var desk = Desk(summer())
+  desk.press("2{right.repeat(5)}{down}+5t")
+  expect desk.shows("Took 1 suggestion; 1 no longer held. Year's bill -5,655.00.")
+  expect desk.shows("Year's bill 608,655.00") and desk.shows("Promises met 2/2")
+}
+
+test "t takes the rows that are out of sight, and asks once about all of their passes" {
+  // The planned swaps leave less to save, so their rows are the last, with C30's above C7's.
+  var plan = wide_plan(40, 3, "")
+  plan.reorder(7, Swap { rising: 2, falling: 1 }, 6)
+  plan.reorder(30, Swap { rising: 2, falling: 1 }, 9)
+  var desk = Desk(plan)
+  desk.press("5t")
+  expect desk.shows("planned passes in 2 countries.") and desk.shows("In C30:")
+  expect desk.shows("N2 is planned to pass N1 in October.")
+  desk.press("y")
+  expect desk.app.dialog is none and desk.shows("Took 40 suggestions.")
+  desk.press("u")
+  expect desk.app.plan.value == plan
+}
+
+test "t doesn't ask about a row that it skips, and returns to the top row" {
+  // D1's price rises after C0's traffic, so the other rows would save less than they show.
+  var plan = wide_plan(3, 3, "")
+  terms = Terms { price: 1, steps: [Step { above: 12_000, price: 1.5 }] }
+  plan.replace_deal(1, Deal { name: Name("D1"), terms })
+  plan.reorder(2, Swap { rising: 2, falling: 1 }, 6)
+  var desk = Desk(plan)
+  desk.press("5{down}{down}\r")
+  expect desk.shows("N2 is planned to pass N1 in July.")
+  desk.press("nt")
+  expect desk.shows("Took 1 suggestion; 2 no longer held. Year's bill -24,000.00.")
+  expect desk.app.dialog is none and desk.app.suggestion == 0 and desk.shows("╭ C1:")
+}
+
+test "t's question fits 80 by 24, however long the names are" {
+  // Words of half a line waste the most room.
+  var plan = wide_plan(2, 3, each(" long", "長", " " + "w".repeat(31)).repeat(100))
+  plan.reorder(1, Swap { rising: 2, falling: 1 }, 6)
+  var desk = Desk(plan)
+  desk.press("5t")
+  for text in ["Are you sure?", "1 country.", "In C1", "July.", "Go ahead?", "y yes n no"] {
+    expect desk.shows(text)
+  }
 }
