@@ -207,3 +207,23 @@ test "it needs a file and a terminal" with scenarios {
     expect result.exit_code == 1 and result.stderr.contains("can't use the terminal")
   })
 }
+
+test "the lists and the bill that t gives are saved" with scenarios {
+  with_machine(() => {
+    process = open_example()
+
+    // Spain's deal lapses, and the months up to September close.
+    process.type_text("]2e" + "\x1b[B".repeat(3) + "\ry" + "cy".repeat(6) + "5t")
+    expect shows(process, "Took 2 suggestions. Year's bill -78,970.00.")
+    process.type_text("q")
+    expect process.wait_for_exit(1s) == 0
+
+    contents = read_file("plan.json") else panic("it was saved")
+    expect contents.contains(`"bill": "956100.00"`)
+    plan = saved.decode(contents) catch e { panic("{e.reason}") }
+    for month in 0..12 {
+      lists = plan.countries[..2].map(country => country.lists[month])
+      expect lists == if month < 9 { [[0, 1, 2], [0, 1]] } else { [[1, 0, 2], [1, 0]] }
+    }
+  })
+}

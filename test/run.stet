@@ -1,5 +1,5 @@
 // Types into the built program, PROGRAM, on a terminal of its own. It follows README.md's example,
-// and then works on two plans for the whole world.
+// and then works on three plans for the whole world.
 import exec
 import io
 import net
@@ -68,16 +68,18 @@ fn country(name: Str, deals: [Size]) -> Text {
     + "]}"
 }
 
-// 250 countries, whose networks take the deals in turn. The first deal's price is 2, and the
-// others' is 1.
-fn world(networks: Size, deal_count: Size) -> Text {
-  deals =
-    numbered(deal_count, `{"name":"D#","price":1}`).replace(`"D0","price":1`, `"D0","price":2`)
+// 250 countries, whose networks take the deals in turn. A dear deal's price is 2, and the others'
+// is 1. The first deal is dear.
+fn world(networks: Size, deal_count: Size, dear_every: Size) -> Text {
+  deals = List.filled_by(deal_count, at => {
+    "\{\"name\":\"D{at}\",\"price\":{if at % dear_every == 0 { 2 } else { 1 }}}"
+  })
+
   countries = List.filled_by(250, at => {
     country("C{at}", List.filled_by(networks, id => (at * networks + id) % deal_count))
   })
 
-  `{"closed_months":0,"deals":[` + deals + `],"countries":[` + countries.join(",") + "]}"
+  `{"closed_months":0,"deals":[` + deals.join(",") + `],"countries":[` + countries.join(",") + "]}"
 }
 
 fn main() {
@@ -92,7 +94,7 @@ fn main() {
   ])
   if not summer.contains(`"bill": "614310.00"`) { panic("the example's new bill wasn't saved") }
 
-  large = work_on(world(8, 8), [
+  large = work_on(world(8, 8, dear_every: 8), [
     ("", "Year's bill 300,000,000,000,000.00"),
     ("2b\r", "January is best, and saves 600,000,000,000.00."),
     ("\r4", "149,400,000,000,000"),
@@ -102,7 +104,7 @@ fn main() {
   if not large.contains(`"bill": "299388000000000.00"`) { panic("the world's bill wasn't saved") }
 
   // The dear deal leads in C0, C80, C160 and C240.
-  searched = work_on(world(5, 400), [
+  searched = work_on(world(5, 400, dear_every: 400), [
     ("", "Year's bill 152,400,000,000,000.00"),
     ("5\x1b[B", "C80: N1 over N0, January to December"),
     ("\r", "Year's bill 151,800,000,000,000.00"),
@@ -110,4 +112,13 @@ fn main() {
     ("\r", "D0's promise is met."),
   ])
   if not searched.contains(`"bill": "152400000000000.00"`) { panic("the rescue wasn't saved") }
+
+  // Every fifth deal is dear, so each country has a row.
+  taken = work_on(world(5, 400, dear_every: 5), [
+    ("", "Year's bill 300,000,000,000,000.00"),
+    ("5t", "Took 250 suggestions. Year's bill -150,000,000,000,000.00."),
+    ("u", "Undone. Year's bill +150,000,000,000,000.00."),
+    ("t", "No safe spell helps"),
+  ])
+  if not taken.contains(`"bill": "150000000000000.00"`) { panic("the savings weren't saved") }
 }
