@@ -2,7 +2,7 @@
 import extra/tui
 import ./advice { Advice, advise }
 import ./amounts { AmountError, Cents, money_change }
-import ./batch { take_rows }
+import ./batch { leaves_none_further_short, take_rows }
 import ./country { Country, NetworkId, Swap }
 import ./forecast { Forecast }
 import ./forms { EmptyCell, Form, NetworkDraft }
@@ -222,6 +222,7 @@ fn App.change(edit self, done: Str, action: fn(edit Plan) fails Refusal) {
 
 pub fn App.undo(edit self) {
   claim @plan.closed == old @plan.closed
+  claim if (old @earlier_plans).last() is some(latest) { @plan == latest }
 
   earlier = @earlier_plans.pop() else return @refuse("There's nothing to undo.")
   @adopt(earlier, "Undone")
@@ -375,8 +376,33 @@ fn App.make_spell(edit self, spell: Spell) {
   @month = spell.first
 }
 
+// Whether the rows of `before` have been taken, as one change for undo.
+spec fn App.has_taken_savings(self, before: App) -> Bool {
+  @plan.value == take_rows(before.plan.value, before.suggestions.value).plan
+    and (@plan == before.plan or @earlier_plans == before.earlier_plans + [before.plan])
+}
+
 // Takes the savings, but asks first if any that it takes would remove a pass, as Enter does.
 pub fn App.request_savings(edit self) {
+  spec was = old @plan.value
+
+  // Until there's a yes, a country loses no pass, except in its row's first month.
+  claim every at in 0..was.countries.size {
+    every month in 0..12 {
+      keeps_passes(was.countries[at].lists, @plan.countries[at].lists, month)
+        or any row in old @suggestions.value {
+          row.spell.country == at and row.spell.first == month
+        }
+    }
+  }
+
+  claim if old @rescued is not none {
+    @plan.value == was and @dialog == old @dialog
+  } else {
+    @has_taken_savings(old self) and @dialog == old @dialog
+      or @plan.value == was and @dialog is some(:confirm(:savings(_, _, _)))
+  }
+
   if @rescued is not none {
     return @refuse("A rescue's rows are alternatives to each other. Take one with Enter.")
   }
@@ -388,6 +414,16 @@ pub fn App.request_savings(edit self) {
     (at, try first_lost_pass(before, after, [row.spell.first]))
   })
 
+  prove if losses.is_empty() {
+    every row in batch.taken {
+      at = row.spell.country
+      every month in 0..12 {
+        month == row.spell.first
+          or keeps_passes(was.countries[at].lists, batch.plan.countries[at].lists, month)
+      }
+    }
+  }
+
   match losses.first() {
     some((country, lost)) => @open(:confirm(:savings(losses.size, country, lost)))
     none => @take_savings()
@@ -396,6 +432,9 @@ pub fn App.request_savings(edit self) {
 
 // Takes each row that still holds, all as one change.
 fn App.take_savings(edit self) {
+  claim @has_taken_savings(old self)
+  claim leaves_none_further_short(@plan.value, old @plan.value)
+
   batch = take_rows(@plan.value, @suggestions.value)
   skipped = @suggestions.size - batch.taken.size
   var done = "Took {batch.taken.size.with_noun("suggestion", "suggestions")}"
@@ -533,6 +572,8 @@ pub fn App.confirm(edit self, question: Question) {
   claim if question is :spell(spell, _) and spell.first >= old @plan.closed {
     @plan.is_spell_of(old @plan.value, spell)
   }
+
+  claim if question is :savings(_, _, _) { @has_taken_savings(old self) }
 
   @dialog = none
   closed = @plan.closed

@@ -442,7 +442,11 @@ pub spec fn Plan.is_spell_of(self, before: Plan, spell: Spell) -> Bool {
     return false
   }
 
-  (now, was) = (@countries[spell.country].value, before.countries[spell.country].value)
+  has_spell(@countries[spell.country].value, before.countries[spell.country].value, spell)
+}
+
+// The same, for the spell's own country.
+pub spec fn has_spell(now: Country, was: Country, spell: Spell) -> Bool {
   now == Country { ..was, lists: now.lists } and every month in 0..12 {
     if spell.first <= month <= spell.last {
       is_swapped(now.lists[month], was.lists[month], spell.swap)

@@ -221,6 +221,29 @@ pub fn Quote.new(plan: Plan, outcomes: [Outcome], shifts: [Shift], spell: Spell)
   Quote { spell, changes }
 }
 
+// Updates a plan's outcomes to those that the spell would give.
+pub fn Quote.apply_to(self, edit outcomes: [Outcome]) {
+  claim every plan: Plan {
+    if @is_for(plan) and are_outcomes(old outcomes, plan) {
+      every deal, outcome in outcomes {
+        outcome.is_for(plan.deals[deal].terms, volume_with(plan, @spell, deal))
+      }
+    }
+  }
+
+  for at, change in @changes {
+    invariant every deal, outcome in outcomes {
+      if (any done in @changes[..at] { done.deal == deal }) {
+        any done in @changes[..at] { done.deal == deal and outcome == done.after }
+      } else {
+        outcome == (old outcomes)[deal]
+      }
+    }
+
+    outcomes[change.deal] = change.after
+  }
+}
+
 pub fn Quote.bill_change(self) -> Cents {
   claim every plan: Plan {
     if @is_for(plan) { result == bill_with(plan, @spell) - year_bill(plan) }
