@@ -76,6 +76,8 @@ pub fn take_rows(plan: Plan, rows: [Quote]) -> Batch {
     invariant if at == 0 { changed == plan }
     invariant if at > 0 and is_safe_spell(plan, rows[0].spell) { taken.has(rows[0]) }
     invariant has_taken(changed, plan, taken)
+
+    // Each row is judged by the plan as it is in its turn.
     invariant are_outcomes(outcomes, changed)
     invariant year_bill(changed) == year_bill(plan) + shown_change(plan, taken)
     invariant leaves_none_further_short(changed, plan)

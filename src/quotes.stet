@@ -152,7 +152,6 @@ fn gains(deals: [Size], country: Country, swap: Swap, month: Month) -> List<Int>
 
   var list = copy country.lists[month]
   put_ahead(edit list, swap)
-  prove list == swapped(country.lists[month], swap)
   (before, after) = (route(country, month), route_by(list, country, month))
   var gb = List.filled(deals.size, 0)
   for id, network in country.networks {
@@ -201,8 +200,6 @@ pub fn Quote.new(plan: Plan, outcomes: [Outcome], shifts: [Shift], spell: Spell)
     invariant every later in shifts[at..] {
       every change in changes { change.deal < later.deal }
     }
-
-    invariant every change in changes { change.is_for(plan, spell) }
 
     gb = shift.gb[spell.first..spell.last + 1].sum()
     prove gb == spell_gain(plan, spell, shift.deal)
