@@ -1,9 +1,11 @@
+import /src/amounts { money_change }
 import /src/country { Network, Swap }
 import /src/deal { Deal, Step, Terms }
+import /src/forecast { Forecast }
 import /src/keyboard { Desk, clear, down, escape, left, right, up }
 import /src/name { Name }
 import /src/plan { Plan }
-import /src/samples { summer }
+import /src/samples { drawn_plan, summer }
 
 // Whether the screen has just these rows, in this order.
 fn Desk.has_rows(self, rows: [Str]) -> Bool {
@@ -371,5 +373,40 @@ test "t's question fits 80 by 24, however long the names are" {
   desk.press("5t")
   for text in ["Are you sure?", "1 country.", "In C1", "July.", "Go ahead?", "y yes n no"] {
     expect desk.shows(text)
+  }
+}
+
+test "t's question is Enter's, its notice says what was done, and one u undoes it" (seed: u64) {
+  set_time_limit(120s)
+  plan = drawn_plan(seed, countries: 5)
+  var desk = Desk(plan)
+  desk.press("5")
+  spells = desk.app.suggestions.map(row => row.spell)
+  if spells.is_empty() { return }
+
+  desk.press("t")
+  asked = copy desk.app.dialog
+  if asked is not none {
+    expect desk.app.plan.value == plan
+    desk.press("y")
+  }
+
+  after = copy desk.app.plan.value
+  made = spells.filter(spell => after.countries[spell.country] != plan.countries[spell.country])
+  change = money_change(Forecast(after).bill() - Forecast(plan).bill())
+  expect desk.shows("Took {made.size} suggestion") and desk.shows("Year's bill {change}.")
+  expect desk.shows("; {spells.size - made.size} no longer held") == (made != spells)
+  desk.press("u")
+  expect desk.app.plan.value == plan
+
+  losses = made.filter_map(spell => {
+    var app = App(plan)
+    app.request_spell(spell)
+    if app.dialog is some(:confirm(:spell(_, lost))) { (spell.country, lost) } else { none }
+  })
+
+  match losses.first() {
+    some((country, lost)) => expect asked == :confirm(:savings(losses.size, country, lost))
+    none => expect asked is none
   }
 }
