@@ -29,7 +29,7 @@ networks, and then its regions with their demand and coverage.
 | `2` List | One country's ranking, and each network's traffic | `+` `-` move a network from the selected month onward; `b` finds the best month for a swap |
 | `3` Regions | Demand, coverage, and where each region lands | Enter sets demand; `v` sets coverage from the selected month onward |
 | `4` Deals | Volumes, promises, bills and terms | `s` suggests how to rescue the selected deal's promise |
-| `5` Suggestions | Each country's best safe swap that saves money | Enter makes it |
+| `5` Suggestions | Each country's best safe swap that saves money | Enter makes it; `t` takes them all, where they still hold |
 
 Everywhere, ↑ ↓ select a row, ← → a month and `[` `]` a country. `u` undoes, `c` closes the first
 open month, `o` reopens the last closed one, and `q` quits. On the first four screens, `a` adds, `e`
@@ -56,8 +56,15 @@ number.
 
 Enter makes the selected spell, as one change that `u` undoes, and selects its country and first month.
 
+On the savings, `t` takes the listed rows from the top one down, all as one change, and leaves the
+selected country and month alone. It **skips a row that no longer holds** after those above it: one that
+would now leave a deal further short, or wouldn't do just what it showed to the bill and to its deals'
+promises. The notice says how many were taken and skipped, and the change in the bill. The list is then
+searched again, and another `t` takes what's on it. In a rescue, `t` is refused.
+
 A search tries every pair of a country's networks, and the screen waits for it. With 50 regions in each
-country, it took 0.2 s for 250 countries of five networks, and 2 s for one country of 100.
+country, it took 0.2 s for 250 countries of five networks, and 2 s for one country of 100. For
+those 250, `t` took 0.2 s, including the search that follows it.
 
 ## Questions
 
@@ -67,7 +74,7 @@ which `u` undoes, and `n` or Esc changes nothing.
 - **A reorder that would remove a planned pass.** One network *passes* another in a month if it's ahead
   then, and was behind the month before. Bringing a pass forward removes it too. Passes in the month
   that the edit starts from don't count, nor do those in the month that `b` is moving its swap from.
-  Taking a suggestion is a reorder too.
+  Taking a suggestion is a reorder too. `t` asks once, for all the rows that it would take.
 - **A tick or an untick,** if that network's coverage of the region starts or stops in a later month.
 - **Moving a network to another deal,** if it carried traffic in closed months, since those move too.
 
@@ -116,6 +123,12 @@ These hold for every plan, in any call that doesn't panic.
   row, with ties as in NOTES.md, and no country that has one is left out. The rows are in order, one to
   a country, and are always those of the current plan. That the screen asks for the right search,
   savings or the chosen deal's rescue, and that Enter takes the selected row, are only tested.
+- **Taking the savings.** `t` makes the spells of some listed rows, always including the top one, and
+  changes nothing else in the plan. The bill changes by exactly the sum of what those rows showed, and no
+  deal ends up further short. `u` then brings back the whole plan from before. Until you say yes, no
+  country loses a pass, except in its row's first month. In a rescue, the plan stays as it is. Which of
+  the other rows are taken, that promises are met or missed as they showed, what the notice and the
+  question say, and that the selection stays, are only tested.
 - **Planned work.** Until you say yes, `+`, `-`, a choice in `b` and a suggestion remove no pass, except
   in the month that the edit starts from and the one that `b` is moving its swap from. Each makes its
   change or asks, and yes makes the change that was asked about. Until you say yes, a tick removes no
@@ -148,12 +161,13 @@ These hold for every plan, in any call that doesn't panic.
 - That typed or pasted demand goes into the months of its own cells, with random rows and columns.
 - When the file is saved, and what happens with damaged input, failing disks, power cuts and two
   copies of the program at once.
-- Plans with 250 countries and 12,500 regions, which are run and searched in the built program. The
-  search's speed was timed by hand.
+- Plans with 250 countries and 12,500 regions, which are run and searched in the built program, where
+  `t` takes 250 rows. The speed of the search and of `t` was timed by hand.
 
 As a check on the claims themselves, random edits are also made to a model that knows things by name
 and follows each GB. The plan, its forecast, the advice and the saved bills have to agree with it. The
-suggestions are compared with making every spell and pricing the whole year again.
+suggestions are compared with making every spell and pricing the whole year again, and the rows that
+`t` takes with pricing it again after each.
 
 ### Checked at run time
 
