@@ -97,68 +97,67 @@ promised volume and a minimum payment. It costs what its traffic does, or its mi
 
 ### Proved
 
-These hold for every plan, in any call that doesn't panic.
+These hold for every plan, unless one of the checks at run time, below, stops the work. They're about
+the calculations and the edits. Reading your keys and what you type, and drawing the answers on the
+screen, are only tested. So a proof can't tell that a figure was read as you meant it.
 
 - **Traffic.** A region's traffic lands on the first listed network that covers it, and is uncovered
   only if no listed network does. In each month, every GB is counted for exactly one network and that
   network's deal, or as uncovered.
 - **Bills.** A deal is priced once, on the year's traffic from all of its countries. The charge
   follows its steps to the nearest cent, and the bill is the larger of that and the minimum. A promise
-  is missed exactly when that traffic falls short of it. The year's bill, missed promises and
-  uncovered GB take in every deal and month. The forecast that the screens are given is always the
-  current plan's.
+  is missed exactly when that traffic falls short of it. The year's totals leave out no deal or month,
+  and are always those of the current plan.
 - **Reordering.** A reorder by `+` or `-` is refused exactly when it starts in a closed month. From
   the chosen month on, the two networks trade places wherever the rising one is behind. Nothing else
   changes, so every other network keeps its rank. After a yes, that can reverse a swap that was planned
   for later (see NOTES.md).
-- **The best month.** Every open month is tried, and its bill and missed promises are the whole
-  year's with the swap made from that month. A swap that's already planned, from some month to
-  December, is moved to the month that's tried, and is left out of the figures for no swap. The best
-  has the lowest bill, then the fewest missed promises, and then is the earliest. If it doesn't keep
-  the most promises, the cheapest month that does is picked out too. Making the swap changes the lists
-  just as they were priced, and moves no third network.
-- **Suggestions.** Making a row's spell changes only that country's lists in those months. It gives
-  exactly the bill, the missed promises and the deals' figures that were worked out for the row, and
-  leaves no deal further short. Every row helps, no safe spell that helps is better than its country's
-  row, with ties as in NOTES.md, and no country that has one is left out. The rows are in order, one to
-  a country, and are always those of the current plan. That the screen asks for the right search,
-  savings or the chosen deal's rescue, and that Enter takes the selected row, are only tested.
-- **Taking the savings.** `t` makes the spells of some listed rows, always including the top one, and
-  changes nothing else in the plan. The bill changes by exactly the sum of what those rows showed, and no
-  deal ends up further short. `u` then brings back the whole plan from before. Until you say yes, no
-  country loses a pass, except in its row's first month. In a rescue, the plan stays as it is. Which of
-  the other rows are taken, that promises are met or missed as they showed, what the notice and the
-  question say, and that the selection stays, are only tested.
-- **Planned work.** Until you say yes, `+`, `-`, a choice in `b` and a suggestion remove no pass, except
-  in the month that the edit starts from and the one that `b` is moving its swap from. Each makes its
-  change or asks, and yes makes the change that was asked about. Until you say yes, a tick removes no
-  later start or stop of the region's coverage. Saying no changes neither the plan, nor what undo would
-  do, nor the selection. That nothing is asked needlessly, and that a tick is then made, are only tested.
+- **The best month.** `b` prices the whole year with the swap starting in each open month. The best
+  month has the lowest bill, then the fewest missed promises, and then is the earliest. If other months
+  keep more promises, the cheapest of those that keep the most is picked out too. A swap that's already
+  planned through December is priced as if it were moved, and "With no swap" leaves it out. Choosing a
+  month changes the lists just as they were priced, and moves no third network.
+- **Suggestions.** Each country that has a safe spell that helps gets one row, with its best such
+  spell, and no other country gets one. The rows are in order, best first, and are always those of the
+  current plan. NOTES.md says how ties go. Making a row's spell changes only that country's lists in
+  those months. It gives exactly the row's bill, missed promises and figures for each deal, and leaves
+  no deal further short.
+- **Taking the savings.** `t` takes the top row, may take other listed rows, and changes nothing else
+  in the plan. The bill changes by exactly the sum of the rows that it takes, and no deal ends up further
+  short. One `u` brings back the whole plan from before. In a rescue, `t` leaves the plan alone. Which
+  rows it takes after the top one, and that each promise is met or missed as they showed, are only tested.
+- **Planned work.** Until you say yes, `+`, `-`, `b`, a suggestion and `t` remove no planned pass that
+  counts under "Questions", above. Each makes its change or asks, and yes makes the change that was
+  asked about. Until you say yes, a tick removes no later start or stop of the region's coverage.
+  Saying no changes neither the plan, nor what undo would do, nor the selection. That nothing is asked
+  needlessly, and that a tick is then made, are only tested.
 - **Closed months.** No edit changes a closed month's lists, demand or coverage, apart from the names
   in them. Renaming changes only the name, and editing a network only its name and deal. Closing and
   reopening go one month at a time, and undo does neither. That undo leaves a closed month's entries
   alone is only tested. A closed month's cost isn't fixed, since a change of deal or terms reprices
   the whole year.
 - **Networks and deals.** After any edit, and in any file that's accepted, every network is in one
-  deal that exists, each open month lists each network once, and no name is repeated within its kind
-  and country. Removing a network or a deal leaves the other networks their own deals, order and
-  coverage.
-- **Edits.** One that's refused changes nothing. Demand and coverage are accepted for any open months
-  up to December, and change just what was asked. That other valid edits are accepted is mostly only
-  tested.
-- **Saving.** The JSON that's written has the plan's list for each country and month, and that plan's
-  bills, volumes, shortfalls and uncovered GB. The program has one way to write a file. It first reads
-  what's there, and goes on only if that's missing or has a digest that it noted as its own. Noting
-  the right digests, writing the rest of the plan and reading it back the same are only tested.
+  deal that exists, and is on each open month's list once. No two deals or countries share a name, nor
+  do two networks or two regions of one country. Removing a network or a deal leaves the other networks
+  their own deals, order and coverage.
+- **Edits.** An edit that's refused changes nothing. Once its figures have been read, demand is set for
+  just the months given, and coverage for just that network and region. Both are accepted for any open
+  months. That other valid edits are accepted is mostly only tested.
+- **Saving.** The saved file has the plan's list for each country and month, and that plan's bills,
+  volumes, shortfalls and uncovered GB. Before each save, the program reads the file, and goes on only
+  if it's missing or matches a version that this run remembers as its own. That it remembers the right
+  versions, saves the rest of the plan, and reads it all back the same, are only tested.
 
 ### Only tested
 
 - What the screens show, including each country's totals and the marks beside the months of a swap,
-  and which edit each key or form asks for. Random keys, which also close, reopen and undo, are
-  checked against the closed months' own lists, demand and coverage.
+  and which edit or search each key or form asks for. That includes which row Enter takes, `t`'s notice,
+  and the selection after `t`. Random keys, which also close, reopen and undo, are checked against the
+  closed months' own lists, demand and coverage.
 - What each question says, and when a network's move or `q` asks one. The questions about passes and
   coverage are compared with models, on random plans.
 - That typed or pasted demand goes into the months of its own cells, with random rows and columns.
+  Going back to edit the middle of the field isn't tested.
 - When the file is saved, and what happens with damaged input, failing disks, power cuts and two
   copies of the program at once.
 - Plans with 250 countries and 12,500 regions, which are run and searched in the built program, where
