@@ -53,3 +53,61 @@ All of it was in the built program, on a terminal.
 - Files that were empty, cut short, doubled, or had unknown or repeated fields or too many decimals.
   Links, a missing folder, two copies at once, and `q`, Ctrl-C, signals and a closed terminal just
   after a change.
+
+## 2027-01-08, second review, at f31f247
+One new bug, again in typing demand. The code hasn't changed since the review above, so all that it
+lists is still open. This one looked at the rest: `b`, rescues, the forms, the mouse and the panels.
+
+### Bug: a line break sends the cursor to the end of the demand field, so two months' figures become one
+- **Input.** In the example, press `3` and Enter. Type `9600`, and press Home to put the earlier months
+  before it. Paste a spreadsheet's column of `6900` and `7400`, as a marked paste that ends in a line
+  break. Type `8100` and a space, and press Enter.
+- **Right answer.** April to July are 6,900, 7,400, 8,100 and 9,600. Paris has those already, so nothing
+  changes. README.md says that each space or line break separates the months, and pasting the same
+  figures with spaces does give this answer. Rule 11 says that a figure goes into the month of its own
+  cell, or nothing is entered.
+- **What it did.** After the paste, the cursor was at the end of the field. June's demand became
+  **96,008,100 GB**, and the plan was saved with a bill of 139,845,370.00 in place of 645,370.00. The
+  notice was "Demand set for April to June. Year's bill +139,200,000.00." The joined figure can be seen
+  before Enter, and `u` undoes it.
+- **Also with two pastes, or Ctrl-J.** Type `8100`, press Home, and paste `6900` and then `7400`, each
+  with its line break. May becomes 81,007,400. No Tab is pressed in any of these, so mending the Tab
+  key alone would leave them.
+
+### For the owner to decide
+1. **Moving a swap with `b` can make an order that nobody planned, with no question.** README.md names
+   the gap: passes in the month that the swap moves from don't count. In the example, tick Aurora FR for
+   the Alps from April. On France's list in July, move Brio Mobile down twice, for Aurora FR > Cimes >
+   Brio Mobile. In June, press `b`, choose Aurora FR, and take October. July to September become
+   Brio Mobile > Cimes > Aurora FR, though Aurora FR was ahead of Cimes all year. That puts 2,200 GB on
+   the standard rate, for 5,280.00 more. The dialog says that October "saves 42,430.00", against a "no
+   swap" of 638,620.00 that also has Cimes ahead of Aurora FR. Before either move, the bill was 616,120.00.
+2. **A minimum of `345.000` is read as 345.00,** in the form or the file. That's how much of Europe
+   writes 345,000. Typed for Aurora Group, it takes 53,550.00 off the bill. NOTES.md gives payments two
+   decimals, and `345.001` is refused, as is a promise of `150.000`.
+3. **Closing a month drops all undo, and its question doesn't say so.** NOTES.md has the rule. Set Paris's
+   demand to `1*`, close April and reopen it. There's nothing to undo, and the file no longer has the
+   nine old figures.
+4. **The lower panels are cut off, and a taller terminal doesn't help.** Only a "…" in the corner shows it.
+   "Through the year" has a country's first six runs of months, so with more, the later ones are hidden,
+   even if one is selected. They can still be seen a month at a time. A deal in 32 countries showed the
+   GB of 25 at 120 by 60, and no key shows the rest. At 80 by 24, a long list of countries also cuts the
+   deal's price steps to one line.
+
+Harmless: "France" with a zero-width space after it, as may be pasted from a web page, is accepted as a
+second country that looks the same. Ctrl-W deletes a whole pasted column, and not just its last figure.
+
+### What was tried
+All of it was in the built program, on a terminal, and nothing else was found.
+
+- 90 random plans, with ties, closed months and changing lists and coverage, against a separate model.
+  The List screen's GB, each figure and mark in `b`, the lists and bill that it saved, and `u` all agreed.
+  So did the countries, order and figures of the rows in 177 rescues.
+- 36,000 random clicks, wheel turns, pastes and keys on 24 plans, with resizing. There was no crash, each
+  saved bill was the model's, and the closed months' traffic was unchanged.
+- Odd numbers in each field of a deal, bills of 14 digits at 80 by 24, `b` on top of a spell, and adding a
+  network with every month closed and then reopening.
+- Ctrl-Z just after a change, followed by `fg`, `exit` or a closed terminal. The change was saved each time.
+  File modes, a dangling link, a name of 255 bytes, a pipe as the file, and redirected input and output.
+- Other large shapes. With 250 countries of 500 regions and 5,000 deals, each step took under a second.
+  One country of 40,000 regions opened in 5 s. The slowest search was 15 s, for 60 networks and 3,000 regions.
