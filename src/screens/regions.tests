@@ -1,5 +1,5 @@
 import /src/amounts { Demand }
-import /src/keyboard { Desk, clear, down, escape, left, pasted, right }
+import /src/keyboard { Desk, clear, down, escape, home, left, pasted, right }
 import /src/month { Month, month_names }
 import /src/samples { closed_for, summer, two_countries }
 
@@ -63,6 +63,30 @@ test "pasted demand goes into its own months, which the notice names" {
   expect desk.shows("Demand set for April. Nothing changed.")
   desk.press("\r5*\r")
   expect desk.shows("Demand set for April to December.")
+}
+
+test "the Tab key goes in at the cursor" {
+  var desk = Desk(summer())
+  desk.press("3\r6900\t8100{left.repeat(4)}7400\t\r")
+  expect desk.app.plan.value == summer() and desk.shows("Demand set for April to June.")
+
+  desk.press("\r300\t400{home}100\t200\t\r")
+  expect desk.app.plan.countries[0].regions[0].demand[3..8] == [100, 200, 300, 400, 9200]
+  expect desk.shows("Year's bill 600,420.00")
+}
+
+test "a line break leaves the cursor just after it" {
+  (keys, months) = each(
+    ("9600{home}" + pasted("6900\n7400\n") + "8100 ", "April to July"),
+    ("8100{home}" + pasted("6900\n") + pasted("7400\n"), "April to June"),
+    // Ctrl-J arrives as a line feed.
+    ("8100{home}6900\n7400\n", "April to June"),
+  )
+
+  var desk = Desk(summer())
+  desk.press("3\r{keys}\r")
+  expect desk.app.plan.value == summer() and desk.shows("Year's bill 645,370.00")
+  expect desk.shows("Demand set for {months}. Nothing changed.")
 }
 
 type Cell = empty | figure(Demand)
