@@ -152,6 +152,108 @@ test "an empty cell is noticed wherever it is, however the cells arrive" {
   expect_own_months(cells, each(0, 10), each(Delivery.all))
 }
 
+// What ends a cell, and whether it's typed or pasted with the figure.
+type Ending = space | tab_key | ctrl_j | pasted_tab | pasted_line | pasted_windows_line
+
+table cell_keys(ending: Ending, gb: Demand) -> Text {
+  :space               | _ => "{gb} "
+  :tab_key             | _ => "{gb}\t"
+  :ctrl_j              | _ => "{gb}\n"
+  :pasted_tab          | _ => pasted("{gb}\t")
+  :pasted_line         | _ => pasted("{gb}\r")
+  :pasted_windows_line | _ => pasted("{gb}\r\n")
+}
+
+// `place` picks which of the cells so far this one goes before, if any.
+type Insertion { gb: Demand, place: u8 }
+type Insertions = List<Insertion> where 1 <= it.size <= 12
+
+test "cells that are entered in any order go into their own months" (
+  insertions: Insertions,
+  ending: Ending,
+) {
+  var desk = Desk(two_countries()), cells = List<Demand>(), cursor = 0
+  desk.press("3\r")
+  for insertion in insertions {
+    place = insertion.place % (cells.size + 1)
+
+    // Only the arrows move the cursor from where the last cell left it.
+    for gb in cells[min(place, cursor)..max(place, cursor)] {
+      desk.press((if place < cursor { left } else { right }).repeat("{gb} ".size))
+    }
+
+    desk.press(cell_keys(ending, insertion.gb))
+    cells.insert(place, insertion.gb)
+    cursor = place + 1
+  }
+
+  desk.press("\r")
+  cells.grow_to(12, 100)
+  expect desk.app.plan.countries[0].regions[0].demand[..] == cells[..]
+}
+
+type Symbol = one | two | star | space | tab | line_break
+type Symbols = List<Symbol> where it.size <= 3
+type Stroke = typed(Symbol) | paste(Symbols) | left | right | home | backspace
+type Strokes = List<Stroke> where it.size <= 12
+
+table symbol_text(symbol: Symbol) -> Str {
+  :one        => "1"
+  :two        => "2"
+  :star       => "*"
+  :space      => " "
+  :tab        => "\t"
+  :line_break => "\n"
+}
+
+fn symbols_text(symbols: [Symbol]) -> Text { symbols.map(symbol => symbol_text(symbol)).join("") }
+
+test "whatever is typed or pasted goes in at the cursor, and leaves the cursor after it" (
+  strokes: Strokes,
+) {
+  var edited = Desk(two_countries()), before: List<Symbol> = [:one], after: List<Symbol> = [:two]
+  edited.press("3\r12{left}")
+  for stroke in strokes {
+    match stroke {
+      :typed(symbol) => {
+        edited.press(symbol_text(symbol))
+        before.push(symbol)
+      }
+      :paste(symbols) => {
+        edited.press(pasted(symbols_text(symbols)))
+        before.extend(symbols)
+      }
+      :left => {
+        edited.press(left)
+        if before.pop() is some(symbol) { after.insert(0, symbol) }
+      }
+      :right => {
+        edited.press(right)
+        if not after.is_empty() { before.push(after.remove(0)) }
+      }
+      :home => {
+        edited.press(home)
+        (before, after) = ([], before + after)
+      }
+      :backspace => {
+        edited.press("\x7f")
+        _ = before.pop()
+      }
+    }
+  }
+
+  // A 9 marks the cursor. The same text is then pasted all at once into another field.
+  edited.press("9")
+  var direct = Desk(two_countries())
+  direct.press("3\r" + pasted("{symbols_text(before)}9{symbols_text(after)}"))
+  direct.press(left.repeat(after.size))
+  expect edited.screen == direct.screen
+
+  edited.press("\r")
+  direct.press("\r")
+  expect edited.app.plan == direct.app.plan and edited.app.notice == direct.app.notice
+}
+
 test "two rows aren't read as one" {
   var desk = Desk(two_countries())
   desk.press("3\r" + pasted(each("1\t2\n3\t4\n", "1\t\n3\t4\n", "1\t2\n\t4\n")) + "\r")
