@@ -26,7 +26,7 @@ The owner may want another answer.
 9. Every network is in exactly one deal, and on each open month's list once. Removing a network or a
    deal leaves the other networks their own deals, order and coverage.
 10. An edit that's refused changes nothing.
-11. A demand figure goes into the month of its own cell, or nothing is entered.
+11. A demand figure goes into the month of its own cell, or nothing is entered, wherever the cursor was.
 12. A reorder, a suggestion or a tick removes a change that's planned for another month than its
     first only after a yes, unless it's in the month that `b` is moving a swap from.
 13. Saying no to a question changes nothing.
@@ -41,6 +41,8 @@ The owner may want another answer.
 - A file holds one year, January to December, in one currency. Volumes are whole GB.
 - A region's demand is at most 1,000,000,000 GB in a month. Prices have up to four decimals, and
   payments two. Numbers are typed without commas, so that 2,50 can't be read as 250.
+- Whatever is typed or pasted in the demand field goes in at the cursor, and leaves the cursor just
+  after it.
 - In demand, the Tab key counts as a pasted tab. Where there are no tabs, a space at the start is an
   empty cell, and so is a second space in a row. Where there are, a line break before the last figure
   is refused, so two rows aren't read as one. The field shows a line break as ↵.

@@ -156,8 +156,8 @@ screen, are only tested. So a proof can't tell that a figure was read as you mea
   closed months' own lists, demand and coverage.
 - What each question says, and when a network's move or `q` asks one. The questions about passes and
   coverage are compared with models, on random plans.
-- That typed or pasted demand goes into the months of its own cells, with random rows and columns.
-  Going back to edit the middle of the field isn't tested.
+- That typed or pasted demand goes into the months of its own cells, with random rows and columns,
+  and with cells that are entered in any order. Random keys and pastes have to go in at the cursor.
 - When the file is saved, and what happens with damaged input, failing disks, power cuts and two
   copies of the program at once.
 - Plans with 250 countries and 12,500 regions, which are run and searched in the built program, where

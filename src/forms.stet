@@ -1,4 +1,5 @@
 // What the manager types into a dialog, and the change to the plan that it stands for.
+import extra/tui { Editor }
 import ./amounts {
   AmountError, Demand, parse_demand, parse_payment, parse_price, parse_volume, price_text,
 }
@@ -13,7 +14,7 @@ pub type Form =
   | country(at: Size?, name: Text)
   | network(country: Size, at: NetworkId?, draft: NetworkDraft)
   | region(country: Size, at: Size?, name: Text)
-  | demand(country: Size, region: Size, start: Month, figures: Text)
+  | demand(country: Size, region: Size, start: Month, figures: Editor)
   | deal(at: Size?, draft: DealDraft)
 
 pub data NetworkDraft { name: Text = "", deal: Size = 0 }
@@ -37,7 +38,7 @@ pub fn Form.apply(self, edit plan: Plan) {
     :region(country, none, name) => plan.add_region(country, Name(name))
     :region(country, some(at), name) => plan.rename_region(country, at, Name(name))
     :demand(country, region, start, figures) =>
-      plan.set_demand(country, region, start, parse_figures(figures, start))
+      plan.set_demand(country, region, start, parse_figures(figures.text(), start))
     :deal(none, draft) => plan.add_deal(draft.parse())
     :deal(some(at), draft) => plan.replace_deal(at, draft.parse())
   }
@@ -45,8 +46,8 @@ pub fn Form.apply(self, edit plan: Plan) {
 
 // What to say once the form has been applied.
 pub fn Form.summary(self) -> Text {
-  :demand(_, _, start, typed) = self else return "Entered"
-  count = parse_figures(typed, start).size
+  :demand(_, _, start, figures) = self else return "Entered"
+  count = parse_figures(figures.text(), start).size
   if count == 1 { return "Demand set for {month_names[start]}" }
   link = if count == 2 { "and" } else { "to" }
   "Demand set for {month_names[start]} {link} {month_names[start + count - 1]}"

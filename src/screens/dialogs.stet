@@ -1,5 +1,6 @@
 // The forms and questions that are drawn over a screen.
 import extra/term_ui as ui
+import extra/tui { Editor }
 import /src/app { App, Question }
 import /src/country { NetworkId }
 import /src/deal { Deal }
@@ -116,17 +117,25 @@ fn network_fields(edit draft: NetworkDraft, deals: [Deal]) -> Bool {
   is_entered
 }
 
-fn demand_field(edit figures: Text) -> Bool {
-  // A terminal that doesn't mark its pastes sends a row's tabs as keys.
-  ui.intercept_keys(event => {
-    is_tab = event is :key(:tab, :plain)
-    if is_tab { figures.push('\t') }
-    is_tab
+// The field keeps its own editor, since `text_input` moves the cursor to the end whenever anything
+// else changes its text.
+fn demand_field(edit figures: Editor) -> Bool {
+  ui.intercept_keys(event => match event {
+    // A terminal that doesn't mark its pastes sends a row's tabs as keys.
+    :key(:tab, :plain) => insert(edit figures, "\t")
+    :key(:char('j'), :ctrl) | :key(:enter, :alt | :shift) => insert(edit figures, "\n")
+    :paste(text) => insert(edit figures, text)
+    // These would search a history, and there isn't one.
+    :key(:char('r' | 's'), :ctrl) => true
+    else => false
   })
 
-  // A field of one row would drop a paste's last line break, and turn the others into spaces.
-  is_entered = field("GB", edit figures, max_rows: 3)
-  if figures.has('\n') { figures = figures.replace("\n", line_break) }
+  var is_entered = false
+  ui.row(() => {
+    ui.label("GB", width: :fixed(label_width))
+    is_entered = ui.command_input("GB", edit figures, max_rows: 3)
+  })
+
   ui.label("")
   for (example, meaning) in [
     ("500", "sets this month"),
@@ -137,6 +146,12 @@ fn demand_field(edit figures: Text) -> Bool {
   }
 
   is_entered
+}
+
+// Puts text in at the cursor, with each line break made visible.
+fn insert(edit figures: Editor, text: Str) -> Bool {
+  shown = text.replace("\r\n", "\n").replace("\r", "\n").replace("\n", line_break)
+  figures.handle_event(:paste(shown))
 }
 
 fn deal_fields(edit draft: DealDraft) -> Bool {
@@ -161,11 +176,11 @@ fn deal_fields(edit draft: DealDraft) -> Bool {
   is_entered
 }
 
-fn field(label: Str, edit typed: Text, placeholder: Str = "", max_rows: Size = 1) -> Bool {
+fn field(label: Str, edit typed: Text, placeholder: Str = "") -> Bool {
   var is_entered = false
   ui.row(() => {
     ui.label(label, width: :fixed(label_width))
-    is_entered = ui.text_input(label, edit typed, placeholder: placeholder, max_rows: max_rows)
+    is_entered = ui.text_input(label, edit typed, placeholder: placeholder)
   })
 
   is_entered

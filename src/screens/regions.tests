@@ -260,6 +260,22 @@ test "two rows aren't read as one" {
   expect desk.app.plan.value == two_countries() and desk.app.notice.is_problem
 }
 
+test "each key that starts a line is shown as a line break, which Ctrl-_ takes back" {
+  // Ctrl-J, Shift-Enter and Alt-Enter.
+  key = each("\n", "\x1b[13;2u", "\x1b[13;3u")
+  var desk = Desk(two_countries())
+  desk.press("3\r12{left}{key}")
+  expect desk.shows("GB 1↵2")
+  desk.press("\x1f")
+  expect desk.shows("GB 12")
+}
+
+test "the keys that search a history don't keep what's typed from the field" {
+  var desk = Desk(two_countries())
+  desk.press("3\r1" + each("\x12", "\x13") + "2\r")
+  expect desk.shows("Jan 12 Feb 100")
+}
+
 test "a refused column is shown as a row, which Ctrl-U empties" {
   var desk = Desk(two_countries())
   desk.press("3\r" + pasted("1\r\r3\r") + "\r")

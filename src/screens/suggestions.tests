@@ -406,7 +406,8 @@ test "t's question is Enter's, its notice says what was done, and one u undoes i
   })
 
   match losses.first() {
-    some((country, lost)) => expect asked == :confirm(:savings(losses.size, country, lost))
+    some((country, lost)) =>
+      expect asked is some(:confirm(question)) and question == :savings(losses.size, country, lost)
     none => expect asked is none
   }
 }
