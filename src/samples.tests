@@ -7,7 +7,7 @@ import ./name { Name }
 import ./plan { Plan }
 import ./saved
 
-const summer_file: [u8] = embed "../examples/summer.json"
+pub const summer_file: [u8] = embed "../examples/summer.json"
 
 // README.md's example. Its bill is 645,370.00, and April is its first open month.
 pub fn summer() -> Plan { saved.decode(summer_file) }

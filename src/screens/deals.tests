@@ -1,6 +1,7 @@
 import /src/deal { Step }
 import /src/keyboard { Desk, clear, down }
-import /src/samples { two_countries }
+import /src/samples { summer, summer_file, two_countries }
+import /src/saved
 
 test "a deal shows its promise, its bill and where its traffic comes from" {
   var desk = Desk(two_countries())
@@ -36,4 +37,31 @@ test "editing a deal reprices the year, and one that's in use stays" {
   expect desk.shows("Group 1,200 1,200 met 2,400.00") and desk.shows("Promises met 1/1")
   desk.press("dy")
   expect desk.shows("That deal still has networks.")
+}
+
+test "a minimum with more than two decimals is refused, even if they're zeros" {
+  (keys, title) = each(
+    ("e\t\t\t\t{clear}345.000", "Edit the deal"),
+    ("e\t\t\t\t{clear}345.500", "Edit the deal"),
+    ("aBulk\t1\t\t\t50.000", "New deal"),
+  )
+
+  var desk = Desk(summer())
+  desk.press("4{keys}\r")
+  expect desk.shows("A payment is a number with up to two decimals") and desk.shows(title)
+  expect desk.app.plan.value == summer() and desk.shows("Year's bill 645,370.00")
+}
+
+test "a minimum may have cents, and a price four decimals" {
+  var desk = Desk(summer())
+  desk.press("4e\t{clear}2.4000\t\t\t{clear}345000.50\r")
+  expect desk.app.dialog is none and desk.shows("Year's bill 645,370.50")
+}
+
+test "a file's minimum may end in more zeros, and its deal can still be edited" {
+  file = summer_file.replace(`"minimum": 345000`, `"minimum": 345000.000`)
+  expect file != summer_file
+  var desk = Desk(saved.decode(file))
+  desk.press("4e\r")
+  expect desk.shows("Nothing changed.") and desk.shows("Year's bill 645,370.00")
 }
