@@ -23,3 +23,20 @@ test "a space before the first figure is an empty cell, unless there are tabs" {
   expect parse_figures("5\t \t6", 8) fails EmptyCell { month: 9 }
   expect parse_figures("5 200\t", 8) fails AmountError.split_demand
 }
+
+// Zeros are drawn often, since a number's value doesn't show those at its end.
+type Digit = zero | drawn(Int)
+type Decimals = List<Digit> where it.size <= 6
+
+test "a minimum is the sum that was typed, or is refused for having more than two decimals" (
+  whole: u32,
+  decimals: Decimals,
+) {
+  digits = decimals.map(digit => if digit is :drawn(n) { "{n.floor_mod(10)}" } else { "0" })
+  draft = DealDraft { name: "Group", price: "1", minimum: "{whole}.{digits.join("")}" }
+  if digits.size > 2 {
+    expect draft.parse() fails AmountError.payment
+  } else {
+    expect draft.parse().terms.minimum.text() == "{whole}.{digits.join("").pad_end(2, '0')}"
+  }
+}
