@@ -41,6 +41,8 @@ The owner may want another answer.
 - A file holds one year, January to December, in one currency. Volumes are whole GB.
 - A region's demand is at most 1,000,000,000 GB in a month. Prices have up to four decimals, and
   payments two. Numbers are typed without commas, so that 2,50 can't be read as 250.
+- A payment that's typed with more than two digits after the point is refused, even if they're zeros,
+  so that 345.000 can't be read as 345. A price, or a number in the file, may end in more zeros.
 - Whatever is typed or pasted in the demand field goes in at the cursor, and leaves the cursor just
   after it.
 - In demand, the Tab key counts as a pasted tab. Where there are no tabs, a space at the start is an

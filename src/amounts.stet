@@ -37,7 +37,14 @@ pub fn parse_price(typed: Str) -> Price {
   Price.of(TenThousandths.read(typed) else fail AmountError.price) else fail AmountError.price
 }
 
+const digits = ascii_set("0123456789")
+
 pub fn parse_payment(typed: Str) -> Payment {
+  // `read` allows zeros after the cents, but much of Europe writes 345,000 as 345.000.
+  if typed.cut('.') is (_, some(decimals)) and decimals.skip(0, digits) > 2 {
+    fail AmountError.payment
+  }
+
   Payment.of(Hundredths.read(typed) else fail AmountError.payment) else fail AmountError.payment
 }
 
@@ -76,6 +83,8 @@ expect [price_text(10), price_text(1.5), price_text(0.125), price_text(0.0001)]
 expect parse_price("1.25") == 1.25 and parse_payment("7") == 7 and parse_demand("0") == 0
 expect parse_demand("1000000001") fails AmountError.demand
 expect parse_payment("0.001") fails AmountError.payment
+expect parse_payment("3.450e5") fails AmountError.payment
+expect parse_payment("3.45e5") == 345_000
 expect parse_price("0.00001") fails AmountError.price
 
 test "a number that could be misread is refused" {
