@@ -90,6 +90,57 @@ test "b compares the open months from any month's list, unless there are none" {
       == List.filled_by(12 - closed, at => closed + at)
 }
 
+// Aurora FR covers the Alps, and France is Aurora FR > Cimes > Brio Mobile from July. July is
+// selected, on France's list, and so is Brio Mobile.
+fn july_order() -> Desk {
+  var desk = Desk(summer())
+  desk.press("3{down}{down}v{down} \r2{right.repeat(3)}--")
+  expect desk.shows("Jul-Dec Aurora FR > Cimes > Brio Mobile") and desk.shows("bill 620,360.00")
+  desk
+}
+
+// The keys that choose a month among the example's open ones.
+fn choose(month: Month) -> Text { up.repeat(8) + down.repeat(month - 3) + "\r" }
+
+test "putting off a swap asks before it has a third network pass in the old month" {
+  var desk = july_order()
+  planned = copy desk.app.plan.value
+  desk.press("{left}b\r{choose(9)}")
+  expect desk.shows("Cimes would pass Aurora FR in July.") and desk.app.plan.value == planned
+  desk.press(each("n", escape))
+  expect desk.app.plan.value == planned and desk.app.dialog is none and desk.shows("list in June")
+
+  desk.press("b\r{choose(9)}y")
+  expect desk.shows("Jul-Sep Brio Mobile > Cimes > Aurora FR")
+  expect desk.shows("Oct-Dec Aurora FR > Cimes > Brio Mobile") and desk.shows("bill 596,190.00")
+  desk.press("u")
+  expect desk.app.plan.value == planned and desk.shows("bill 620,360.00")
+}
+
+test "bringing that swap forward asks nothing" {
+  var desk = july_order()
+  desk.press("{left}b\r{choose(4)}")
+  expect desk.app.dialog is none and desk.shows("bill 630,910.00")
+}
+
+test "one question names both the pass that's added and the one that's removed" {
+  var desk = july_order()
+  desk.press("{right}+{left}{left}b\r{choose(9)}")
+  expect desk.shows("Cimes would pass Aurora FR in July.")
+  expect desk.shows("Brio Mobile is planned to pass Cimes in August.")
+  desk.press("y")
+  expect desk.app.dialog is none and desk.shows("bill 593,070.00")
+}
+
+test "putting off a swap asks nothing if the order before it just lasts longer" {
+  var desk = Desk(summer())
+  desk.press("2b{down}\r{choose(6)}")
+  expect desk.shows("Jul-Dec Cimes > Aurora FR > Brio Mobile") and desk.shows("bill 635,960.00")
+  desk.press("{left}b{down}\r{choose(9)}")
+  expect desk.app.dialog is none and desk.shows("Jan-Sep Brio Mobile > Aurora FR > Cimes")
+  expect desk.shows("bill 612,600.00")
+}
+
 // Each country in a drawn plan has at least three networks.
 type NetworkPick = Int where 0 <= it < 3
 
