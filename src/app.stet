@@ -8,7 +8,7 @@ import ./forecast { Forecast }
 import ./forms { EmptyCell, Form, NetworkDraft }
 import ./month { Month, month_names }
 import ./name { Name, NameError }
-import ./passes { Pass, first_lost_pass, keeps_passes }
+import ./passes { Pass, adds_no_third_pass, first_lost_pass, keeps_passes }
 import ./plan { Plan, Refusal, Spell }
 import ./quotes { Quote }
 import ./suggestions { suggest }
@@ -312,6 +312,11 @@ pub fn App.request_schedule(edit self, swap: Swap, start: Month) {
     month == start
       or was.planned_start(at, swap) == month
       or keeps_passes(was.countries[at].lists, @plan.countries[at].lists, month)
+  }
+
+  // Nor does the month that the swap is put off from gain a third network's pass.
+  claim if was.planned_start(at, swap) is some(first) and first < start {
+    adds_no_third_pass(was.countries[at].lists, @plan.countries[at].lists, first, swap)
   }
 
   claim if start < was.closed {

@@ -31,6 +31,19 @@ pub spec fn keeps_passes(before: Lists, after: Lists, month: Month) -> Bool {
   }
 }
 
+// Whether each pass that `after` has in a month was there in `before`, or is between the two
+// networks of `pair`.
+pub spec fn adds_no_third_pass(before: Lists, after: Lists, month: Month, pair: Swap) -> Bool {
+  every rising in after[month] {
+    every falling in after[month] {
+      swap = Swap { rising, falling }
+      if has_pass(after, month, swap) and swap != pair and swap != pair.reversed() {
+        has_pass(before, month, swap)
+      }
+    }
+  }
+}
+
 // Whether this pass is gone in `after`, and none is gone from an earlier month that counts.
 pub spec fn Pass.is_first_lost(self, before: Lists, after: Lists, uncounted: [Month]) -> Bool {
   has_pass(before, @month, @swap)

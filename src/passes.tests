@@ -8,10 +8,13 @@ import ./plan { Plan }
 
 type Rank = Int where 0 <= it < 4
 
-// Each time that a network of the first country passes another: the month, and the two names.
-fn passes_by_name(plan: Plan) -> List<(Int, Text, Text)> {
+// The month, the network that passes and the one that's passed.
+type NamedPass = (Int, Text, Text)
+
+// Each time that a network of the first country passes another.
+fn passes_by_name(plan: Plan) -> List<NamedPass> {
   lists = plan.countries[0].lists.map(list => plan.countries[0].network_names(list))
-  var found = List<(Int, Text, Text)>()
+  var found = List<NamedPass>()
   for month in 1..12 {
     for rank, ahead in lists[month] {
       for behind in lists[month][rank + 1..] {
@@ -36,19 +39,41 @@ fn moved_from(plan: Plan, swap: Swap) -> Int {
   first
 }
 
+// The passes with a third network that a swap's old month gains, if `start` is later than that.
+fn added_by_move(before: Plan, after: Plan, swap: Swap, start: Month) -> List<NamedPass> {
+  (from, planned) = (moved_from(before, swap), passes_by_name(before))
+  pair = before.countries[0].network_names([swap.rising, swap.falling])
+  passes_by_name(after).filter(pass => {
+    has_third = not pair.has(pass.1) or not pair.has(pass.2)
+    from < start and pass.0 == from and has_third and not planned.has(pass)
+  })
+}
+
+// Whether the question names one of the earliest of these passes, or none if there are none.
+fn names_one(desk: Desk, passes: [NamedPass], verb: Str) -> Bool {
+  (earliest, _, _) = passes.first() else return not desk.shows(verb)
+  passes.any(
+    ((month, ahead, behind)) => month == earliest
+      and desk.shows("{ahead} {verb} {behind} in {month_names[month]}.")
+  )
+}
+
 // Presses the keys of an edit that's to give `wanted`, and answers any question both ways.
-fn expect_asked_first(edit desk: Desk, keys: Str, wanted: Plan, uncounted: [Int]) {
+fn expect_asked_first(
+  edit desk: Desk,
+  keys: Str,
+  wanted: Plan,
+  uncounted: [Int],
+  added: [NamedPass] = [],
+) {
   (before, selected) = (copy desk.app.plan.value, desk.app.month)
   kept = passes_by_name(wanted)
   lost = passes_by_name(before).filter(pass => not kept.has(pass) and not uncounted.has(pass.0))
 
   desk.press(keys)
-  if lost.first() is some((earliest, _, _)) {
+  if (lost.first() else added.first()) is some((earliest, _, _)) {
     expect desk.app.plan.value == before
-    expect lost.any(
-      ((month, ahead, behind)) => month == earliest
-        and desk.shows("{ahead} is planned to pass {behind} in {month_names[month]}.")
-    )
+    expect names_one(desk, lost, "is planned to pass") and names_one(desk, added, "would pass")
 
     desk.press(if earliest % 2 == 0 { "n" } else { escape })
     expect desk.app.plan.value == before and desk.app.month == selected
@@ -84,7 +109,8 @@ fn try_reorders(plan: Plan, selected: Month, upper: Rank, lower: Rank, start: Mo
   desk.app.network = swap.rising
   partner = up.repeat(3) + down.repeat(upper)
   keys = "b{partner}\r{up.repeat(11)}{down.repeat(chosen - plan.closed)}\r"
-  expect_asked_first(edit desk, keys, moved, [chosen, moved_from(plan, swap)])
+  added = added_by_move(plan, moved, swap, chosen)
+  expect_asked_first(edit desk, keys, moved, [chosen, moved_from(plan, swap)], added)
 }
 
 // A swap of neighbors: its month, and the rank of the one that falls.
@@ -99,7 +125,7 @@ fn make_moves(edit plan: Plan, moves: Moves) {
   }
 }
 
-test "a reorder asks exactly when it would remove a pass that's planned for another month" (
+test "a reorder asks exactly when it would remove a planned pass, or b add a third network's" (
   moves: Moves,
   is_latecomer: Bool,
   selected: Month,
@@ -127,6 +153,20 @@ test "moving a swap asks about the other passes that it would remove" {
   plan = plan_after([:close, :reorder(0, 3, 1, 0), :reorder(0, 6, rising, falling)])
   (upper, lower) = each((0, 1), (0, 2), (1, 2))
   try_reorders(plan, each(0, 1), upper, lower, each(1, 3, 6, 8))
+}
+
+test "moving a swap asks about the passes that it would add, whatever its old month's order" {
+  set_time_limit(120s)
+
+  // The swap is from the first open month, or from a later one. Its order is any of the six.
+  month = each(1, 4)
+  var plan = plan_after([:close])
+  for (rising, falling) in [(1, 0), (2, 0), (2, 1)] {
+    if each(false, true) { plan.reorder(0, Swap { rising, falling }, month) }
+  }
+
+  (upper, lower) = each((0, 1), (0, 2), (1, 2))
+  try_reorders(plan, 0, upper, lower, each(2, 8))
 }
 
 test "a suggestion asks exactly when it would remove a pass from any month but its first" (
