@@ -36,6 +36,7 @@ The owner may want another answer.
     helps is left out.
 16. One `u` puts back everything that one `t` changed.
 17. The count and the change in the bill in `t`'s notice are those of what was really done.
+18. Putting off a swap adds a third network's pass to its old month only after a yes.
 
 ## Other rules
 - A file holds one year, January to December, in one currency. Volumes are whole GB.
@@ -60,9 +61,11 @@ The owner may want another answer.
   from March: after a yes, July goes from A > C > B to B > C > A. A plan holds each month's list, and
   not the swaps that led to it.
 - If a reorder would remove several passes from the earliest month, its question names one of them.
+  So it does if putting off a swap would add several.
   Saying no to a choice in `b` goes back to the list, with the same month selected.
 - The questions about a reorder, a tick or a move cut a name at 200 columns, so that they fit 80 by 24.
-  So does the reason why a rescue has no rows. `t`'s question cuts its country's name at 60.
+  So does the reason why a rescue has no rows. `t`'s question cuts its country's name at 60, and
+  one that names both an added and a removed pass cuts each network's at 100.
 - `b` is refused when all twelve months are closed.
 - The best month for a swap is the open month that gives the lowest bill for the whole year, over all
   deals. A tie goes to fewer missed promises, and then to the earlier month. A missed promise costs

@@ -39,6 +39,11 @@ edits and `d` removes.
 planned, select a month before it, even a closed one, press `b`, and choose its new month. Only open
 months are compared or changed.
 
+Putting off a swap trades the two networks back, and every other keeps its rank. If a third network's
+rank changed along with the swap, that can give an order that you never planned. `b` asks before it
+makes one, but its figures include it. So **"With no swap" can include such an order too**, and the
+saving is then measured against that.
+
 ## Suggestions
 
 A *spell* puts one network ahead of another in one country, from an open month to that or a later
@@ -75,6 +80,8 @@ which `u` undoes, and `n` or Esc changes nothing.
   then, and was behind the month before. Bringing a pass forward removes it too. Passes in the month
   that the edit starts from don't count, nor do those in the month that `b` is moving its swap from.
   Taking a suggestion is a reorder too. `t` asks once, for all the rows that it would take.
+- **Putting off a swap with `b`,** if that would add a pass with a third network to the month that it's
+  moved from. If a planned pass would be removed too, one question names both.
 - **A tick or an untick,** if that network's coverage of the region starts or stops in a later month.
 - **Moving a network to another deal,** if it carried traffic in closed months, since those move too.
 
@@ -127,8 +134,9 @@ screen, are only tested. So a proof can't tell that a figure was read as you mea
   short. One `u` brings back the whole plan from before. In a rescue, `t` leaves the plan alone. Which
   rows it takes after the top one, and that each promise is met or missed as they showed, are only tested.
 - **Planned work.** Until you say yes, `+`, `-`, `b`, a suggestion and `t` remove no planned pass that
-  counts under "Questions", above. Each makes its change or asks, and yes makes the change that was
-  asked about. Until you say yes, a tick removes no later start or stop of the region's coverage.
+  counts under "Questions", above. Nor does putting off a swap add a third network's pass to its old
+  month. Each makes its change or asks, and yes makes the change that was asked about. Until you say
+  yes, a tick removes no later start or stop of the region's coverage.
   Saying no changes neither the plan, nor what undo would do, nor the selection. That nothing is asked
   needlessly, and that a tick is then made, are only tested.
 - **Closed months.** No edit changes a closed month's lists, demand or coverage, apart from the names

@@ -8,7 +8,7 @@ import ./forecast { Forecast }
 import ./forms { EmptyCell, Form, NetworkDraft }
 import ./month { Month, month_names }
 import ./name { Name, NameError }
-import ./passes { Pass, adds_no_third_pass, first_lost_pass, keeps_passes }
+import ./passes { Pass, added_third_pass, adds_no_third_pass, first_lost_pass, keeps_passes }
 import ./plan { Plan, Refusal, Spell }
 import ./quotes { Quote }
 import ./suggestions { suggest }
@@ -32,6 +32,8 @@ pub type Question =
   | remove_deal
   | reorder(swap: Swap, start: Month, lost: Pass)
   | schedule(swap: Swap, start: Month, lost: Pass)
+  // Scheduling the swap would add a third network's pass to the month that it's put off from.
+  | put_off(swap: Swap, start: Month, added: Pass, lost: Pass?)
   | spell(spell: Spell, lost: Pass)
   // `t` would remove a pass in this many countries, of which `first` has the highest row.
   | savings(countries: Size, first: Size, lost: Pass)
@@ -301,7 +303,8 @@ pub fn App.request_reorder(edit self, swap: Swap, start: Month) {
 }
 
 // Has a swap begin in `start`, but asks first if that would remove a pass from a month other than
-// that one and the one that the swap is moving from.
+// that one and the one that the swap is moving from, or if putting it off would add a third
+// network's pass to its old month.
 pub fn App.request_schedule(edit self, swap: Swap, start: Month) {
   require @country < @plan.countries.size
   spec was = old @plan.value
@@ -324,20 +327,22 @@ pub fn App.request_schedule(edit self, swap: Swap, start: Month) {
   } else {
     @plan.is_schedule_of(was, at, swap, start) and @dialog == old @dialog
       or @plan.value == was
-        and @dialog is some(:confirm(:schedule(asked, from, _)))
+        and @dialog is some(:confirm(:schedule(asked, from, _) | :put_off(asked, from, _, _)))
         and asked == swap
         and from == start
   }
 
   country = @country
   changed = @attempt((edit plan) => plan.schedule(country, swap, start)) else return
-  uncounted = [start, @plan.planned_start(country, swap) else start]
-  match first_lost_pass(
-    @plan.countries[country].lists,
-    changed.countries[country].lists,
-    uncounted,
-  ) {
-    some(lost) => @open(:confirm(:schedule(swap, start, lost)))
+  (before, after) = (@plan.countries[country].lists, changed.countries[country].lists)
+  old_start = @plan.planned_start(country, swap) else start
+  lost = first_lost_pass(before, after, [start, old_start])
+  if old_start < start and added_third_pass(before, after, old_start, swap) is some(added) {
+    return @open(:confirm(:put_off(swap, start, added, lost)))
+  }
+
+  match lost {
+    some(pass) => @open(:confirm(:schedule(swap, start, pass)))
     none => @schedule(swap, start)
   }
 }
@@ -511,19 +516,36 @@ pub fn App.ask_to_reopen(edit self) {
 }
 
 // A name may be of any length, and a question has to fit the screen.
-fn in_question(name: Name) -> Text { tui.truncate(name.text, 200) }
+const name_columns = 200
+
+fn in_question(name: Name) -> Text { tui.truncate(name.text, name_columns) }
 
 fn App.network_in_question(self, id: NetworkId) -> Text {
   in_question(@plan.countries[@country].networks[id].name)
 }
 
-fn describe_pass(country: Country, pass: Pass) -> Text {
-  "{in_question(country.networks[pass.swap.rising].name)} is planned to pass "
-    + "{in_question(country.networks[pass.swap.falling].name)} in {month_names[pass.month]}."
+fn describe_pass(
+  country: Country,
+  pass: Pass,
+  verb: Str = "is planned to pass",
+  columns: Size = name_columns,
+) -> Text {
+  rising = tui.truncate(country.networks[pass.swap.rising].name.text, columns)
+  falling = tui.truncate(country.networks[pass.swap.falling].name.text, columns)
+  "{rising} {verb} {falling} in {month_names[pass.month]}."
 }
 
 fn lost_pass_question(country: Country, lost: Pass) -> Text {
   "{describe_pass(country, lost)}\nThis reorder removes that from the month. Go ahead?"
+}
+
+// With two passes, four names share the room for two.
+fn put_off_question(country: Country, added: Pass, lost: Pass?) -> Text {
+  columns = if lost is none { name_columns } else { name_columns / 2 }
+  gain = describe_pass(country, added, "would pass", columns)
+  removed = lost else return "{gain}\nPutting off the swap adds that to the month. Go ahead?"
+  "{gain}\n{describe_pass(country, removed, columns: columns)}\n"
+    + "Putting off the swap adds the first of those, and removes the second. Go ahead?"
 }
 
 // The two networks' names leave less room for the country's.
@@ -545,6 +567,7 @@ pub fn App.wording(self, question: Question) -> Text {
       "Remove {@plan.countries[@country].name.text}, with its networks and regions?"
     :reorder(_, _, lost) | :schedule(_, _, lost) =>
       lost_pass_question(@plan.countries[@country].value, lost)
+    :put_off(_, _, added, lost) => put_off_question(@plan.countries[@country].value, added, lost)
     :spell(spell, lost) => lost_pass_question(@plan.countries[spell.country].value, lost)
     :savings(countries, first, lost) =>
       savings_question(countries, @plan.countries[first].value, lost)
@@ -570,7 +593,8 @@ pub fn App.confirm(edit self, question: Question) {
     @plan.is_reorder_of(old @plan.value, old @country, swap, start)
   }
 
-  claim if question is :schedule(swap, start, _) and start >= old @plan.closed {
+  claim if question is :schedule(swap, start, _) | :put_off(swap, start, _, _)
+      and start >= old @plan.closed {
     @plan.is_schedule_of(old @plan.value, old @country, swap, start)
   }
 
@@ -597,7 +621,7 @@ pub fn App.confirm(edit self, question: Question) {
     :remove_deal => @change("Removed", (edit plan) => plan.remove_deal(deal))
     :remove_country => @change("Removed", (edit plan) => plan.remove_country(country))
     :reorder(swap, start, _) => @reorder(swap, start)
-    :schedule(swap, start, _) => @schedule(swap, start)
+    :schedule(swap, start, _) | :put_off(swap, start, _, _) => @schedule(swap, start)
     :spell(spell, _) => @make_spell(spell)
     :savings(_, _, _) => @take_savings()
     :toggle_coverage(ticked, _) => {

@@ -1,4 +1,4 @@
-// The passes that are planned in a country's lists, and those that an edit would remove.
+// The passes that are planned in a country's lists, and those that an edit would remove or add.
 import ./country { NetworkId, Swap, is_pending }
 import ./month { Month }
 
@@ -61,24 +61,45 @@ pub fn first_lost_pass(before: Lists, after: Lists, uncounted: [Month]) -> Pass?
 
   for month in 1..12 {
     if uncounted.has(month) { continue }
-    if lost_in(before, after, month) is some(swap) { return Pass { month, swap } }
+    if lost_in(before, after, month, []) is some(swap) { return Pass { month, swap } }
   }
 
   none
 }
 
-fn lost_in(before: Lists, after: Lists, month: Month) -> Swap? {
+// A pass that `after` has in a month and `before` doesn't, with a network that isn't in `pair`.
+pub fn added_third_pass(before: Lists, after: Lists, month: Month, pair: Swap) -> Pass? {
+  claim match result {
+    some(pass) => pass.month == month
+      and has_pass(after, month, pass.swap)
+      and not has_pass(before, month, pass.swap)
+      and pass.swap != pair
+      and pass.swap != pair.reversed()
+    none => adds_no_third_pass(before, after, month, pair)
+  }
+
+  if month == 0 { return none }
+
+  // What an edit adds is what its undoing would lose.
+  Pass { month, swap: try lost_in(after, before, month, [pair, pair.reversed()]) }
+}
+
+fn lost_in(before: Lists, after: Lists, month: Month, ignored: [Swap]) -> Swap? {
   require month > 0
   claim match result {
-    some(swap) => is_lost(before, after, month, swap)
-    none => keeps_passes(before, after, month)
+    some(swap) => is_lost(before, after, month, swap, ignored)
+    none => every rising in before[month] {
+      every falling in before[month] {
+        not is_lost(before, after, month, Swap { rising, falling }, ignored)
+      }
+    }
   }
 
   for rank, network in before[month] {
     invariant every done in before[month][..rank] {
       keeps_ranks(before, after, month, done) or every other in before[month] {
-        not is_lost(before, after, month, Swap { rising: done, falling: other })
-          and not is_lost(before, after, month, Swap { rising: other, falling: done })
+        not is_lost(before, after, month, Swap { rising: done, falling: other }, ignored)
+          and not is_lost(before, after, month, Swap { rising: other, falling: done }, ignored)
       }
     }
 
@@ -86,8 +107,8 @@ fn lost_in(before: Lists, after: Lists, month: Month) -> Swap? {
     if keeps_ranks(before, after, month, network) { continue }
     for other in before[month] {
       swap = Swap { rising: network, falling: other }
-      if is_lost(before, after, month, swap) { return swap }
-      if is_lost(before, after, month, swap.reversed()) { return swap.reversed() }
+      if is_lost(before, after, month, swap, ignored) { return swap }
+      if is_lost(before, after, month, swap.reversed(), ignored) { return swap.reversed() }
     }
   }
 
@@ -100,6 +121,6 @@ fn keeps_ranks(before: Lists, after: Lists, month: Month, network: NetworkId) ->
     and before[month - 1].find(network) == after[month - 1].find(network)
 }
 
-fn is_lost(before: Lists, after: Lists, month: Month, swap: Swap) -> Bool {
-  has_pass(before, month, swap) and not has_pass(after, month, swap)
+fn is_lost(before: Lists, after: Lists, month: Month, swap: Swap, ignored: [Swap]) -> Bool {
+  has_pass(before, month, swap) and not has_pass(after, month, swap) and not ignored.has(swap)
 }

@@ -1,6 +1,8 @@
+import /src/country { Network }
 import /src/keyboard { Desk, down, escape, left, right, up }
 import /src/model { Change, plan_after }
 import /src/month { Month }
+import /src/name { Name }
 import /src/plan { Plan }
 import /src/samples { closed_for, summer, two_countries }
 
@@ -132,6 +134,23 @@ test "one question names both the pass that's added and the one that's removed" 
   expect desk.app.dialog is none and desk.shows("bill 593,070.00")
 }
 
+test "the question about putting off a swap fits 80 by 24, however long the names are" {
+  // Words of just over half a row waste the most room.
+  long = each(" long", "長", " " + "w".repeat(each(30..34)), " w " + "w".repeat(61)).repeat(100)
+  loses_pass = each(false, true)
+  var july = july_order()
+  if loses_pass { july.press("{right}+") }
+  var plan = copy july.app.plan.value
+  for id, network in july.app.plan.countries[0].networks {
+    plan.replace_network(0, id, Network { ..network, name: Name(network.name.text + long) })
+  }
+
+  var desk = Desk(plan)
+  desk.press("2b\r{choose(9)}")
+  expect desk.shows("│ Cimes") and desk.shows("July.") and desk.shows("August.") == loses_pass
+  expect desk.shows("ahead?") and desk.shows("y yes n no")
+}
+
 test "putting off a swap asks nothing if the order before it just lasts longer" {
   var desk = Desk(summer())
   desk.press("2b{down}\r{choose(6)}")
@@ -150,7 +169,7 @@ fn take_month(edit desk: Desk, swap: Swap, start: Month) -> Advice {
   desk.draw()
   some(:best_month(_, advice, _)) = copy desk.app.dialog else panic("a month is open")
   desk.press(up.repeat(11) + down.repeat(start - desk.app.plan.closed) + "\r")
-  if desk.app.dialog is some(:confirm(:schedule(_, _, _))) { desk.press("y") }
+  if desk.app.dialog is some(:confirm(:schedule(..) | :put_off(..))) { desk.press("y") }
 
   shown = advice.choices[start - desk.app.plan.closed]
   expect desk.app.year.bill() == shown.bill
