@@ -12,6 +12,15 @@ pub const summer_file: [u8] = embed "../examples/summer.json"
 // README.md's example. Its bill is 645,370.00, and April is its first open month.
 pub fn summer() -> Plan { saved.decode(summer_file) }
 
+// The example, with copies of Portugal that are named Country 1, Country 2 and so on.
+pub fn summer_with_copies(count: Size) -> Plan {
+  (head, some(rest)) = summer_file.cut_bytes(`"name": "Portugal"`) else panic("it has Portugal")
+  (portugal, _) = rest.cut_last(']')
+  var file = concat([head, `"name": "Portugal"`, portugal])
+  for number in 1..=count { file.append(concat([`, {"name": `, "\"Country {number}\"", portugal])) }
+  saved.decode(concat([file, "]}"]))
+}
+
 // France lists Alpha and then Beta, and Spain lists Gamma and then Delta. Alpha and Delta are in
 // the deal Group, and the other two are in Spot. Each month's demand, in GB, is:
 //

@@ -1,6 +1,6 @@
 import /src/deal { Step }
 import /src/keyboard { Desk, clear, down }
-import /src/samples { summer, summer_file, two_countries }
+import /src/samples { summer, summer_file, summer_with_copies, two_countries }
 import /src/saved
 
 test "a deal shows its promise, its bill and where its traffic comes from" {
@@ -64,4 +64,17 @@ test "a file's minimum may end in more zeros, and its deal can still be edited" 
   var desk = Desk(saved.decode(file))
   desk.press("4e\r")
   expect desk.shows("Nothing changed.") and desk.shows("Year's bill 645,370.00")
+}
+
+test "all of a group deal's steps and countries can be read" {
+  var desk = Desk(summer_with_copies(29))
+  desk.press("4e\t\t 200000=2.00 300000=1.90 400000=1.80\r")
+  plan = copy desk.app.plan.value
+  expect desk.shows("Year's bill 2,126,950.00") and desk.shows("(Tab, then ↑↓)")
+  expect desk.shows("2.10 above 100,000 GB") and desk.shows("1.80 above 400,000 GB")
+
+  desk.press("\t" + down.repeat(20))
+  expect desk.shows("Country 29 28,400 GB") and desk.app.deal == 0 and desk.app.plan.value == plan
+  desk.press("\t{down}")
+  expect desk.shows("╭ Brio ─") and not desk.shows("Tab")
 }

@@ -109,3 +109,15 @@ test "the question about a move gives the GB of just the closed months" {
   desk.press("2{down}e{up}\r")
   expect if closed == 0 { desk.app.dialog is none } else { desk.shows("carried {closed * 10} GB") }
 }
+
+test "every run of months can be read" {
+  var desk = Desk(summer())
+  desk.press("2" + "{up}{down}+{right}".repeat(9))
+  plan = copy desk.app.plan.value
+  expect desk.shows("Year's bill 627,895.00") and desk.shows("(Tab, then ↑↓)")
+  expect desk.shows("Jan-Mar Brio Mobile > Aurora FR > Cimes") and desk.shows("Aug-Aug")
+
+  desk.press("\t" + down.repeat(4))
+  expect desk.shows("Sep-Sep") and desk.shows("Dec-Dec Aurora FR > Brio Mobile > Cimes")
+  expect desk.app.network == 1 and desk.app.plan.value == plan
+}

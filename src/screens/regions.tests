@@ -333,3 +333,15 @@ test "a tick asks exactly when the coverage starts or stops in a later month" (
   desk.press("\ru")
   expect desk.app.plan.value == plan
 }
+
+test "every run of a region's coverage can be read" {
+  var desk = Desk(summer())
+  desk.press("3" + "v \r{right}".repeat(9))
+  plan = copy desk.app.plan.value
+  expect desk.shows("Jan-Mar covered by Brio Mobile, Aurora FR") and desk.shows("Jul-Jul")
+  expect desk.shows("(Tab, then ↑↓)")
+
+  desk.press("\t" + down.repeat(5))
+  expect desk.shows("Aug-Aug") and desk.shows("Dec-Dec covered by Aurora FR")
+  expect desk.app.region == 0 and desk.app.plan.value == plan
+}
