@@ -1,0 +1,151 @@
+// Reads the lower panels of List, Regions and Deals as the manager would, on plans of any size.
+import /src/amounts { Demand }
+import /src/country { Network, Swap, periods }
+import /src/deal { Deal, Step, Terms }
+import /src/forecast { Forecast }
+import /src/keyboard { Desk, down, up }
+import /src/month { Month, short_name }
+import /src/name { Name }
+import /src/plan { Plan }
+
+const hint = "(Tab, then ↑↓)"
+
+type Few = Int where 2 <= it <= 12
+
+data Shape {
+  countries: Few,
+  networks: Few,
+  steps: Few,
+  // The lists and the coverage change in every month up to this one.
+  last_change: Month,
+  name_words: Few,
+  demand: Demand,
+}
+
+// Every country is the same, and has two regions. Its networks take the two deals in turn.
+fn plan_of(shape: Shape) -> Plan {
+  var plan = Plan()
+  tail = List.filled_by(shape.name_words - 2, word => " 長{word}").join("")
+  steps = List.filled_by(shape.steps - 2, at => Step { above: 100 + at, price: 1 })
+  for deal in 0..2 {
+    plan.add_deal(Deal { name: Name("D{deal}{tail}"), terms: Terms { price: 2, steps } })
+  }
+
+  for country in 0..shape.countries {
+    plan.add_country(Name("C{country}{tail}"))
+    for id in 0..shape.networks {
+      plan.add_network(country, Network { name: Name("N{id}{tail}"), deal: id % 2 })
+    }
+
+    for month in 1..=shape.last_change {
+      plan.reorder(country, Swap { rising: month % 2, falling: 1 - month % 2 }, month)
+    }
+
+    for region in 0..2 {
+      plan.add_region(country, Name("R{region}{tail.repeat(3)}"))
+      plan.set_demand(country, region, 0, [shape.demand; 12])
+      for id in 0..shape.networks { plan.set_coverage(country, region, 0, id, true) }
+      for month in 1..=shape.last_change {
+        plan.set_coverage(country, region, month, 1, month % 2 == 0)
+      }
+    }
+  }
+
+  plan
+}
+
+// What the panel has to say about the first row of the first country.
+fn facts(plan: Plan, screen: Str) -> List<Text> {
+  country = plan.countries[0]
+  if screen == "2" {
+    return periods(country.lists).map(run => {
+      "{short_name(run.first)}-{short_name(run.last)} {country.network_names(run.networks).join(">")}"
+    })
+  }
+
+  region = country.regions[0]
+  if screen == "3" {
+    demand = List.filled_by(12, month => "{short_name(month)} {region.demand[month].with_commas()}")
+    return demand + periods(region.covered_by).map(run => {
+      names = country.network_names(run.networks).join(",")
+      "{short_name(run.first)}-{short_name(run.last)} covered by {names}"
+    })
+  }
+
+  by_month = Forecast(plan).months.map(month => month.by_deal[0])
+  share = by_month.sum() / plan.countries.size
+  plan.deals[0].terms.steps.map(step => "1.00 above {step.above} GB")
+    + List.filled_by(12, month => "{short_name(month)} {by_month[month].with_commas()}")
+    + plan.countries.map(other => "{other.name.text} {share.with_commas()} GB")
+}
+
+// Leaves out the spaces, borders and scrollbars, so that it doesn't matter where a line wraps.
+fn squeezed(text: Str) -> Text {
+  var kept = ""
+  for char in text.chars {
+    if char is not ' ' | '\u{2500}'..='\u{259f}' { kept.push_char(char) }
+  }
+
+  kept
+}
+
+fn panel_rows(desk: Desk) -> List<Text> {
+  lines = desk.screen.lines()
+  top = lines.find_last_where(line => line.starts_with("╭")) else panic("there's a panel")
+  bottom = lines.find_last_where(line => line.starts_with("╰")) else panic("it has an end")
+  lines[top + 1..bottom].map(line => squeezed(line))
+}
+
+// Scrolls down a row at a time, and returns the rows that come into view.
+fn scroll_to_end(edit desk: Desk) -> List<Text> {
+  var revealed = List<Text>()
+  loop {
+    before = panel_rows(desk)
+    desk.press(down)
+    after = panel_rows(desk)
+    if after == before { return revealed }
+    revealed.push(after[after.size - 1])
+  }
+}
+
+fn selection(desk: Desk) -> List<Size> {
+  [desk.app.country, desk.app.network, desk.app.region, desk.app.deal]
+}
+
+fn expect_readable(shape: Shape, screen: Str, size: (Int, Int)) {
+  plan = plan_of(shape)
+  var desk = Desk(plan)
+  desk.session.resize(size)
+  desk.press(screen)
+  top = panel_rows(desk)
+  var rows = copy top
+  is_hinted = desk.shows(hint)
+  desk.press("\t")
+  if is_hinted {
+    rows.append(scroll_to_end(edit desk))
+    expect rows.size > top.size and selection(desk) == [0, 0, 0, 0]
+    desk.press(up.repeat(rows.size - top.size))
+    expect panel_rows(desk) == top
+    desk.press(down + "\t")
+  }
+
+  for fact in facts(plan, screen) { expect rows.join("").contains(squeezed(fact)) }
+
+  // The arrows are back with the table, and each row starts at the top of its panel.
+  desk.press(down)
+  expect selection(desk).sum() == 1
+  desk.press(up)
+  expect panel_rows(desk) == top and desk.app.plan.value == plan
+}
+
+type Columns = Int where 40 <= it <= 130
+type Rows = Int where 16 <= it <= 40
+
+test "all of a lower panel can be read, and it says so exactly when some is hidden" (
+  shape: Shape,
+  columns: Columns,
+  rows: Rows,
+) {
+  set_time_limit(120s)
+  for screen in ["2", "3", "4"] { expect_readable(shape, screen, (columns, rows)) }
+}
