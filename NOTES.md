@@ -96,6 +96,8 @@ The owner may want another answer.
 - With 250 countries of five networks and 50 regions each, and 400 deals, the rows are ready within a
   second, and `t` is done within two. Moving among them, opening a plan and editing on other screens
   never wait for a search. Suggestions aren't saved.
+- In the lower panel of List, Regions and Deals, a line that's too long wraps. Scrolling changes
+  neither the plan nor the selected row, and another row or country starts at the panel's top.
 - Names that differ only in case are the same name. Networks and regions need be unique only within
   their country.
 - A new network goes to the bottom of each open month's list, and covers nothing. It joins a closed

@@ -35,6 +35,9 @@ Everywhere, ↑ ↓ select a row, ← → a month and `[` `]` a country. `u` und
 open month, `o` reopens the last closed one, and `q` quits. On the first four screens, `a` adds, `e`
 edits and `d` removes.
 
+On List, Regions and Deals, the lower panel's title says when there's more than fits. Tab then moves
+there, ↑ ↓ scroll it, and Tab goes back.
+
 `b` proposes trading two networks' places in the selected month's list. To move a swap that's already
 planned, select a month before it, even a closed one, press `b`, and choose its new month. Only open
 months are compared or changed.
@@ -166,6 +169,8 @@ screen, are only tested. So a proof can't tell that a figure was read as you mea
   coverage are compared with models, on random plans.
 - That typed or pasted demand goes into the months of its own cells, with random rows and columns,
   and with cells that are entered in any order. Random keys and pastes have to go in at the cursor.
+- That a typed payment with more than two decimals is refused, with random sums.
+- That all of a lower panel can be read, with random plans and sizes of terminal.
 - When the file is saved, and what happens with damaged input, failing disks, power cuts and two
   copies of the program at once.
 - Plans with 250 countries and 12,500 regions, which are run and searched in the built program, where

@@ -17,7 +17,10 @@ pub fn summer_with_copies(count: Size) -> Plan {
   (head, some(rest)) = summer_file.cut_bytes(`"name": "Portugal"`) else panic("it has Portugal")
   (portugal, _) = rest.cut_last(']')
   var file = concat([head, `"name": "Portugal"`, portugal])
-  for number in 1..=count { file.append(concat([`, {"name": `, "\"Country {number}\"", portugal])) }
+  for number in 1..=count {
+    file.append(concat([`, {"name": `, "\"Country {number}\"", portugal]))
+  }
+
   saved.decode(concat([file, "]}"]))
 }
 

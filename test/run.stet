@@ -91,6 +91,7 @@ fn main() {
     ("n3\r\x1b[200~100\t\t300\x1b[201~\r", "There's no figure for September."),
     ("\x15100\t200\r", "Demand set for August and September."),
     ("u", "Undone."),
+    ("\r7300\x1b[H9200\t\r", "Demand set for August and September. Nothing changed."),
   ])
   if not summer.contains(`"bill": "614310.00"`) { panic("the example's new bill wasn't saved") }
 
@@ -98,6 +99,7 @@ fn main() {
     ("", "Year's bill 300,000,000,000,000.00"),
     ("2b\r", "January is best, and saves 600,000,000,000.00."),
     ("\r4", "149,400,000,000,000"),
+    ("\t\x1b[F", "C249 600,000,000,000 GB"),
     ("3\r0*\r", "Year's bill -12,000,000,000.00."),
     ("5", "C1: N1 over N0, January to December"),
   ])

@@ -5,7 +5,8 @@ import /src/app { App }
 import /src/deal { Deal, Terms }
 import /src/forecast { Outcome, volumes_by_country }
 import /src/forms { DealDraft }
-import ./widgets { hint, month_figures, number, number_column, promise_status, text_column }
+import ./panels { lower_panel, month_figures, wrapped }
+import ./widgets { hint, number, number_column, promise_status, text_column }
 
 pub fn show(edit app: App) {
   ui.panel("Deals", height: :fill, () => {
@@ -46,13 +47,15 @@ fn cell(deal: Deal, outcome: Outcome, column: Size) {
 
 fn details(app: App) {
   deal = app.plan.deals[app.deal]
-  ui.panel(deal.name.text, height: :at_most(10), () => {
-    ui.text(prices(deal.terms))
-    ui.text(bill_parts(deal.terms, app.year.deals[app.deal]))
-    month_figures(app.month, app.plan.closed, month => app.year.months[month].by_deal[app.deal])
-    shares = volumes_by_country(app.plan.value, app.deal)
-      .map(((country, gb)) => "{app.plan.countries[country].name.text} {gb.with_commas()} GB")
-    ui.text(if shares.is_empty() { "No network is in this deal." } else { shares.join(", ") })
+  shares = volumes_by_country(app.plan.value, app.deal)
+    .map(((country, gb)) => "{app.plan.countries[country].name.text} {gb.with_commas()} GB")
+  countries = if shares.is_empty() { "No network is in this deal." } else { shares.join(", ") }
+  by_month = app.year.months.map(month => month.by_deal[app.deal])
+  lower_panel("terms", deal.name.text, subject: deal.name.text, most_rows: 8, columns => {
+    wrapped(prices(deal.terms), columns)
+      + wrapped(bill_parts(deal.terms, app.year.deals[app.deal]), columns)
+      + month_figures(app.month, app.plan.closed, columns, month => by_month[month])
+      + wrapped(countries, columns)
   })
 }
 

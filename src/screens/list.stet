@@ -5,6 +5,7 @@ import /src/country { Country, Swap, periods }
 import /src/forms { NetworkDraft }
 import /src/month { month_names, short_name }
 import /src/traffic { Traffic, route_year }
+import ./panels { lower_panel, wrapped }
 import ./widgets {
   hint, list_text, muted, no_country, number, number_column, plain, promise_status, strong,
   text_column, uncovered_style,
@@ -45,6 +46,9 @@ fn ranking(edit app: App, country: Country, traffic: [Traffic]) {
     number_column("Deal's promise"),
   ]
 
+  // In a month that lists no networks, the lower panel may have taken the focus.
+  ui.autofocus("list")
+
   // The selection follows a network and not a rank, so it stays put as the list changes.
   rank = ui.table_list("list", columns, list.size, list.find(app.network) else 0, (row, column) => {
     id = list[row]
@@ -64,20 +68,20 @@ fn ranking(edit app: App, country: Country, traffic: [Traffic]) {
 }
 
 fn lists_through_year(app: App, country: Country) {
-  ui.panel("Through the year", height: :at_most(8), () => {
-    for period in periods(country.lists) {
-      is_current = period.first <= app.month <= period.last
-      ui.label(
-        "{short_name(period.first)}-{short_name(period.last)}  {list_text(country, period.networks)}",
-        style: if is_current {
-          strong
-        } else if app.plan.is_closed(period.last) {
-          muted
-        } else {
-          plain
-        },
-      )
-    }
+  subject = "{country.name.text}\n{app.network}"
+  lower_panel("year", "Through the year", subject, most_rows: 6, columns => {
+    periods(country.lists).flat_map(period => {
+      months = "{short_name(period.first)}-{short_name(period.last)}"
+      style = if period.first <= app.month <= period.last {
+        strong
+      } else if app.plan.is_closed(period.last) {
+        muted
+      } else {
+        plain
+      }
+
+      wrapped("{months}  {list_text(country, period.networks)}", columns, style)
+    })
   })
 }
 

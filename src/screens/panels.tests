@@ -3,10 +3,11 @@ import /src/amounts { Demand }
 import /src/country { Network, Swap, periods }
 import /src/deal { Deal, Step, Terms }
 import /src/forecast { Forecast }
-import /src/keyboard { Desk, down, up }
+import /src/keyboard { Desk, down, left, right, up }
 import /src/month { Month, short_name }
 import /src/name { Name }
 import /src/plan { Plan }
+import /src/samples { summer }
 
 const hint = "(Tab, then ↑↓)"
 
@@ -148,4 +149,81 @@ test "all of a lower panel can be read, and it says so exactly when some is hidd
 ) {
   set_time_limit(120s)
   for screen in ["2", "3", "4"] { expect_readable(shape, screen, (columns, rows)) }
+}
+
+const large = Shape {
+  countries: 12,
+  networks: 4,
+  steps: 12,
+  last_change: 11,
+  name_words: 12,
+  demand: 5,
+}
+
+test "a large plan's panels can be read in a small terminal, and in a large one" {
+  expect_readable(large, each("2", "3", "4"), each((80, 24), (80, 14), (40, 24), (120, 60)))
+}
+
+test "another row or country starts at the top, however quickly the keys arrive" {
+  (screen, away, back) = each(
+    ("2", "\t{down}", "{up}\t"),
+    ("3", "\t{down}", "{up}\t"),
+    ("4", "\t{down}", "{up}\t"),
+    ("2", "]", "["),
+    ("3", "]", "["),
+    ("3", "dy", "u"),
+  )
+
+  plan = plan_of(large)
+  var unscrolled = Desk(plan)
+  unscrolled.press(screen + "\t")
+  top = panel_rows(unscrolled)
+  unscrolled.press(away)
+
+  var desk = Desk(plan)
+  desk.press("{screen}\t{down}{down}")
+  expect panel_rows(desk) != top
+  if each(false, true) {
+    desk.press(away)
+    expect panel_rows(desk) == panel_rows(unscrolled)
+    desk.press(back)
+  } else {
+    desk.press(away + back)
+  }
+
+  expect panel_rows(desk) == top
+}
+
+test "the arrows select a row on the next screen, even if they were scrolling" {
+  (first, second) = each(("2", "3"), ("3", "4"), ("4", "2"))
+  var desk = Desk(plan_of(large))
+  desk.press("{first}\t{down}{second}{down}")
+  expect selection(desk).sum() == 1
+}
+
+test "the arrows go back to the table once the panel fits" {
+  var desk = Desk(summer())
+  desk.press("3" + "v \r{right}".repeat(9) + "\t{down}")
+  expect desk.shows(hint) and desk.app.region == 0
+  desk.press(each("]", "uuuuu") + down)
+  expect not desk.shows(hint) and desk.app.region == 1
+}
+
+test "the arrows select a network again after a month that lists none" {
+  var plan = plan_of(large)
+  plan.close_month()
+  plan.add_country(Name("Late"))
+  for id in 0..2 {
+    plan.add_network(12, Network { name: Name("N{id}"), deal: 0 })
+  }
+
+  for month in 2..12 {
+    plan.reorder(12, Swap { rising: month % 2, falling: 1 - month % 2 }, month)
+  }
+
+  var desk = Desk(plan)
+  desk.press("2[{left}")
+  expect desk.shows("No networks are listed.") and desk.shows(hint)
+  desk.press(right + down)
+  expect desk.app.network == 1
 }

@@ -5,7 +5,8 @@ import /src/app { App }
 import /src/country { Country, NetworkId, Region, periods }
 import /src/month { Month, month_names, short_name }
 import /src/traffic { landing }
-import ./widgets { hint, month_figures, no_country, number, number_column, text_column, warning }
+import ./panels { lower_panel, month_figures, wrapped }
+import ./widgets { hint, no_country, number, number_column, text_column, warning }
 
 pub fn show(edit app: App) {
   if app.plan.countries.is_empty() { return no_country() }
@@ -54,14 +55,13 @@ fn coverage_text(country: Country, covering: [NetworkId]) -> Text {
 }
 
 fn details(app: App, country: Country, region: Region) {
-  ui.panel(region.name.text, height: :at_most(9), () => {
-    month_figures(app.month, app.plan.closed, month => region.demand[month])
-    for period in periods(region.covered_by) {
-      ui.label(
-        "{short_name(period.first)}-{short_name(period.last)}  covered by "
-          + coverage_text(country, period.networks)
-      )
-    }
+  subject = "{country.name.text}\n{region.name.text}"
+  lower_panel("region", region.name.text, subject, most_rows: 7, columns => {
+    demand = month_figures(app.month, app.plan.closed, columns, month => region.demand[month])
+    demand + periods(region.covered_by).flat_map(period => {
+      months = "{short_name(period.first)}-{short_name(period.last)}"
+      wrapped("{months}  covered by {coverage_text(country, period.networks)}", columns)
+    })
   })
 }
 

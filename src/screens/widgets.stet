@@ -4,7 +4,6 @@ import extra/tui { Style }
 import /src/country { Country, NetworkId }
 import /src/deal { Terms }
 import /src/forecast { Outcome }
-import /src/month { Month, short_name }
 
 pub const plain = Style {}
 pub const strong = Style { bold: true }
@@ -40,20 +39,6 @@ pub fn promise_status(terms: Terms, outcome: Outcome) {
   if terms.promise == 0 { return ui.label("none", style: muted, align: :right) }
   if outcome.shortfall == 0 { return ui.label("met", style: good, align: :right) }
   ui.label("{outcome.shortfall.with_commas()} short", style: bad, align: :right)
-}
-
-// A figure for each month, in as few rows as 80 columns have room for.
-pub fn month_figures(current: Month, closed: Int, figure: fn(Month) -> Int) {
-  texts = List.filled_by(12, month => "{short_name(month)} {figure(month).with_commas()}")
-  per_row = if texts.all(text => text.size < 13) { 6 } else { 3 }
-  for first in 0..12 by per_row {
-    ui.row(() => {
-      for month in first..first + per_row {
-        style = if month == current { strong } else if month < closed { muted } else { plain }
-        ui.label(texts[month], style: style, width: :fill)
-      }
-    })
-  }
 }
 
 pub fn no_country() {
