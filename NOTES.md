@@ -1,15 +1,7 @@
 # Notes
 
 ## Open questions
-The owner may want another answer.
-
-- **Should `t` take a row that the rows above it have spoiled?** Its ticket says that it takes every
-  listed row. But rows are priced alone, so together they can break a promise or raise the bill, and
-  rule 14 forbids that. The rule was kept: `t` skips a row that no longer holds, and says how many it
-  skipped. That includes a row that would still save money, but not the amount that it showed, even if
-  the difference is only a cent of rounding. The list is then searched afresh, for another `t`. On a
-  random plan of 250 countries and 400 stepped deals, one `t` took 178 of 246 rows, and 119 when prices
-  had four decimals. Taking every row that's still safe and still saves would mean relaxing rule 14.
+There are none.
 
 ## Rules that must always hold
 1. Every GB of demand goes to exactly one network, or is reported as uncovered.
@@ -88,6 +80,9 @@ The owner may want another answer.
 - `t` goes down the savings once, and takes each row that still *holds* after those taken above it: it
   leaves no deal further short, changes the bill by exactly what it showed, and leaves the promise of
   each deal that it changes met or missed as it showed. The top row always holds.
+- Rows are priced alone, so together they could break rule 14. So `t` skips a row that no longer holds,
+  and says how many it skipped. That includes a row that would still save money, but not the amount
+  that it showed, even if the difference is only a cent of rounding.
 - `t`'s question counts and names only the rows that it would take.
 - In a rescue that has no rows, `t` does nothing, and gives no refusal.
 - A rescue stays with its deal when `u` renames that deal or brings back another. If `u` takes back the
