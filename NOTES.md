@@ -4,31 +4,31 @@
 There are none.
 
 ## Rules that must always hold
-1. Every GB of demand goes to exactly one network, or is reported as uncovered.
-2. Traffic lands on the first network on that month's list that covers its region.
-3. A deal that spans several countries counts their traffic together, once.
-4. Reordering a list never changes a closed month, or the rank of a third network. Nor does it change
-   a month before the chosen one, except to put off a planned swap whose months were compared.
-5. A deal's bill follows its price steps, and is never below its minimum payment.
-6. No open month is cheaper for a swap than the one that's called best, even if the swap is already
+1. Every GB of demand lands on the first network on that month's list that covers its region, or is
+   reported as uncovered.
+2. A deal is billed once, on the traffic of all its countries together. The bill follows its price
+   steps, and is never below its minimum payment.
+3. No reorder, no other edit and no undo changes a closed month's lists, demand or coverage.
+4. A reorder never changes the rank of a third network. Nor does it change a month before the chosen
+   one, except to put off a planned swap whose months were compared.
+5. Every network is in exactly one deal, and on each open month's list once. Removing a network or a
+   deal leaves the other networks their own deals, order and coverage.
+6. An edit that's refused changes nothing, and neither does saying no to a question.
+7. Planned work is disturbed only after a yes. That covers a reorder, a suggestion or a tick that
+   removes a change that's planned for another month than its first, unless it's in the month that
+   `b` is moving a swap from. It also covers putting off a swap, if that adds a third network's pass
+   to its old month.
+8. A demand figure goes into the month of its own cell, or nothing is entered, wherever the cursor was.
+9. No open month is cheaper for a swap than the one that's called best, even if the swap is already
    planned. A month that's marked "keeps more promises" does, and is the cheapest of those that keep
    the most.
-7. The saved bills are those of the saved lists, and saving never destroys a plan.
-8. No edit, and no undo, changes a closed month's lists, demand or coverage.
-9. Every network is in exactly one deal, and on each open month's list once. Removing a network or a
-   deal leaves the other networks their own deals, order and coverage.
-10. An edit that's refused changes nothing.
-11. A demand figure goes into the month of its own cell, or nothing is entered, wherever the cursor was.
-12. A reorder, a suggestion or a tick removes a change that's planned for another month than its
-    first only after a yes, unless it's in the month that `b` is moving a swap from.
-13. Saying no to a question changes nothing.
-14. Taking a suggestion gives exactly the bill and promises that it showed, and leaves no deal
-    further short.
-15. No safe spell is better than the one that's shown for its country, and no country with one that
+10. No safe spell is better than the one that's shown for its country, and no country with one that
     helps is left out.
-16. One `u` puts back everything that one `t` changed.
-17. The count and the change in the bill in `t`'s notice are those of what was really done.
-18. Putting off a swap adds a third network's pass to its old month only after a yes.
+11. Taking a suggestion gives exactly the bill and promises that it showed, and leaves no deal
+    further short.
+12. The count and the change in the bill in `t`'s notice are those of what was really done, and one `u`
+    puts all of it back.
+13. The saved bills are those of the saved lists, and saving never destroys a plan.
 
 ## Other rules
 - A file holds one year, January to December, in one currency. Volumes are whole GB.
@@ -77,12 +77,10 @@ There are none.
 - A suggestion's missed promises are counted over all deals, including those that it doesn't touch.
 - The rows follow every change at once, and the top one is then selected. The selected country and
   month never affect them, and move to a spell's own only once it's made.
-- `t` goes down the savings once, and takes each row that still *holds* after those taken above it: it
-  leaves no deal further short, changes the bill by exactly what it showed, and leaves the promise of
-  each deal that it changes met or missed as it showed. The top row always holds.
-- Rows are priced alone, so together they could break rule 14. So `t` skips a row that no longer holds,
-  and says how many it skipped. That includes a row that would still save money, but not the amount
-  that it showed, even if the difference is only a cent of rounding.
+- Rows are priced alone, so together they could break rule 11. So `t` goes down the savings once, and
+  takes each row that still *holds* after those taken above it: it leaves no deal further short, changes
+  the bill by what it showed, to the cent, and leaves the promise of each deal that it changes met or
+  missed as it showed. The top row always holds. The notice says how many rows were skipped.
 - `t`'s question counts and names only the rows that it would take.
 - In a rescue that has no rows, `t` does nothing, and gives no refusal.
 - A rescue stays with its deal when `u` renames that deal or brings back another. If `u` takes back the
