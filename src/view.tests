@@ -7,7 +7,7 @@ import ./month { MonthCount }
 import ./name { Name }
 import ./plan { Plan }
 import ./quotes { Quote }
-import ./samples { closed_for, two_countries }
+import ./samples { closed_for, summer, two_countries }
 import ./saved
 import ./suggestions as search
 import ./traffic { route }
@@ -275,4 +275,16 @@ test "the questions about planned work fit 80 by 24, however long the names are"
   var desk = Desk(plan)
   desk.press(keys)
   expect desk.shows("Are you sure?") and desk.shows(fact) and desk.shows("y yes n no")
+}
+
+test "a region or a network that's part of a closed month is asked about, and then stays" {
+  (screen, question) =
+    each(("3", "Remove Alps, with its demand?"), ("2", "Remove Cimes from the whole year?"))
+
+  var desk = Desk(summer())
+  desk.press("{screen}{down}{down}d")
+  expect desk.shows(question)
+  desk.press("y")
+  expect desk.shows("That's part of a closed month, so it can't be removed.")
+  expect desk.app.plan.value == summer()
 }

@@ -78,3 +78,12 @@ test "all of a group deal's steps and countries can be read" {
   desk.press("\t{down}")
   expect desk.shows("╭ Brio ─") and not desk.shows("Tab")
 }
+
+test "a new price reprices the closed months with no question, and can be undone" {
+  var desk = Desk(summer())
+  desk.press("cy".repeat(9) + "4{down}e\t{clear}2\r")
+  expect desk.app.dialog is none and desk.app.notice.text == "Entered. Year's bill +24,000.00."
+  expect desk.shows("Brio 115,600 40,000 met 200,620.00")
+  desk.press("u")
+  expect desk.shows("Year's bill 645,370.00")
+}

@@ -121,3 +121,15 @@ test "every run of months can be read" {
   expect desk.shows("Sep-Sep") and desk.shows("Dec-Dec Aurora FR > Brio Mobile > Cimes")
   expect desk.app.network == 1 and desk.app.plan.value == plan
 }
+
+test "a network that's added when every month is closed appears once December is reopened" {
+  var desk = Desk(summer())
+  desk.press("cy".repeat(9) + "2aNova\r")
+  expect desk.shows("France: list in December") and not desk.shows("Nova")
+  desk.press("o")
+  expect desk.shows("Reopen December, so that it can be changed?")
+
+  desk.press("y")
+  expect desk.shows("Dec-Dec Brio Mobile > Aurora FR > Cimes > Nova")
+  expect desk.shows("Jan-Nov Brio Mobile > Aurora FR > Cimes │")
+}

@@ -299,6 +299,18 @@ test "a tick asks before it replaces coverage that starts later" {
   expect desk.app.plan.value == summer()
 }
 
+test "unticking doesn't bring back the coverage that a tick replaced, though undo does" {
+  var desk = Desk(summer())
+  desk.press("3{down}v y ")
+  expect desk.app.dialog is some(:coverage(0))
+  desk.press("\r")
+  expect desk.shows("Jan-Dec covered by Aurora FR │") and desk.shows("Year's bill 613,010.00")
+
+  desk.press("uu")
+  expect desk.shows("Jun-Dec covered by Brio Mobile, Aurora FR")
+  expect desk.shows("Year's bill 645,370.00")
+}
+
 // Beta covers the Alps in January if `at_first`, and that changes in each of the `turns`.
 test "a tick asks exactly when the coverage starts or stops in a later month" (
   at_first: Bool,

@@ -126,6 +126,16 @@ test "a rescue shows only the spells that help its deal, and lasts through undo"
   expect desk.shows("Suggestions: savings") and desk.has_rows(savings)
 }
 
+test "a rescue says that every month is closed before it says that the promise is met" {
+  var desk = Desk(summer())
+  desk.press("4s\r")
+  expect desk.shows("Year's bill 609,370.00")
+  desk.press("cy".repeat(9))
+  expect desk.shows("Suggestions: rescue Aurora Group") and desk.shows("│ Every month is closed.")
+  desk.press("oy")
+  expect desk.shows("Aurora Group's promise is met.")
+}
+
 test "a rescue may cost money, and is refused for a deal that isn't short" {
   var desk = Desk(summer())
   desk.press("4e\t\t\t\t{clear}0\r5")
@@ -334,6 +344,32 @@ test "t skips a row that would now break a promise, and says so" {
   desk.press("2{right.repeat(5)}{down}+5t")
   expect desk.shows("Took 1 suggestion; 1 no longer held. Year's bill -5,655.00.")
   expect desk.shows("Year's bill 608,655.00") and desk.shows("Promises met 2/2")
+}
+
+test "t skips a row that would now save a cent less, and the next t takes it" {
+  var plan = Plan()
+  plan.add_deal(Deal { name: Name("Dear"), terms: Terms { price: 2 } })
+  plan.add_deal(Deal { name: Name("Cheap"), terms: Terms { price: 1.0004 } })
+  for country, name in ["North", "South"] {
+    plan.add_country(Name(name))
+    plan.add_region(country, Name("R0"))
+    plan.set_demand(country, 0, 11, [10_010])
+    for id in 0..2 {
+      plan.add_network(country, Network { name: Name("N{id}"), deal: id })
+      plan.set_coverage(country, 0, 0, id, true)
+    }
+  }
+
+  for _ in 0..11 { plan.close_month() }
+  var desk = Desk(plan)
+  desk.press("5")
+  expect desk.shows("Year's bill 40,040.00")
+  expect desk.has_rows(["North N1 over N0 Dec -10,006.00 0", "South N1 over N0 Dec -10,006.00 0"])
+  desk.press("t")
+  expect desk.shows("Took 1 suggestion; 1 no longer held. Year's bill -10,006.00.")
+  expect desk.has_rows(["South N1 over N0 Dec -10,005.99 0"])
+  desk.press("t")
+  expect desk.shows("Year's bill 20,028.01")
 }
 
 test "t takes the rows that are out of sight, and asks once about all of their passes" {

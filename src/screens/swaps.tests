@@ -1,7 +1,7 @@
 import /src/country { Network }
 import /src/keyboard { Desk, down, escape, left, right, up }
 import /src/model { Change, plan_after }
-import /src/month { Month }
+import /src/month { Month, month_names }
 import /src/name { Name }
 import /src/plan { Plan }
 import /src/samples { closed_for, summer, two_countries }
@@ -208,4 +208,29 @@ test "a swap can be moved to or from either end of the year" {
 test "a change of mind is like a first choice when only that one removes a pass" {
   plan = plan_after([:schedule(0, 2, 0, 1)])
   expect_same_as_first_choice(plan, Swap { rising: 2, falling: 0 }, 2, 0)
+}
+
+test "a swap that moves no traffic costs the same in every month, and the first is best" {
+  var desk = Desk(summer())
+  desk.press("2{down}{down}b\r")
+  expect desk.shows("No month saves money. April is best, and costs the same as no swap.")
+  for month in month_names[3..] { expect desk.shows("{month} 645,370.00 0.00") }
+
+  desk.press("\r")
+  expect desk.shows("Apr-Dec Brio Mobile > Cimes > Aurora FR")
+  expect desk.app.notice.text == "Cimes over Aurora FR from April."
+}
+
+test "a swap that's planned from January has to be taken back before b proposes it" {
+  var desk = Desk(summer())
+  desk.press("oyoyoy2{down}+")
+  expect desk.shows("Aurora FR over Brio Mobile from January.") and desk.shows("bill 657,960.00")
+  desk.press("b\r")
+  expect desk.shows("╭ Brio Mobile over Aurora FR")
+  expect desk.shows("June is best, and saves 46,445.00.")
+
+  desk.press(escape)
+  desk.press("-b\r")
+  expect desk.shows("╭ Aurora FR over Brio Mobile")
+  expect desk.shows("October is best, and saves 32,770.00.")
 }
