@@ -1,5 +1,4 @@
 // The state of the interface, and what the manager can do to it. There are no ports here.
-import extra/tui
 import ./advice { Advice, advise }
 import ./amounts { AmountError, Cents, money_change }
 import ./batch { leaves_none_further_short, take_rows }
@@ -513,78 +512,6 @@ pub fn App.ask_to_close(edit self) { @open_unless_all_closed(:confirm(:close_mon
 pub fn App.ask_to_reopen(edit self) {
   if @plan.closed == 0 { return @refuse(Refusal.none_closed.message) }
   @open(:confirm(:reopen_month))
-}
-
-// A name may be of any length, and a question has to fit the screen.
-const name_columns = 200
-
-fn in_question(name: Name) -> Text { tui.truncate(name.text, name_columns) }
-
-fn App.network_in_question(self, id: NetworkId) -> Text {
-  in_question(@plan.countries[@country].networks[id].name)
-}
-
-fn describe_pass(
-  country: Country,
-  pass: Pass,
-  verb: Str = "is planned to pass",
-  columns: Size = name_columns,
-) -> Text {
-  rising = tui.truncate(country.networks[pass.swap.rising].name.text, columns)
-  falling = tui.truncate(country.networks[pass.swap.falling].name.text, columns)
-  "{rising} {verb} {falling} in {month_names[pass.month]}."
-}
-
-fn lost_pass_question(country: Country, lost: Pass) -> Text {
-  "{describe_pass(country, lost)}\nThis reorder removes that from the month. Go ahead?"
-}
-
-// With two passes, four names share the room for two.
-fn put_off_question(country: Country, added: Pass, lost: Pass?) -> Text {
-  columns = if lost is none { name_columns } else { name_columns / 2 }
-  gain = describe_pass(country, added, "would pass", columns)
-  removed = lost else return "{gain}\nPutting off the swap adds that to the month. Go ahead?"
-  "{gain}\n{describe_pass(country, removed, columns: columns)}\n"
-    + "Putting off the swap adds the first of those, and removes the second. Go ahead?"
-}
-
-// The two networks' names leave less room for the country's.
-fn savings_question(countries: Size, first: Country, lost: Pass) -> Text {
-  "This removes planned passes in {countries.with_noun("country", "countries")}.\n"
-    + "In {tui.truncate(first.name.text, 60)}:\n{describe_pass(first, lost)}\nGo ahead?"
-}
-
-pub fn App.wording(self, question: Question) -> Text {
-  match question {
-    :close_month => "Close {month_names[@plan.closed]}, and lock its lists, demand and coverage?"
-    :reopen_month => "Reopen {month_names[@plan.closed - 1]}, so that it can be changed?"
-    :remove_network =>
-      "Remove {@plan.countries[@country].networks[@network].name.text} from the whole year?"
-    :remove_region =>
-      "Remove {@plan.countries[@country].regions[@region].name.text}, with its demand?"
-    :remove_deal => "Remove the deal {@plan.deals[@deal].name.text}?"
-    :remove_country =>
-      "Remove {@plan.countries[@country].name.text}, with its networks and regions?"
-    :reorder(_, _, lost) | :schedule(_, _, lost) =>
-      lost_pass_question(@plan.countries[@country].value, lost)
-    :put_off(_, _, added, lost) => put_off_question(@plan.countries[@country].value, added, lost)
-    :spell(spell, lost) => lost_pass_question(@plan.countries[spell.country].value, lost)
-    :savings(countries, first, lost) =>
-      savings_question(countries, @plan.countries[first].value, lost)
-    :toggle_coverage(network, month) => {
-      region = @plan.countries[@country].regions[@region]
-      turn = if region.covered_by[month].has(network) { "start" } else { "stop" }
-      "{@network_in_question(network)}'s coverage of {in_question(region.name)} is planned to "
-        + "{turn} in {month_names[month]}.\n"
-        + "This replaces its coverage for the rest of the year. Go ahead?"
-    }
-    :move_network(network, draft, gb) =>
-      "{@network_in_question(network)} carried {gb.with_commas()} GB in closed months.\n"
-        + "Move its whole year, with those GB, to {in_question(@plan.deals[draft.deal].name)}?"
-    // Saving is still being tried while this is asked.
-    :quit_unsaved if @save_problem is none => "The plan has been saved after all. Quit?"
-    :quit_unsaved => "The plan can't be saved. Quit anyway, and print it instead?"
-  }
 }
 
 pub fn App.confirm(edit self, question: Question) {

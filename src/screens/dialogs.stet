@@ -1,11 +1,12 @@
 // The forms and questions that are drawn over a screen.
 import extra/term_ui as ui
 import extra/tui { Editor }
-import /src/app { App, Question }
+import /src/app { App }
 import /src/country { NetworkId }
 import /src/deal { Deal }
 import /src/forms { DealDraft, Form, NetworkDraft, line_break }
 import /src/month { month_names }
+import ./questions
 import ./swaps
 import ./widgets { bad, muted }
 
@@ -17,21 +18,8 @@ pub fn show(edit app: App) {
     :coverage(selected) => coverage_dialog(edit app, selected)
     :swap_partner(selected) => swaps.partner_dialog(edit app, selected)
     :best_month(swap, advice, selected) => swaps.month_dialog(edit app, swap, advice, selected)
-    :confirm(question) => question_dialog(edit app, question)
+    :confirm(question) => questions.dialog(edit app, question)
   }
-}
-
-fn question_dialog(edit app: App, question: Question) {
-  ui.dialog("question", "Are you sure?", width: :fixed(66), gap: 1, () => {
-    ui.text(app.wording(question))
-    ui.label("y yes  n no", style: muted)
-    if ui.is_pressed(:char('y')) {
-      app.confirm(question)
-      if question is :quit_unsaved { ui.quit() }
-    }
-
-    if ui.is_pressed(:char('n')) or ui.is_pressed(:escape) { app.decline(question) }
-  })
 }
 
 fn coverage_dialog(edit app: App, selected: NetworkId) {

@@ -1,13 +1,12 @@
 // Each country's best spell, and what the selected one would do to the deals.
 import extra/term_ui as ui
-import extra/tui
 import /src/amounts { money, money_change }
 import /src/app { App }
 import /src/month { short_name }
 import /src/plan { Refusal }
 import /src/quotes { DealChange, Quote }
 import ./widgets {
-  bad, good, hint, muted, number, number_column, plain, promise_status, text_column,
+  bad, good, hint, muted, number, number_column, plain, promise_status, shortened, text_column,
 }
 
 // As many as leave room for a few suggestions in 24 rows.
@@ -52,7 +51,7 @@ pub fn show(edit app: App) {
 fn why_none(app: App) -> Text {
   if app.plan.closed == 12 { return Refusal.all_closed.message }
   name = app.rescued else return "No safe spell helps: none lowers the year's bill."
-  shown = tui.truncate(name.text, 200)
+  shown = shortened(name)
   deal = app.plan.find_deal(name) else return "{shown} is no longer in the plan."
   if app.year.deals[deal].shortfall == 0 { return "{shown}'s promise is met." }
   "No safe spell helps: none reduces {shown}'s shortfall."

@@ -4,6 +4,7 @@ import extra/tui { Style }
 import /src/country { Country, NetworkId }
 import /src/deal { Terms }
 import /src/forecast { Outcome }
+import /src/name { Name }
 
 pub const plain = Style {}
 pub const strong = Style { bold: true }
@@ -28,6 +29,18 @@ pub fn number(amount: Int, style: Style = plain) {
 
 pub fn uncovered_style(gb: Int) -> Style {
   if gb > 0 { warning } else { plain }
+}
+
+// A name may be of any length, and a message has to fit 80 by 24. That leaves room for two names of
+// the `full` width and a short one beside them, or for four of half that width.
+pub table NameRoom | columns: Size {
+  full             | 200
+  beside_two       | 60
+  one_of_four      | 100
+}
+
+pub fn shortened(name: Name, room: NameRoom = :full) -> Text {
+  tui.truncate(name.text, room.columns)
 }
 
 pub fn list_text(country: Country, list: [NetworkId]) -> Text {
