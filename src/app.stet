@@ -7,9 +7,10 @@ import ./forecast { Forecast }
 import ./forms { EmptyCell, Form, NetworkDraft }
 import ./month { Month, month_names }
 import ./name { Name, NameError }
-import ./passes { Pass, added_third_pass, adds_no_third_pass, first_lost_pass, keeps_passes }
-import ./plan { Plan, Refusal, Spell }
+import ./passes { Pass, first_lost_pass, keeps_passes }
+import ./plan { Plan, Refusal }
 import ./quotes { Quote }
+import ./reorder { Reorder, SideEffect }
 import ./suggestions { suggest }
 import ./traffic { carried_when_closed }
 
@@ -29,11 +30,7 @@ pub type Question =
   | remove_network
   | remove_region
   | remove_deal
-  | reorder(swap: Swap, start: Month, lost: Pass)
-  | schedule(swap: Swap, start: Month, lost: Pass)
-  // Scheduling the swap would add a third network's pass to the month that it's put off from.
-  | put_off(swap: Swap, start: Month, added: Pass, lost: Pass?)
-  | spell(spell: Spell, lost: Pass)
+  | reorder(reorder: Reorder, effect: SideEffect)
   // `t` would remove a pass in this many countries, of which `first` has the highest row.
   | savings(countries: Size, first: Size, lost: Pass)
   | toggle_coverage(network: NetworkId, next_change: Month)
@@ -258,131 +255,44 @@ fn App.enter(edit self, form: Form) {
   }
 }
 
-pub fn App.describe(self, swap: Swap) -> Text { @plan.countries[@country].describe(swap) }
-
-pub fn App.describe_spell(self, spell: Spell) -> Text {
-  (first, last) = (month_names[spell.first], month_names[spell.last])
-  months = if spell.first == spell.last { " in {first}" } else { ", {first} to {last}" }
-  @plan.countries[spell.country].describe(spell.swap) + months
-}
-
 // Compares the months for a swap in the selected country, and changes nothing yet.
 pub fn App.propose(edit self, swap: Swap) {
   found = advise(@plan.value, @country, swap) catch refusal { return @refuse(refusal.message) }
   @open(:best_month(swap, found, found.best))
 }
 
-// Reorders the selected country's list, but asks first if that would remove a later pass.
-pub fn App.request_reorder(edit self, swap: Swap, start: Month) {
-  require @country < @plan.countries.size
+// Makes a reorder, but asks first if it would remove a planned pass, or add a third network's.
+pub fn App.request_reorder(edit self, reorder: Reorder) {
+  require reorder.country() < @plan.countries.size
   spec was = old @plan.value
-  spec at = old @country
+  claim reorder.spares_passes(was, @plan.value)
 
-  // Until there's a yes, no other month loses a pass.
-  claim every month in 0..12 {
-    month == start or keeps_passes(was.countries[at].lists, @plan.countries[at].lists, month)
-  }
-
-  claim if start < was.closed {
+  // It's refused in a closed month, and is otherwise made or asked about.
+  claim if reorder.start() < was.closed {
     @plan.value == was and @dialog == old @dialog
   } else {
-    @plan.is_reorder_of(was, at, swap, start) and @dialog == old @dialog
-      or @plan.value == was
-        and @dialog is some(:confirm(:reorder(asked, from, _)))
-        and asked == swap
-        and from == start
+    reorder.is_made(was, @plan.value) and @dialog == old @dialog
+      or @plan.value == was and @dialog is some(:confirm(:reorder(asked, _))) and asked == reorder
   }
 
-  country = @country
-  changed = @attempt((edit plan) => plan.reorder(country, swap, start)) else return
-  match first_lost_pass(@plan.countries[country].lists, changed.countries[country].lists, [start]) {
-    some(lost) => @open(:confirm(:reorder(swap, start, lost)))
-    none => @reorder(swap, start)
+  changed = @attempt((edit plan) => reorder.apply(edit plan)) else return
+  match reorder.side_effect(@plan.value, changed) {
+    some(effect) => @open(:confirm(:reorder(reorder, effect)))
+    none => @make_reorder(reorder)
   }
 }
 
-// Has a swap begin in `start`, but asks first if that would remove a pass from a month other than
-// that one and the one that the swap is moving from, or if putting it off would add a third
-// network's pass to its old month.
-pub fn App.request_schedule(edit self, swap: Swap, start: Month) {
-  require @country < @plan.countries.size
-  spec was = old @plan.value
-  spec at = old @country
-
-  // Until there's a yes, no other month loses a pass.
-  claim every month in 0..12 {
-    month == start
-      or was.planned_start(at, swap) == month
-      or keeps_passes(was.countries[at].lists, @plan.countries[at].lists, month)
-  }
-
-  // Nor does the month that the swap is put off from gain a third network's pass.
-  claim if was.planned_start(at, swap) is some(first) and first < start {
-    adds_no_third_pass(was.countries[at].lists, @plan.countries[at].lists, first, swap)
-  }
-
-  claim if start < was.closed {
-    @plan.value == was and @dialog == old @dialog
-  } else {
-    @plan.is_schedule_of(was, at, swap, start) and @dialog == old @dialog
-      or @plan.value == was
-        and @dialog is some(:confirm(:schedule(asked, from, _) | :put_off(asked, from, _, _)))
-        and asked == swap
-        and from == start
-  }
-
-  country = @country
-  changed = @attempt((edit plan) => plan.schedule(country, swap, start)) else return
-  (before, after) = (@plan.countries[country].lists, changed.countries[country].lists)
-  old_start = @plan.planned_start(country, swap) else start
-  lost = first_lost_pass(before, after, [start, old_start])
-  if old_start < start and added_third_pass(before, after, old_start, swap) is some(added) {
-    return @open(:confirm(:put_off(swap, start, added, lost)))
-  }
-
-  match lost {
-    some(pass) => @open(:confirm(:schedule(swap, start, pass)))
-    none => @schedule(swap, start)
-  }
-}
-
-// Makes a spell, but asks first if that would remove a pass from any month but its first.
-pub fn App.request_spell(edit self, spell: Spell) {
-  require spell.country < @plan.countries.size
-  spec was = old @plan.value
-  spec at = spell.country
-
-  // Until there's a yes, no other month loses a pass.
-  claim every month in 0..12 {
-    month == spell.first or keeps_passes(was.countries[at].lists, @plan.countries[at].lists, month)
-  }
-
-  claim if spell.first < was.closed {
-    @plan.value == was and @dialog == old @dialog
-  } else {
-    @plan.is_spell_of(was, spell) and @dialog == old @dialog
-      or @plan.value == was and @dialog is some(:confirm(:spell(asked, _))) and asked == spell
-  }
-
-  changed = @attempt((edit plan) => plan.make_spell(spell)) else return
-  (before, after) = (@plan.countries[spell.country].lists, changed.countries[spell.country].lists)
-  match first_lost_pass(before, after, [spell.first]) {
-    some(lost) => @open(:confirm(:spell(spell, lost)))
-    none => @make_spell(spell)
-  }
-}
-
-// Makes a spell, and selects its country and its first month.
-fn App.make_spell(edit self, spell: Spell) {
-  claim if spell.first < old @plan.closed {
+// Makes a reorder, and selects its country and its first month.
+fn App.make_reorder(edit self, reorder: Reorder) {
+  claim if reorder.start() < old @plan.closed {
     @plan == old @plan
   } else {
-    @plan.is_spell_of(old @plan.value, spell)
+    reorder.is_made(old @plan.value, @plan.value)
   }
 
-  @change(@describe_spell(spell), (edit plan) => plan.make_spell(spell))
-  @country = spell.country
-  @month = spell.first
+  @change(reorder.describe(@plan.value), (edit plan) => reorder.apply(edit plan))
+  @country = reorder.country()
+  @month = reorder.start()
 }
 
 // Whether the rows of `before` have been taken, as one change for undo.
@@ -451,34 +361,6 @@ fn App.take_savings(edit self) {
   @accept(batch.plan, done)
 }
 
-// Reorders the selected country's list from `start` onward.
-fn App.reorder(edit self, swap: Swap, start: Month) {
-  claim if start < old @plan.closed {
-    @plan == old @plan
-  } else {
-    @plan.is_reorder_of(old @plan.value, old @country, swap, start)
-  }
-
-  country = @country
-  done = "{@describe(swap)} from {month_names[start]}"
-  @change(done, (edit plan) => plan.reorder(country, swap, start))
-}
-
-// Has a swap in the selected country begin in `start`, as the advice priced it, and shows that
-// month.
-fn App.schedule(edit self, swap: Swap, start: Month) {
-  claim if start < old @plan.closed {
-    @plan == old @plan
-  } else {
-    @plan.is_schedule_of(old @plan.value, old @country, swap, start)
-  }
-
-  country = @country
-  done = "{@describe(swap)} from {month_names[start]}"
-  @change(done, (edit plan) => plan.schedule(country, swap, start))
-  @month = start
-}
-
 // Ticks or unticks a network, but asks first if its coverage starts or stops in a later month.
 pub fn App.request_toggle(edit self, network: NetworkId) {
   spec was = (old @plan).countries[old @country].regions[old @region]
@@ -516,17 +398,8 @@ pub fn App.ask_to_reopen(edit self) {
 
 pub fn App.confirm(edit self, question: Question) {
   // A yes makes the reorder that was asked about.
-  claim if question is :reorder(swap, start, _) and start >= old @plan.closed {
-    @plan.is_reorder_of(old @plan.value, old @country, swap, start)
-  }
-
-  claim if question is :schedule(swap, start, _) | :put_off(swap, start, _, _)
-      and start >= old @plan.closed {
-    @plan.is_schedule_of(old @plan.value, old @country, swap, start)
-  }
-
-  claim if question is :spell(spell, _) and spell.first >= old @plan.closed {
-    @plan.is_spell_of(old @plan.value, spell)
+  claim if question is :reorder(reorder, _) and reorder.start() >= old @plan.closed {
+    reorder.is_made(old @plan.value, @plan.value)
   }
 
   claim if question is :savings(_, _, _) { @has_taken_savings(old self) }
@@ -547,9 +420,7 @@ pub fn App.confirm(edit self, question: Question) {
     :remove_region => @change("Removed", (edit plan) => plan.remove_region(country, region))
     :remove_deal => @change("Removed", (edit plan) => plan.remove_deal(deal))
     :remove_country => @change("Removed", (edit plan) => plan.remove_country(country))
-    :reorder(swap, start, _) => @reorder(swap, start)
-    :schedule(swap, start, _) | :put_off(swap, start, _, _) => @schedule(swap, start)
-    :spell(spell, _) => @make_spell(spell)
+    :reorder(reorder, _) => @make_reorder(reorder)
     :savings(_, _, _) => @take_savings()
     :toggle_coverage(ticked, _) => {
       @toggle_coverage(ticked)

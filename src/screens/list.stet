@@ -104,11 +104,11 @@ fn keys(edit app: App, country: Country) {
 
   if ui.is_pressed(:char('d'), help: "remove") { app.open(:confirm(:remove_network)) }
   if ui.is_pressed(:char('+'), help: "move up") and list.get(rank - 1) is some(above) {
-    app.request_reorder(Swap { rising: id, falling: above }, app.month)
+    app.request_reorder(:onward(app.country, Swap { rising: id, falling: above }, app.month))
   }
 
   if ui.is_pressed(:char('-'), help: "move down") and list.get(rank + 1) is some(below) {
-    app.request_reorder(Swap { rising: below, falling: id }, app.month)
+    app.request_reorder(:onward(app.country, Swap { rising: below, falling: id }, app.month))
   }
 
   if list.size > 1 and ui.is_pressed(:char('b'), help: "best month for a swap") {

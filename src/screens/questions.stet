@@ -4,6 +4,7 @@ import /src/app { App, Question }
 import /src/country { Country }
 import /src/month { month_names }
 import /src/passes { Pass }
+import /src/reorder { SideEffect }
 import ./widgets { NameRoom, muted, shortened }
 
 pub fn dialog(edit app: App, question: Question) {
@@ -31,10 +32,7 @@ fn wording(app: App, question: Question) -> Text {
     :remove_deal => "Remove the deal {plan.deals[app.deal].name.text}?"
     :remove_country =>
       "Remove {plan.countries[app.country].name.text}, with its networks and regions?"
-    :reorder(_, _, lost) | :schedule(_, _, lost) =>
-      lost_pass_question(plan.countries[app.country].value, lost)
-    :put_off(_, _, added, lost) => put_off_question(plan.countries[app.country].value, added, lost)
-    :spell(spell, lost) => lost_pass_question(plan.countries[spell.country].value, lost)
+    :reorder(reorder, effect) => reorder_question(plan.countries[reorder.country()].value, effect)
     :savings(countries, first, lost) =>
       savings_question(countries, plan.countries[first].value, lost)
     :toggle_coverage(id, month) => {
@@ -56,16 +54,16 @@ fn wording(app: App, question: Question) -> Text {
   }
 }
 
-fn lost_pass_question(country: Country, lost: Pass) -> Text {
-  "{describe_lost(country, lost)}\nThis reorder removes that from the month. Go ahead?"
-}
-
-fn put_off_question(country: Country, added: Pass, lost: Pass?) -> Text {
-  removed = lost
-    else return "{describe_added(country, added)}\nPutting off the swap adds that to the month. Go ahead?"
-
-  "{describe_added(country, added, :one_of_four)}\n{describe_lost(country, removed, :one_of_four)}\n"
-    + "Putting off the swap adds the first of those, and removes the second. Go ahead?"
+fn reorder_question(country: Country, effect: SideEffect) -> Text {
+  match effect {
+    :removes(lost) =>
+      "{describe_lost(country, lost)}\nThis reorder removes that from the month. Go ahead?"
+    :adds(added) =>
+      "{describe_added(country, added)}\nPutting off the swap adds that to the month. Go ahead?"
+    :both(added, lost) => "{describe_added(country, added, :one_of_four)}\n"
+      + "{describe_lost(country, lost, :one_of_four)}\n"
+      + "Putting off the swap adds the first of those, and removes the second. Go ahead?"
+  }
 }
 
 fn savings_question(countries: Size, first: Country, lost: Pass) -> Text {

@@ -5,6 +5,7 @@ import /src/app { App }
 import /src/month { short_name }
 import /src/plan { Refusal }
 import /src/quotes { DealChange, Quote }
+import /src/reorder { Reorder }
 import ./widgets {
   bad, good, hint, muted, number, number_column, plain, promise_status, shortened, text_column,
 }
@@ -43,7 +44,7 @@ pub fn show(edit app: App) {
   if app.suggestions.is_empty() { return }
   quote = copy app.suggestions[app.suggestion]
   details(edit app, quote)
-  if ui.is_pressed(:enter, help: "make the swap") { app.request_spell(quote.spell) }
+  if ui.is_pressed(:enter, help: "make the swap") { app.request_reorder(:spell(quote.spell)) }
   help = if app.rescued is none { "take the savings" } else { "" }
   if ui.is_pressed(:char('t'), help: help) { app.request_savings() }
 }
@@ -102,7 +103,7 @@ fn details(edit app: App, quote: Quote) {
   ]
 
   country = app.plan.countries[quote.spell.country].name.text
-  ui.panel("{country}: {app.describe_spell(quote.spell)}", () => {
+  ui.panel("{country}: {Reorder.spell(quote.spell).describe(app.plan.value)}", () => {
     bill = money(app.year.bill() + quote.bill_change())
     missed = missed_after(app, quote).with_noun("promise", "promises")
     ui.text("The year's bill would be {bill}, with {missed} missed.")

@@ -437,8 +437,9 @@ test "t's question is Enter's, its notice says what was done, and one u undoes i
 
   losses = made.filter_map(spell => {
     var app = App(plan)
-    app.request_spell(spell)
-    if app.dialog is some(:confirm(:spell(_, lost))) { (spell.country, lost) } else { none }
+    app.request_reorder(:spell(spell))
+    some(:confirm(:reorder(_, :removes(lost)))) = app.dialog else return none
+    (spell.country, lost)
   })
 
   match losses.first() {

@@ -30,7 +30,8 @@ pub fn partner_dialog(edit app: App, selected: Size) {
 pub fn month_dialog(edit app: App, swap: Swap, advice: Advice, selected: Size) {
   unswapped = advice.unswapped.bill()
   missed = advice.unswapped.missed_promises().with_noun("promise", "promises")
-  ui.dialog("months", app.describe(swap), width: :fixed(78), gap: 1, () => {
+  title = app.plan.countries[app.country].describe(swap)
+  ui.dialog("months", title, width: :fixed(78), gap: 1, () => {
     ui.column(() => {
       ui.text(verdict(advice, unswapped), style: strong)
       ui.text("With no swap, the bill is {money(unswapped)}, with {missed} missed.")
@@ -62,7 +63,7 @@ pub fn month_dialog(edit app: App, swap: Swap, advice: Advice, selected: Size) {
     if ui.is_pressed(:escape) { app.cancel() }
     if ui.is_pressed(:enter) {
       app.dialog = none
-      app.request_schedule(swap, advice.choices[row].start)
+      app.request_reorder(:scheduled(app.country, swap, advice.choices[row].start))
     }
   })
 }

@@ -169,7 +169,7 @@ fn take_month(edit desk: Desk, swap: Swap, start: Month) -> Advice {
   desk.draw()
   some(:best_month(_, advice, _)) = copy desk.app.dialog else panic("a month is open")
   desk.press(up.repeat(11) + down.repeat(start - desk.app.plan.closed) + "\r")
-  if desk.app.dialog is some(:confirm(:schedule(..) | :put_off(..))) { desk.press("y") }
+  if desk.app.dialog is some(:confirm(:reorder(:scheduled(..), _))) { desk.press("y") }
 
   shown = advice.choices[start - desk.app.plan.closed]
   expect desk.app.year.bill() == shown.bill
