@@ -1,4 +1,7 @@
-// The state of the interface, and what the manager can do to it. There are no ports here.
+// The state of the interface, and how it takes on a changed plan or undoes one. The parts have what
+// the manager can do to the plan. There are no ports here.
+part app/answers, app/entries, app/reorders
+
 import ./advice { Advice, advise }
 import ./amounts { AmountError, Cents, money_change }
 import ./batch { leaves_none_further_short, take_rows }
@@ -22,21 +25,6 @@ pub table Screen | title: Str {
   suggestions    | "Suggestions"
 }
 
-// What the manager is asked to confirm.
-pub type Question =
-  | close_month
-  | reopen_month
-  | remove_country
-  | remove_network
-  | remove_region
-  | remove_deal
-  | reorder(reorder: Reorder, effect: SideEffect)
-  // `t` would remove a pass in this many countries, of which `first` has the highest row.
-  | savings(countries: Size, first: Size, lost: Pass)
-  | toggle_coverage(network: NetworkId, next_change: Month)
-  | move_network(network: NetworkId, draft: NetworkDraft, closed_gb: Size)
-  | quit_unsaved
-
 pub type Dialog =
   | form(Form)
   | confirm(Question)
@@ -49,16 +37,19 @@ pub type Dialog =
 pub data Notice { text: Text = "", is_problem: Bool = false }
 
 pub type App {
-  // These change together, and only in `adopt`.
+  // These three change together, and only in `adopt`.
   pub readonly plan: Frozen<Plan>,
   pub readonly year: Frozen<Forecast>,
   pub readonly revision: Int = 0,
+  // The year's bill when the file was opened.
   pub readonly opening_bill: Cents,
+  // What undo goes back to, with the latest last.
   earlier_plans: List<Frozen<Plan>> = [],
   pub readonly screen: Screen = :countries,
   // The deal that Suggestions is rescuing. It goes by name, since undo can move a deal.
   pub readonly rescued: Name? = none,
-  // The rows of Suggestions. They're kept so that moving among them needs no search.
+  // The rows of Suggestions. They're kept so that moving among them needs no search, and are
+  // searched for again when the plan or the screen changes.
   pub readonly suggestions: Frozen<List<Quote>>,
   // The selection. A position is 0 if there's nothing to select.
   pub month: Month,
@@ -224,220 +215,4 @@ pub fn App.undo(edit self) {
 
   earlier = @earlier_plans.pop() else return @refuse("There's nothing to undo.")
   @adopt(earlier, "Undone")
-}
-
-// Enters a form, but asks first if that would move traffic in closed months to another deal.
-pub fn App.submit(edit self, form: Form) {
-  :network(at, some(id), draft) = form else return @enter(form)
-  country = @plan.countries[at]
-  if draft.deal == country.networks[id].deal { return @enter(form) }
-  gb = carried_when_closed(country.value, id, @plan.closed)
-  if gb == 0 { return @enter(form) }
-
-  // There's no point in asking about a form that would be refused.
-  if @attempt((edit plan) => form.apply(edit plan)) is none { return }
-  @open(:confirm(:move_network(id, draft, gb)))
-}
-
-// A form that's refused stays open, to be corrected.
-fn App.enter(edit self, form: Form) {
-  changed = @attempt((edit plan) => form.apply(edit plan)) else return
-  done = form.summary() catch _ { panic("a form that was applied can be read") }
-  is_unchanged = changed == @plan.value
-  @accept(changed, done)
-  @dialog = none
-  match form {
-    :country(at, _) => @country = at else @plan.countries.size - 1
-    :network(country, at, _) => @network = at else @plan.countries[country].networks.size - 1
-    :region(country, at, _) => @region = at else @plan.countries[country].regions.size - 1
-    :demand(_, _, _, _) => if is_unchanged { @notice.text = "{done}. {@notice.text}" }
-    :deal(at, _) => @deal = at else @plan.deals.size - 1
-  }
-}
-
-// Compares the months for a swap in the selected country, and changes nothing yet.
-pub fn App.propose(edit self, swap: Swap) {
-  found = advise(@plan.value, @country, swap) catch refusal { return @refuse(refusal.message) }
-  @open(:best_month(swap, found, found.best))
-}
-
-// Makes a reorder, but asks first if it would remove a planned pass, or add a third network's.
-pub fn App.request_reorder(edit self, reorder: Reorder) {
-  require reorder.country() < @plan.countries.size
-  spec was = old @plan.value
-  claim reorder.spares_passes(was, @plan.value)
-
-  // It's refused in a closed month, and is otherwise made or asked about.
-  claim if reorder.start() < was.closed {
-    @plan.value == was and @dialog == old @dialog
-  } else {
-    reorder.is_made(was, @plan.value) and @dialog == old @dialog
-      or @plan.value == was and @dialog is some(:confirm(:reorder(asked, _))) and asked == reorder
-  }
-
-  changed = @attempt((edit plan) => reorder.apply(edit plan)) else return
-  match reorder.side_effect(@plan.value, changed) {
-    some(effect) => @open(:confirm(:reorder(reorder, effect)))
-    none => @make_reorder(reorder)
-  }
-}
-
-// Makes a reorder, and selects its country and its first month.
-fn App.make_reorder(edit self, reorder: Reorder) {
-  claim if reorder.start() < old @plan.closed {
-    @plan == old @plan
-  } else {
-    reorder.is_made(old @plan.value, @plan.value)
-  }
-
-  @change(reorder.describe(@plan.value), (edit plan) => reorder.apply(edit plan))
-  @country = reorder.country()
-  @month = reorder.start()
-}
-
-// Whether the rows of `before` have been taken, as one change for undo.
-spec fn App.has_taken_savings(self, before: App) -> Bool {
-  @plan.value == take_rows(before.plan.value, before.suggestions.value).plan
-    and (@plan == before.plan or @earlier_plans == before.earlier_plans + [before.plan])
-}
-
-// Takes the savings, but asks first if any that it takes would remove a pass, as Enter does.
-pub fn App.request_savings(edit self) {
-  spec was = old @plan.value
-
-  // Until there's a yes, a country loses no pass, except in its row's first month.
-  claim every at in 0..was.countries.size {
-    every month in 0..12 {
-      keeps_passes(was.countries[at].lists, @plan.countries[at].lists, month)
-        or any row in old @suggestions.value {
-          row.spell.country == at and row.spell.first == month
-        }
-    }
-  }
-
-  claim if old @rescued is not none {
-    @plan.value == was and @dialog == old @dialog
-  } else {
-    @has_taken_savings(old self) and @dialog == old @dialog
-      or @plan.value == was and @dialog is some(:confirm(:savings(_, _, _)))
-  }
-
-  if @rescued is not none {
-    return @refuse("A rescue's rows are alternatives to each other. Take one with Enter.")
-  }
-
-  batch = take_rows(@plan.value, @suggestions.value)
-  losses = batch.taken.filter_map(row => {
-    at = row.spell.country
-    (before, after) = (@plan.countries[at].lists, batch.plan.countries[at].lists)
-    (at, try first_lost_pass(before, after, [row.spell.first]))
-  })
-
-  prove if losses.is_empty() {
-    every row in batch.taken {
-      at = row.spell.country
-      every month in 0..12 {
-        month == row.spell.first
-          or keeps_passes(was.countries[at].lists, batch.plan.countries[at].lists, month)
-      }
-    }
-  }
-
-  match losses.first() {
-    some((country, lost)) => @open(:confirm(:savings(losses.size, country, lost)))
-    none => @take_savings()
-  }
-}
-
-// Takes each row that still holds, all as one change.
-fn App.take_savings(edit self) {
-  claim @has_taken_savings(old self)
-  claim leaves_none_further_short(@plan.value, old @plan.value)
-
-  batch = take_rows(@plan.value, @suggestions.value)
-  skipped = @suggestions.size - batch.taken.size
-  var done = "Took {batch.taken.size.with_noun("suggestion", "suggestions")}"
-  if skipped > 0 { done.add("; {skipped} no longer held") }
-  @accept(batch.plan, done)
-}
-
-// Ticks or unticks a network, but asks first if its coverage starts or stops in a later month.
-pub fn App.request_toggle(edit self, network: NetworkId) {
-  spec was = (old @plan).countries[old @country].regions[old @region]
-
-  // Until there's a yes, no later month loses a start or a stop of any network's coverage.
-  claim every month in old @month + 1..12 {
-    every id: NetworkId {
-      if was.changes_coverage_in(month, id) {
-        @plan.countries[@country].regions[@region].changes_coverage_in(month, id)
-      }
-    }
-  }
-
-  match @plan.countries[@country].regions[@region].next_coverage_change(@month, network) {
-    some(month) => @open(:confirm(:toggle_coverage(network, month)))
-    none => @toggle_coverage(network)
-  }
-}
-
-// Changes whether a network covers the selected region, from the selected month onward.
-fn App.toggle_coverage(edit self, network: NetworkId) {
-  (country, region, start) = (@country, @region, @month)
-  covers = not @plan.countries[country].regions[region].covered_by[start].has(network)
-  @change("Coverage changed from {month_names[start]}", (edit plan) => {
-    plan.set_coverage(country, region, start, network, covers)
-  })
-}
-
-pub fn App.ask_to_close(edit self) { @open_unless_all_closed(:confirm(:close_month)) }
-
-pub fn App.ask_to_reopen(edit self) {
-  if @plan.closed == 0 { return @refuse(Refusal.none_closed.message) }
-  @open(:confirm(:reopen_month))
-}
-
-pub fn App.confirm(edit self, question: Question) {
-  // A yes makes the reorder that was asked about.
-  claim if question is :reorder(reorder, _) and reorder.start() >= old @plan.closed {
-    reorder.is_made(old @plan.value, @plan.value)
-  }
-
-  claim if question is :savings(_, _, _) { @has_taken_savings(old self) }
-
-  @dialog = none
-  closed = @plan.closed
-  (country, network, region, deal) = (@country, @network, @region, @deal)
-  match question {
-    :close_month => {
-      @change("{month_names[closed]} is closed", (edit plan) => plan.close_month())
-      @month = Month.of(@plan.closed) else 11
-    }
-    :reopen_month => {
-      @change("{month_names[closed - 1]} is open", (edit plan) => plan.reopen_month())
-      @month = @plan.closed
-    }
-    :remove_network => @change("Removed", (edit plan) => plan.remove_network(country, network))
-    :remove_region => @change("Removed", (edit plan) => plan.remove_region(country, region))
-    :remove_deal => @change("Removed", (edit plan) => plan.remove_deal(deal))
-    :remove_country => @change("Removed", (edit plan) => plan.remove_country(country))
-    :reorder(reorder, _) => @make_reorder(reorder)
-    :savings(_, _, _) => @take_savings()
-    :toggle_coverage(ticked, _) => {
-      @toggle_coverage(ticked)
-      @dialog = :coverage(ticked)
-    }
-    :move_network(moved, draft, _) => @enter(:network(country, moved, draft))
-    :quit_unsaved => {}  // The dialog ends the program.
-  }
-}
-
-// Answers no, which goes back to the dialog that the work was being done in, if there was one.
-pub fn App.decline(edit self, question: Question) {
-  claim self == App { ..old self, dialog: @dialog, notice: @notice }
-
-  match question {
-    :toggle_coverage(network, _) => @open(:coverage(network))
-    :move_network(network, draft, _) => @open(:form(:network(@country, network, draft)))
-    else => @cancel()
-  }
 }
