@@ -6,8 +6,9 @@ import ./advice { Advice, advise }
 import ./amounts { AmountError, Cents, money_change }
 import ./batch { leaves_none_further_short, take_rows }
 import ./country { Country, NetworkId, Swap }
+import ./demand { EmptyCell }
 import ./forecast { Forecast }
-import ./forms { EmptyCell, Form, NetworkDraft }
+import ./forms { Form, NetworkDraft, Summary }
 import ./month { Month, month_names }
 import ./name { Name, NameError }
 import ./passes { Pass, first_lost_pass, keeps_passes }
@@ -183,7 +184,7 @@ fn App.attempt(
     @refuse(match problem {
       NameError(error) => error.message
       AmountError(error) => error.message
-      EmptyCell(cell) => "There's no figure for {month_names[cell.month]}. For no demand, enter 0."
+      EmptyCell(cell) => cell.message()
       Refusal(refusal) => refusal.message
     })
 
@@ -194,19 +195,20 @@ fn App.attempt(
 }
 
 // Takes on an edited plan, as one change that can be undone.
-fn App.accept(edit self, take changed: Plan, done: Str) {
+fn App.accept(edit self, take changed: Plan, summary: Summary) {
   if changed == @plan.value {
-    @notice = Notice { text: "Nothing changed." }
+    said = if summary.is_always_said { "{summary.done}. " } else { "" }
+    @notice = Notice { text: "{said}Nothing changed." }
     return
   }
 
   // Undo stops where a month was closed or reopened, so it never changes a closed month.
   if changed.closed == @plan.closed { @earlier_plans.push(@plan) } else { @earlier_plans.clear() }
-  @adopt(Frozen.of(changed), done)
+  @adopt(Frozen.of(changed), summary.done)
 }
 
 fn App.change(edit self, done: Str, action: fn(edit Plan) fails Refusal) {
-  @accept(@attempt(action) else return, done)
+  @accept(@attempt(action) else return, Summary { done })
 }
 
 pub fn App.undo(edit self) {

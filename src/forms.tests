@@ -10,20 +10,6 @@ test "steps have to be pairs, in rising order" {
 expect parse_steps(" 10=2  20=0.5 ")
   == [Step { above: 10, price: 2 }, Step { above: 20, price: 0.5 }]
 
-test "a star repeats the last figure until December" {
-  expect parse_figures("5 6 ", 8) == [5, 6]
-  expect parse_figures(each("5 6*", "5 6 * ", "5\t6\t↵*"), 8) == [5, 6, 6, 6]
-  expect parse_figures("5 6*", 11) fails Refusal.past_december
-  expect parse_figures(each("", "*", "5* 6", "5**", "-1", "1,000"), 0) fails AmountError.demand
-}
-
-test "a space before the first figure is an empty cell, unless there are tabs" {
-  expect parse_figures(" 5 6 ", 8) fails EmptyCell { month: 8 }
-  expect parse_figures(" 5 \t 6 ", 8) == [5, 6]
-  expect parse_figures("5\t \t6", 8) fails EmptyCell { month: 9 }
-  expect parse_figures("5 200\t", 8) fails AmountError.split_demand
-}
-
 // Zeros are drawn often, since a number's value doesn't show those at its end.
 type Digit = zero | drawn(Int)
 type Decimals = List<Digit> where it.size <= 6

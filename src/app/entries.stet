@@ -10,22 +10,21 @@ pub fn App.submit(edit self, form: Form) {
   if gb == 0 { return @enter(form) }
 
   // There's no point in asking about a form that would be refused.
-  if @attempt((edit plan) => form.apply(edit plan)) is none { return }
+  if @attempt((edit plan) => { _ = form.apply(edit plan) }) is none { return }
   @open(:confirm(:move_network(id, draft, gb)))
 }
 
 // A form that's refused stays open, to be corrected.
 fn App.enter(edit self, form: Form) {
-  changed = @attempt((edit plan) => form.apply(edit plan)) else return
-  done = form.summary() catch _ { panic("a form that was applied can be read") }
-  is_unchanged = changed == @plan.value
-  @accept(changed, done)
+  var summary = Summary {}
+  changed = @attempt((edit plan) => summary = form.apply(edit plan)) else return
+  @accept(changed, summary)
   @dialog = none
   match form {
     :country(at, _) => @country = at else @plan.countries.size - 1
     :network(country, at, _) => @network = at else @plan.countries[country].networks.size - 1
     :region(country, at, _) => @region = at else @plan.countries[country].regions.size - 1
-    :demand(_, _, _, _) => if is_unchanged { @notice.text = "{done}. {@notice.text}" }
+    :demand(_, _, _, _) => {}
     :deal(at, _) => @deal = at else @plan.deals.size - 1
   }
 }

@@ -104,5 +104,5 @@ fn App.take_savings(edit self) {
   skipped = @suggestions.size - batch.taken.size
   var done = "Took {batch.taken.size.with_noun("suggestion", "suggestions")}"
   if skipped > 0 { done.add("; {skipped} no longer held") }
-  @accept(batch.plan, done)
+  @accept(batch.plan, Summary { done })
 }

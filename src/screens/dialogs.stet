@@ -1,16 +1,14 @@
 // The forms and questions that are drawn over a screen.
 import extra/term_ui as ui
-import extra/tui { Editor }
 import /src/app { App }
 import /src/country { NetworkId }
 import /src/deal { Deal }
-import /src/forms { DealDraft, Form, NetworkDraft, line_break }
+import /src/forms { DealDraft, Form, NetworkDraft }
 import /src/month { month_names }
+import ./demand
 import ./questions
 import ./swaps
-import ./widgets { bad, muted }
-
-const label_width = 17
+import ./widgets { bad, label_width, muted }
 
 pub fn show(edit app: App) {
   match app.dialog else return {
@@ -82,7 +80,7 @@ fn fields(edit form: Form, deals: [Deal]) -> Bool {
     :country(_, name) => field("Name", edit name)
     :network(_, _, draft) => network_fields(edit draft, deals)
     :region(_, _, name) => field("Name", edit name)
-    :demand(_, _, _, figures) => demand_field(edit figures)
+    :demand(_, _, _, draft) => demand.field(edit draft)
     :deal(_, draft) => deal_fields(edit draft)
   }
 }
@@ -103,43 +101,6 @@ fn network_fields(edit draft: NetworkDraft, deals: [Deal]) -> Bool {
   })
 
   is_entered
-}
-
-// The field keeps its own editor, since `text_input` moves the cursor to the end whenever anything
-// else changes its text.
-fn demand_field(edit figures: Editor) -> Bool {
-  ui.intercept_keys(event => match event {
-    // A terminal that doesn't mark its pastes sends a row's tabs as keys.
-    :key(:tab, :plain) => insert(edit figures, "\t")
-    :key(:char('j'), :ctrl) | :key(:enter, :alt | :shift) => insert(edit figures, "\n")
-    :paste(text) => insert(edit figures, text)
-    // These would search a history, and there isn't one.
-    :key(:char('r' | 's'), :ctrl) => true
-    else => false
-  })
-
-  var is_entered = false
-  ui.row(() => {
-    ui.label("GB", width: :fixed(label_width))
-    is_entered = ui.command_input("GB", edit figures, max_rows: 3)
-  })
-
-  ui.label("")
-  for (example, meaning) in [
-    ("500", "sets this month"),
-    ("500 650 900", "sets this month and the next two"),
-    ("500 650*", "repeats the last figure until December"),
-  ] {
-    ui.label(example.pad_end(label_width) + meaning, style: muted)
-  }
-
-  is_entered
-}
-
-// Puts text in at the cursor, with each line break made visible.
-fn insert(edit figures: Editor, text: Str) -> Bool {
-  shown = text.replace("\r\n", "\n").replace("\r", "\n").replace("\n", line_break)
-  figures.handle_event(:paste(shown))
 }
 
 fn deal_fields(edit draft: DealDraft) -> Bool {

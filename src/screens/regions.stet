@@ -1,8 +1,8 @@
 // One country's regions: their demand, their coverage, and where their traffic lands.
 import extra/term_ui as ui
-import extra/tui { Editor }
 import /src/app { App }
 import /src/country { Country, NetworkId, Region, periods }
+import /src/demand { DemandDraft }
 import /src/month { Month, month_names, short_name }
 import /src/traffic { landing }
 import ./panels { lower_panel, month_figures, wrapped }
@@ -67,7 +67,7 @@ fn details(app: App, country: Country, region: Region) {
 
 fn region_keys(edit app: App, country: Country) {
   if ui.is_pressed(:enter, help: "demand") {
-    app.open_unless_closed(:form(:demand(app.country, app.region, app.month, Editor([]))))
+    app.open_unless_closed(:form(:demand(app.country, app.region, app.month, DemandDraft())))
   }
 
   if ui.is_pressed(:char('v'), help: "coverage") {

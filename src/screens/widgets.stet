@@ -14,6 +14,9 @@ pub const good = Style { color: :green }
 pub const warning = Style { color: :yellow }
 pub const bad = Style { color: :red, bold: true }
 
+// The columns that a form gives to the labels of its fields.
+pub const label_width = 17
+
 pub fn text_column(title: Str, share: u16 = 1) -> ui.TableColumn {
   ui.TableColumn { title, width: :weighted(share) }
 }
