@@ -56,39 +56,55 @@ test "a line break leaves the cursor just after it" {
   expect desk.shows("Demand set for {months}. Nothing changed.")
 }
 
-type Cell = empty | figure(Demand)
-type Cells = List<Cell> where it.size <= 14
-
-// The ways in which a spreadsheet's cells can reach the form.
-type Delivery =
-  | row
-  | padded_row
-  | column
-  | windows_column
-  | one_paste_each
-  | typed_with_spaces
-  // A terminal that doesn't mark its pastes sends them as keys.
-  | row_as_keys
-
-fn keys_for(cells: [Cell], delivery: Delivery) -> Text {
-  texts = cells.map(cell => if cell is :figure(gb) { "{gb}" } else { "" })
-  match delivery {
-    :row => pasted(texts.join("\t") + "\n")
-    :padded_row => pasted(texts.map(text => " {text}  \t").join(""))
-    :column => pasted(texts.join("\r"))
-    :windows_column => pasted(texts.join("\r\n") + "\r\n")
-    :one_paste_each => texts.map(text => pasted("{text}\n")).join("")
-    :typed_with_spaces => texts.join(" ")
-    :row_as_keys => texts.join("\t")
-  }
+// The ways in which cells can reach the field. `cell` is the text of one, with # for its figure,
+// and `last_cell` is the same at the end of a row or a column.
+table Delivery   | is_pasted: Bool | cell: Str | last_cell: Str {
+  spaces         | false           | "# "      | "#"
+  // A terminal that doesn't mark its pastes sends a row as keys.
+  tab_keys       | false           | "#\t"     | "#"
+  ctrl_j         | false           | "#\n"     | "#"
+  row            | true            | "#\t"     | "#\n"
+  padded_row     | true            | " #  \t"  | " #  \t"
+  column         | true            | "#\r"     | "#"
+  unix_column    | true            | "#\n"     | "#\n"
+  windows_column | true            | "#\r\n"   | "#\r\n"
 }
 
-fn expect_own_months(cells: [Cell], start: Month, delivery: Delivery) {
-  var desk = Desk(two_countries())
-  desk.press("3" + right.repeat(start) + "\r" + keys_for(cells, delivery) + "\r")
+// What the terminal sends for this text.
+fn Delivery.keys(self, text: Str) -> Text {
+  if @is_pasted { pasted(text) } else { text }
+}
 
-  last = cells.find_last_where(cell => cell is :figure(_)) else -1
-  gap = cells[..last + 1].find(:empty)
+// A figure, or none for an empty cell.
+type Cell = Demand?
+type Cells = List<Cell> where it.size <= 14
+
+fn filled_in(pattern: Str, cell: Cell) -> Text {
+  pattern.replace("#", if cell is some(gb) { "{gb}" } else { "" })
+}
+
+fn Delivery.one_cell(self, cell: Cell) -> Text { @keys(filled_in(@cell, cell)) }
+
+fn Delivery.all_cells(self, cells: [Cell]) -> Text {
+  texts = List.filled_by(cells.size, at => {
+    filled_in(if at + 1 < cells.size { @cell } else { @last_cell }, cells[at])
+  })
+
+  @keys(texts.join(""))
+}
+
+fn expect_own_months(cells: [Cell], start: Month, delivery: Delivery, is_one_by_one: Bool) {
+  keys = if is_one_by_one {
+    cells.map(cell => delivery.one_cell(cell)).join("")
+  } else {
+    delivery.all_cells(cells)
+  }
+
+  var desk = Desk(two_countries())
+  desk.press("3{right.repeat(start)}\r{keys}\r")
+
+  last = cells.find_last_where(cell => cell is not none) else -1
+  gap = cells[..last + 1].find_where(cell => cell is none)
   if last < 0 or start + last >= 12 or gap is not none {
     expect desk.app.plan.value == two_countries() and desk.app.dialog is some(:form(_))
     if gap is some(at) and start + at < 12 {
@@ -99,7 +115,7 @@ fn expect_own_months(cells: [Cell], start: Month, delivery: Delivery) {
   }
 
   for month, gb in desk.app.plan.countries[0].regions[0].demand {
-    expect gb == if cells.get(month - start) is some(:figure(own)) { own } else { 100 }
+    expect gb == if cells.get(month - start) is some(some(own)) { own } else { 100 }
   }
 
   expect desk.app.notice.text.contains(month_names[start])
@@ -110,25 +126,15 @@ test "each figure goes into the month of its own cell, or nothing is entered" (
   cells: Cells,
   start: Month,
   delivery: Delivery,
+  is_one_by_one: Bool,
 ) {
-  expect_own_months(cells, start, delivery)
+  expect_own_months(cells, start, delivery, is_one_by_one)
 }
 
 test "an empty cell is noticed wherever it is, however the cells arrive" {
-  cells = List.filled_by(3, at => each(Cell.figure(at + 1), :empty))
-  expect_own_months(cells, each(0, 10), each(Delivery.all))
-}
-
-// What ends a cell, and whether it's typed or pasted with the figure.
-type Ending = space | tab_key | ctrl_j | pasted_tab | pasted_line | pasted_windows_line
-
-table cell_keys(ending: Ending, gb: Demand) -> Text {
-  :space               | _ => "{gb} "
-  :tab_key             | _ => "{gb}\t"
-  :ctrl_j              | _ => "{gb}\n"
-  :pasted_tab          | _ => pasted("{gb}\t")
-  :pasted_line         | _ => pasted("{gb}\r")
-  :pasted_windows_line | _ => pasted("{gb}\r\n")
+  cells: List<Cell> =
+    List.filled_by(3, at => if each(true, false) { Demand.of(at + 1) } else { none })
+  expect_own_months(cells, each(0, 10), each(Delivery.all), each(false, true))
 }
 
 // `place` picks which of the cells so far this one goes before, if any.
@@ -137,7 +143,7 @@ type Insertions = List<Insertion> where 1 <= it.size <= 12
 
 test "cells that are entered in any order go into their own months" (
   insertions: Insertions,
-  ending: Ending,
+  delivery: Delivery,
 ) {
   var desk = Desk(two_countries()), cells = List<Demand>(), cursor = 0
   desk.press("3\r")
@@ -146,10 +152,11 @@ test "cells that are entered in any order go into their own months" (
 
     // Only the arrows move the cursor from where the last cell left it.
     for gb in cells[min(place, cursor)..max(place, cursor)] {
-      desk.press((if place < cursor { left } else { right }).repeat("{gb} ".size))
+      width = filled_in(delivery.cell, gb).replace("\r\n", "\n").size
+      desk.press((if place < cursor { left } else { right }).repeat(width))
     }
 
-    desk.press(cell_keys(ending, insertion.gb))
+    desk.press(delivery.one_cell(insertion.gb))
     cells.insert(place, insertion.gb)
     cursor = place + 1
   }
@@ -159,35 +166,31 @@ test "cells that are entered in any order go into their own months" (
   expect desk.app.plan.countries[0].regions[0].demand[..] == cells[..]
 }
 
-type Symbol = one | two | star | space | tab | line_break
-type Symbols = List<Symbol> where it.size <= 3
-type Stroke = typed(Symbol) | paste(Symbols) | left | right | home | backspace
-type Strokes = List<Stroke> where it.size <= 12
-
-table symbol_text(symbol: Symbol) -> Str {
-  :one        => "1"
-  :two        => "2"
-  :star       => "*"
-  :space      => " "
-  :tab        => "\t"
-  :line_break => "\n"
+table Symbol | text: Str {
+  one        | "1"
+  two        | "2"
+  star       | "*"
+  space      | " "
+  tab        | "\t"
+  line_break | "\n"
 }
 
-fn symbols_text(symbols: [Symbol]) -> Text { symbols.map(symbol => symbol_text(symbol)).join("") }
+type Symbols = List<Symbol> where it.size <= 3
+
+type Edit = insert(Delivery, Symbols) | left | right | home | backspace
+type Edits = List<Edit> where it.size <= 20
+
+fn symbols_text(symbols: [Symbol]) -> Text { symbols.map(symbol => symbol.text).join("") }
 
 test "whatever is typed or pasted goes in at the cursor, and leaves the cursor after it" (
-  strokes: Strokes,
+  edits: Edits,
 ) {
   var edited = Desk(two_countries()), before: List<Symbol> = [:one], after: List<Symbol> = [:two]
   edited.press("3\r12{left}")
-  for stroke in strokes {
-    match stroke {
-      :typed(symbol) => {
-        edited.press(symbol_text(symbol))
-        before.push(symbol)
-      }
-      :paste(symbols) => {
-        edited.press(pasted(symbols_text(symbols)))
+  for change in edits {
+    match change {
+      :insert(delivery, symbols) => {
+        edited.press(delivery.keys(symbols_text(symbols)))
         before.extend(symbols)
       }
       :left => {
