@@ -8,6 +8,9 @@ import ./name { Name, NameError }
 // A position in a country's `networks`. It isn't a rank, and doesn't change with the lists.
 pub type NetworkId = Size
 
+// A list of networks for each month: those that are preferred, or those that cover a region.
+pub type Lists = [List<NetworkId>; 12]
+
 // `deal` is a position in the plan's deals. There's just one, so no traffic is billed twice, and
 // none is free for want of a deal.
 pub data Network { name: Name, deal: Size }
@@ -17,7 +20,7 @@ pub data Region {
   name: Name,
   demand: [Demand; 12] = [0; 12],
   // Each month's are sorted, so that the same coverage compares equal.
-  covered_by: [List<NetworkId>; 12] = [[]; 12],
+  covered_by: Lists = [[]; 12],
 }
 
 pub data Country {
@@ -26,7 +29,7 @@ pub data Country {
   regions: List<Region> = [],
   // The most preferred network comes first. An open month lists each network once. A closed month
   // lacks those that were added after it closed.
-  lists: [List<NetworkId>; 12] = [[]; 12],
+  lists: Lists = [[]; 12],
 }
 
 // Whether each id is one of the first `count` networks, and none appears twice.
@@ -123,7 +126,7 @@ spec fn Region.is_without(self, was: Region, removed: NetworkId) -> Bool {
   }
 }
 
-fn remove_from_months(edit months: [List<NetworkId>; 12], removed: NetworkId) {
+fn remove_from_months(edit months: Lists, removed: NetworkId) {
   claim every month in 0..12 { months[month] == remaining((old months)[month], removed) }
 
   for edit ids in months { remove_id(edit ids, removed) }
@@ -310,7 +313,7 @@ pub data Period { first: Month, last: Month, networks: List<NetworkId> }
 
 // Whether the runs go from January to just before `end`, with no gap or overlap, and each has the
 // networks of all of its months.
-pub spec fn describes(runs: [Period], months: [List<NetworkId>; 12], end: Int) -> Bool {
+pub spec fn describes(runs: [Period], months: Lists, end: Int) -> Bool {
   if runs.is_empty() { return end == 0 }
   runs[0].first == 0
     and runs[runs.size - 1].last == end - 1
@@ -321,7 +324,7 @@ pub spec fn describes(runs: [Period], months: [List<NetworkId>; 12], end: Int) -
     }
 }
 
-pub fn periods(months: [List<NetworkId>; 12]) -> List<Period> {
+pub fn periods(months: Lists) -> List<Period> {
   claim describes(result, months, 12)
 
   var runs = List<Period>()

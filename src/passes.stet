@@ -1,8 +1,6 @@
 // The passes that are planned in a country's lists, and those that an edit would remove or add.
-import ./country { NetworkId, Swap, is_pending }
+import ./country { Lists, NetworkId, Swap, is_pending }
 import ./month { Month }
-
-pub type Lists = [List<NetworkId>; 12]
 
 // In this month, the swap's rising network passes its falling one.
 pub data Pass { month: Month, swap: Swap }
@@ -61,7 +59,11 @@ pub fn first_lost_pass(before: Lists, after: Lists, uncounted: [Month]) -> Pass?
 
   for month in 1..12 {
     if uncounted.has(month) { continue }
-    if lost_in(before, after, month, []) is some(swap) { return Pass { month, swap } }
+    lost = find_pair(before, after, month, swap => {
+      has_pass(before, month, swap) and not has_pass(after, month, swap)
+    })
+
+    if lost is some(swap) { return Pass { month, swap } }
   }
 
   none
@@ -79,48 +81,46 @@ pub fn added_third_pass(before: Lists, after: Lists, month: Month, pair: Swap) -
   }
 
   if month == 0 { return none }
+  added = find_pair(after, before, month, swap => {
+    is_new = has_pass(after, month, swap) and not has_pass(before, month, swap)
+    is_new and swap != pair and swap != pair.reversed()
+  })
 
-  // What an edit adds is what its undoing would lose.
-  Pass { month, swap: try lost_in(after, before, month, [pair, pair.reversed()]) }
+  Pass { month, swap: try added }
 }
 
-fn lost_in(before: Lists, after: Lists, month: Month, ignored: [Swap]) -> Swap? {
+// The first wanted pair that could have a pass in `lists` and not in `others`. Two networks with
+// the same ranks in both can't, so most pairs needn't be tried.
+fn find_pair(lists: Lists, others: Lists, month: Month, is_wanted: fn(Swap) -> Bool) -> Swap? {
   require month > 0
   claim match result {
-    some(swap) => is_lost(before, after, month, swap, ignored)
-    none => every rising in before[month] {
-      every falling in before[month] {
-        not is_lost(before, after, month, Swap { rising, falling }, ignored)
-      }
+    some(swap) => is_wanted(swap)
+    none => every swap: Swap {
+      if has_pass(lists, month, swap) and is_wanted(swap) { has_pass(others, month, swap) }
     }
   }
 
-  for rank, network in before[month] {
-    invariant every done in before[month][..rank] {
-      keeps_ranks(before, after, month, done) or every other in before[month] {
-        not is_lost(before, after, month, Swap { rising: done, falling: other }, ignored)
-          and not is_lost(before, after, month, Swap { rising: other, falling: done }, ignored)
+  for rank, network in lists[month] {
+    invariant every done in lists[month][..rank] {
+      has_same_ranks(lists, others, month, done) or every partner in lists[month] {
+        not is_wanted(Swap { rising: done, falling: partner })
+          and not is_wanted(Swap { rising: partner, falling: done })
       }
     }
 
-    // Two networks that keep their ranks keep their pass, so most pairs needn't be tried.
-    if keeps_ranks(before, after, month, network) { continue }
-    for other in before[month] {
-      swap = Swap { rising: network, falling: other }
-      if is_lost(before, after, month, swap, ignored) { return swap }
-      if is_lost(before, after, month, swap.reversed(), ignored) { return swap.reversed() }
+    if has_same_ranks(lists, others, month, network) { continue }
+    for partner in lists[month] {
+      swap = Swap { rising: network, falling: partner }
+      if is_wanted(swap) { return swap }
+      if is_wanted(swap.reversed()) { return swap.reversed() }
     }
   }
 
   none
 }
 
-// Whether an edit leaves a network where it was, in a month and in the one before.
-fn keeps_ranks(before: Lists, after: Lists, month: Month, network: NetworkId) -> Bool {
-  before[month].find(network) == after[month].find(network)
-    and before[month - 1].find(network) == after[month - 1].find(network)
-}
-
-fn is_lost(before: Lists, after: Lists, month: Month, swap: Swap, ignored: [Swap]) -> Bool {
-  has_pass(before, month, swap) and not has_pass(after, month, swap) and not ignored.has(swap)
+// Whether a network has the same rank in both, in a month and in the one before.
+fn has_same_ranks(lists: Lists, others: Lists, month: Month, network: NetworkId) -> Bool {
+  lists[month].find(network) == others[month].find(network)
+    and lists[month - 1].find(network) == others[month - 1].find(network)
 }

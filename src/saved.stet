@@ -1,7 +1,7 @@
 // A plan as JSON, with its expected bills. People read this file, so it refers to things by name.
 import json { Json }
 import ./amounts { Demand, Payment, Price, plain_money, shows_cents }
-import ./country { Country, Network, NetworkId, Region, are_networks, has_all, periods }
+import ./country { Country, Lists, Network, NetworkId, Region, are_networks, has_all, periods }
 import ./deal { Deal, Stepping, Steps, Terms }
 import ./forecast { Forecast, deal_bill, year_bill, year_uncovered, year_volume }
 import ./month { MonthCount, month_names }
@@ -114,11 +114,7 @@ fn saved_country(country: Country, deals: [Deal]) -> SavedCountry {
 }
 
 // Whether the periods run in order from January, and each names the networks of all of its months.
-spec fn gives_each_month(
-  saved: [SavedPeriod],
-  country: Country,
-  months: [List<NetworkId>; 12],
-) -> Bool {
+spec fn gives_each_month(saved: [SavedPeriod], country: Country, months: Lists) -> Bool {
   saved.size > 0 and saved[0].from_month == 1 and every at, period in saved {
     next = if at + 1 < saved.size { saved[at + 1].from_month } else { 13 }
     period.from_month < next and every month in period.from_month - 1..next - 1 {
@@ -127,7 +123,7 @@ spec fn gives_each_month(
   }
 }
 
-fn saved_periods(country: Country, months: [List<NetworkId>; 12]) -> List<SavedPeriod> {
+fn saved_periods(country: Country, months: Lists) -> List<SavedPeriod> {
   claim gives_each_month(result, country, months)
 
   periods(months).map(period => SavedPeriod {
@@ -217,12 +213,12 @@ fn read_country(saved: SavedCountry, plan: Plan, closed: MonthCount) -> Country 
 }
 
 // The months before the first period have no networks.
-fn read_periods(saved: [SavedPeriod], country: Country) -> [List<NetworkId>; 12] {
+fn read_periods(saved: [SavedPeriod], country: Country) -> Lists {
   claim if succeeds {
     every month in 0..12 { are_networks(result[month], country.networks.size) }
   }
 
-  var months: [List<NetworkId>; 12] = [[]; 12]
+  var months: Lists = [[]; 12]
   for at, period in saved {
     if at > 0 and period.from_month <= saved[at - 1].from_month {
       fail Invalid { reason: "month {period.from_month} is out of order" }
