@@ -1,9 +1,7 @@
 // Takes a whole list of suggestions. Each row was priced alone, so those above it can spoil it.
-import ./forecast { Forecast, are_outcomes, year_bill }
+import ./forecast { Forecast, are_outcomes, year_bill, year_shortfall }
 import ./plan { Plan, has_spell }
-import ./quotes {
-  DealChange, Quote, bill_with, is_safe_spell, made_as_priced, shifts_of, year_shortfall,
-}
+import ./quotes { DealChange, Quote, bill_with, is_safe_spell, made_as_priced, shifts_of }
 
 // The rows that were taken, from the top one down, and the plan that they give.
 pub data Batch { taken: List<Quote>, plan: Plan }

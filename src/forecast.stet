@@ -37,6 +37,17 @@ spec fn demand_in(countries: [Frozen<Country>], month: Month) -> Int {
   countries.sum(country => country.regions.sum(region => region.demand[month]))
 }
 
+// What a deal would cost, and how far short of its promise it would be, with this volume.
+pub spec fn bill_for(plan: Plan, deal: Int, volume: Int) -> Int {
+  found = plan.deals.get(deal) else return 0
+  owed(found.terms, volume)
+}
+
+pub spec fn shortfall_for(plan: Plan, deal: Int, volume: Int) -> Int {
+  found = plan.deals.get(deal) else return 0
+  max(found.terms.promise - volume, 0)
+}
+
 // The year's figures, defined from the plan alone.
 pub spec fn year_volume(plan: Plan, deal: Int) -> Int {
   range_list(0, 12).sum(month => counted_for(deal, plan.countries, month))
@@ -47,8 +58,11 @@ pub spec fn year_uncovered(plan: Plan) -> Int {
 }
 
 pub spec fn deal_bill(plan: Plan, deal: Int) -> Int {
-  found = plan.deals.get(deal) else return 0
-  owed(found.terms, year_volume(plan, deal))
+  bill_for(plan, deal, year_volume(plan, deal))
+}
+
+pub spec fn year_shortfall(plan: Plan, deal: Int) -> Int {
+  shortfall_for(plan, deal, year_volume(plan, deal))
 }
 
 pub spec fn year_bill(plan: Plan) -> Int {

@@ -4,9 +4,9 @@ part proofs/quotes
 
 import ./amounts { Cents }
 import ./country { Country, NetworkId, Swap, is_swapped, put_ahead }
-import ./deal { owed }
 import ./forecast {
-  Outcome, are_outcomes, carried_for, counted_for, year_bill, year_missed_promises, year_volume,
+  Outcome, are_outcomes, bill_for, carried_for, counted_for, shortfall_for, year_bill,
+  year_missed_promises, year_shortfall, year_volume,
 }
 import ./month { Month }
 import ./plan { Plan, Spell }
@@ -59,16 +59,6 @@ pub spec fn volume_with(plan: Plan, spell: Spell, deal: Int) -> Int {
   year_volume(plan, deal) + spell_gain(plan, spell, deal)
 }
 
-spec fn bill_for(plan: Plan, deal: Int, volume: Int) -> Int {
-  found = plan.deals.get(deal) else return 0
-  owed(found.terms, volume)
-}
-
-pub spec fn shortfall_for(plan: Plan, deal: Int, volume: Int) -> Int {
-  found = plan.deals.get(deal) else return 0
-  max(found.terms.promise - volume, 0)
-}
-
 pub spec fn bill_with(plan: Plan, spell: Spell) -> Int {
   range_list(0, plan.deals.size).sum(deal => bill_for(plan, deal, volume_with(plan, spell, deal)))
 }
@@ -76,10 +66,6 @@ pub spec fn bill_with(plan: Plan, spell: Spell) -> Int {
 pub spec fn missed_with(plan: Plan, spell: Spell) -> Int {
   range_list(0, plan.deals.size)
     .count(deal => volume_with(plan, spell, deal) < plan.deals[deal].terms.promise)
-}
-
-pub spec fn year_shortfall(plan: Plan, deal: Int) -> Int {
-  shortfall_for(plan, deal, year_volume(plan, deal))
 }
 
 pub spec fn shortfall_with(plan: Plan, spell: Spell, deal: Int) -> Int {

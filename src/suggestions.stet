@@ -1,11 +1,10 @@
 // Searches every country for its best spell.
 import ./amounts { Cents }
 import ./country { NetworkId, Swap }
-import ./forecast { Forecast, year_bill, year_missed_promises, year_volume }
+import ./forecast { Forecast, year_bill, year_missed_promises, year_shortfall, year_volume }
 import ./plan { Plan, Spell }
 import ./quotes {
   Quote, bill_with, is_safe_spell, made_as_priced, missed_with, shifts_of, shortfall_with,
-  year_shortfall,
 }
 
 // What a spell has to do to help: lower the year's bill, or reduce one deal's shortfall.
