@@ -70,13 +70,7 @@ pub fn advise(plan: Plan, country: Size, swap: Swap) -> Advice {
     }
   }
 
-  claim if succeeds {
-    every choice in result.choices {
-      result.choices[result.best].bill <= choice.bill
-        and result.choices[result.safest].missed_promises <= choice.missed_promises
-    }
-  }
-
+  // The best is better than every other.
   claim if succeeds {
     every at, other in result.choices {
       at == result.best or is_better(result.choices[result.best], other)
@@ -89,11 +83,12 @@ pub fn advise(plan: Plan, country: Size, swap: Swap) -> Advice {
     every at, other in result.choices {
       at == result.safest
         or safest.missed_promises < other.missed_promises
-        or is_better(safest, other)
+        or safest.missed_promises == other.missed_promises and is_better(safest, other)
     }
   }
 
-  // A second month is only pointed out if it really keeps more promises.
+  // This follows from those two, and stays because it's what the mark on the screen promises: a
+  // second month is only pointed out if it really keeps more promises.
   claim if succeeds and result.safest != result.best {
     result.choices[result.safest].missed_promises < result.choices[result.best].missed_promises
   }

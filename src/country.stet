@@ -191,10 +191,11 @@ pub spec fn is_swapped(after: [NetworkId], before: [NetworkId], swap: Swap) -> B
 // Has the two networks trade places, unless the rising one is ahead already.
 pub fn put_ahead(edit list: List<NetworkId>, swap: Swap) {
   claim is_swapped(list, old list, swap)
+
+  // These follow, and stay as a plain check on `is_swapped`, which defines every kind of reorder.
+  // The rising network ends up ahead, none is dropped, and no other moves.
   claim not is_pending(swap, list)
   claim is_permutation(list, old list)
-
-  // No other network moves.
   claim every rank, network in old list {
     network == swap.rising or network == swap.falling or list[rank] == network
   }
@@ -211,8 +212,6 @@ pub fn Country.reorder(edit self, swap: Swap, start: Month, end: MonthCount = 12
   claim self == Country { ..old self, lists: @lists }
   claim every month in 0..12 { start <= month < end or @lists[month] == (old @lists)[month] }
   claim every month in start..end { is_swapped(@lists[month], (old @lists)[month], swap) }
-  claim every month in start..end { not is_pending(swap, @lists[month]) }
-  claim every month in 0..12 { is_permutation(@lists[month], (old @lists)[month]) }
   claim every deal_count: Size {
     every closed: MonthCount {
       if (old self).is_consistent(deal_count, closed) { @is_consistent(deal_count, closed) }

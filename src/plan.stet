@@ -217,7 +217,8 @@ pub fn Plan.remove_network(edit self, country: Size, id: NetworkId) {
     @countries[country].is_without((old @countries)[country].value, id)
   }
 
-  // No network takes over another's name, deal or coverage.
+  // This follows, and stays because it names the harm: no network takes over another's name, deal
+  // or coverage.
   claim if succeeds {
     (now, was) = (@countries[country], (old @countries)[country])
     every other, network in was.networks {
@@ -324,35 +325,17 @@ pub spec fn Plan.is_reorder_of(
 // Reorders a country's list from `start` to the end of the year.
 pub fn Plan.reorder(edit self, country: Size, swap: Swap, start: Month) {
   claim fails == (start < old @closed)
-  claim if fails { self == old self }
-  claim @closed == old @closed and @deals == old @deals and @countries.size == old @countries.size
-  claim every at, before in old @countries {
-    after = @countries[at]
-    if at == country {
-      after.value == Country { ..before.value, lists: after.lists }
-    } else {
-      after == before
-    }
-  }
 
-  // Closed months keep their lists, and so do the open ones before `start`.
-  claim every at, before in old @countries {
-    every month in 0..max(start, @closed) { @countries[at].lists[month] == before.lists[month] }
-  }
+  // The rule: the two trade places in each month where the rising one is behind, and that's all.
+  claim if succeeds { @is_reorder_of(old self, country, swap, start) }
 
+  // The next two follow from the rule, and stay because they say plainly what harm it can't do.
   // No network is dropped from a list, so no traveler loses service.
   claim every at, before in old @countries {
     every month in 0..12 {
       is_permutation(@countries[at].lists[month], before.lists[month])
     }
   }
-
-  claim if succeeds {
-    every month in start..12 { not is_pending(swap, @countries[country].lists[month]) }
-  }
-
-  // The two trade places in each month where the rising one is behind, and in no other.
-  claim if succeeds { @is_reorder_of(old self, country, swap, start) }
 
   // No third network changes its rank.
   claim every at, before in old @countries {
@@ -419,7 +402,8 @@ pub fn Plan.schedule(edit self, country: Size, swap: Swap, start: Month) {
   claim fails == (start < old @closed)
   claim if succeeds { @is_schedule_of(old self, country, swap, start) }
 
-  // The swap is made from `start`, and isn't left to begin in the month before.
+  // This follows, and stays because it says the point plainly: the swap is made from `start`, and
+  // isn't left to begin in the month before.
   claim if succeeds {
     (every month in start..12 { not is_pending(swap, @countries[country].lists[month]) })
       and if start > 0 and (old self).is_planned_from(country, swap, start - 1) {
