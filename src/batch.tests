@@ -1,14 +1,10 @@
-import ./deal { Deal, Step, Terms }
-import ./name { Name }
-import ./samples { add_country, drawn_plan }
+import ./deal { Step, Terms }
+import ./samples { drawn_plan, january_country, sketched_plan }
 import ./suggestions { suggest }
 
 // Each country can move 10 GB, from the first of its two deals to the second.
-fn plan_with(deals: [Terms], moves: [(Size, Size)]) -> Plan {
-  var plan = Plan()
-  for at, terms in deals { plan.add_deal(Deal { name: Name("{at}"), terms }) }
-  for (from, to) in moves { add_country(edit plan, [from, to], [[0, 1]]) }
-  plan
+fn plan_of_moves(deals: [Terms], moves: [(Size, Size)]) -> Plan {
+  sketched_plan(deals, moves.map(((from, to)) => january_country([from, to], [[0, 1]])))
 }
 
 // Every country has a row. Returns those that are taken.
@@ -22,23 +18,23 @@ const dear = Terms { price: 3 }
 const cheap = Terms { price: 1 }
 
 test "rows that share their deals are all taken if they add up" {
-  expect countries_taken(plan_with([dear, cheap], [(0, 1), (0, 1), (0, 1)])) == [0, 1, 2]
+  expect countries_taken(plan_of_moves([dear, cheap], [(0, 1), (0, 1), (0, 1)])) == [0, 1, 2]
 }
 
 test "a row that would now break a promise is skipped, and those below it are still taken" {
   deals = [Terms { ..dear, promise: 10 }, cheap, Terms { price: 2 }]
-  expect countries_taken(plan_with(deals, [(0, 1), (0, 1), (2, 1)])) == [0, 2]
+  expect countries_taken(plan_of_moves(deals, [(0, 1), (0, 1), (2, 1)])) == [0, 2]
 }
 
 test "a row that would now cost money, or save nothing, or save another amount, is skipped" {
   steps = [Step { above: 10, price: each(9, 3, 2, 0.999) }]
-  expect countries_taken(plan_with([dear, Terms { ..cheap, steps }], [(0, 1), (0, 1)])) == [0]
+  expect countries_taken(plan_of_moves([dear, Terms { ..cheap, steps }], [(0, 1), (0, 1)])) == [0]
 }
 
 test "a row is taken only if it leaves each promise met or missed as it showed" {
   // Either row meets a promise of 10 GB, and both together miss one of 30.
   (promise, wanted) = each((10, 2), (20, 1), (30, 2))
-  plan = plan_with([dear, Terms { ..cheap, promise }], [(0, 1), (0, 1)])
+  plan = plan_of_moves([dear, Terms { ..cheap, promise }], [(0, 1), (0, 1)])
   expect countries_taken(plan).size == wanted
 }
 

@@ -1,7 +1,6 @@
-import ./country { Network, Swap }
-import ./deal { Deal, Step, Terms }
-import ./name { Name }
-import ./samples { two_countries }
+import ./country { Swap }
+import ./deal { Step, Terms }
+import ./samples { CountrySketch, sketched_plan, steady_region, two_countries }
 
 test "a missed promise is reported, and its minimum is paid" {
   year = Forecast(two_countries())
@@ -22,16 +21,9 @@ test "one country's traffic helps to keep a promise that spans two" {
 }
 
 test "two countries pass a step together, and share one minimum" {
-  var plan = Plan()
   terms = Terms { price: 2, steps: [Step { above: 100, price: 1 }], minimum: 200 }
-  plan.add_deal(Deal { name: Name("Group"), terms })
-  for country, name in ["France", "Spain"] {
-    plan.add_country(Name(name))
-    plan.add_network(country, Network { name: Name("Alpha"), deal: 0 })
-    plan.add_region(country, Name("All"))
-    plan.set_coverage(country, 0, 0, 0, true)
-  }
-
+  idle = CountrySketch { deals: [0], regions: [steady_region(0, [0])] }
+  var plan = sketched_plan([terms], [idle, idle])
   expect Forecast(plan).bill() == 200_00
   for country in 0..2 { plan.set_demand(country, 0, 0, [80]) }
   expect Forecast(plan).bill() == 260_00

@@ -1,11 +1,82 @@
-// Small plans that tests in several files start from.
+// The plans that tests start from, and the one way to assemble another.
 import random
-import ./amounts
-import ./country { Network, Swap }
+import ./amounts { Demand }
+import ./country { Network, NetworkId, Swap }
 import ./deal { Deal, Step, Terms }
 import ./name { Name }
 import ./plan { Plan }
 import ./saved
+
+// `demand` starts in January, and the networks in `covered_by` cover the region all year.
+pub data RegionSketch { name: Text? = none, demand: List<Demand>, covered_by: List<NetworkId> }
+
+// The country has a network in each of `deals`, and lists them in that order.
+pub data CountrySketch {
+  name: Text? = none,
+  deals: List<Size>,
+  network_names: List<Text> = [],
+  regions: List<RegionSketch> = [],
+}
+
+// Whatever isn't given a name gets a letter and its position, as in D0, C0, N0 and R0.
+pub fn sketched_plan(deals: [Terms], countries: [CountrySketch], deal_names: [Text] = []) -> Plan {
+  var plan = Plan()
+  for at, terms in deals {
+    plan.add_deal(Deal { name: Name(deal_names.get(at) else "D{at}"), terms })
+  }
+
+  for country, sketch in countries {
+    plan.add_country(Name(sketch.name else "C{country}"))
+    for id, deal in sketch.deals {
+      plan.add_network(country, Network {
+        name: Name(sketch.network_names.get(id) else "N{id}"),
+        deal,
+      })
+    }
+
+    for at, region in sketch.regions {
+      plan.add_region(country, Name(region.name else "R{at}"))
+      plan.set_demand(country, at, 0, region.demand)
+      for id in region.covered_by { plan.set_coverage(country, at, 0, id, true) }
+    }
+  }
+
+  plan
+}
+
+// A region that has the same demand in every month.
+pub fn steady_region(gb: Demand, covered_by: [NetworkId]) -> RegionSketch {
+  RegionSketch { demand: List.filled(12, gb), covered_by }
+}
+
+// A country that has a region for each list of covering networks, with 10 GB in January alone.
+pub fn january_country(deals: [Size], coverage: [List<NetworkId>]) -> CountrySketch {
+  CountrySketch {
+    deals,
+    regions: coverage.map(covered_by => RegionSketch { demand: [10], covered_by }),
+  }
+}
+
+// The plan with this added to each of its names.
+pub fn with_name_ending(plan: Plan, ending: Str) -> Plan {
+  var renamed = copy plan
+  for at, deal in plan.deals {
+    renamed.replace_deal(at, Deal { ..deal, name: Name(deal.name.text + ending) })
+  }
+
+  for at, country in plan.countries {
+    renamed.rename_country(at, Name(country.name.text + ending))
+    for id, network in country.networks {
+      renamed.replace_network(at, id, Network { ..network, name: Name(network.name.text + ending) })
+    }
+
+    for position, region in country.regions {
+      renamed.rename_region(at, position, Name(region.name.text + ending))
+    }
+  }
+
+  renamed
+}
 
 pub const summer_file: [u8] = embed "../examples/summer.json"
 
@@ -32,35 +103,28 @@ pub fn summer_with_copies(count: Size) -> Plan {
 //   Madrid   50  covered by Gamma and Delta
 //   Sierra    5  uncovered
 pub fn two_countries() -> Plan {
-  var plan = Plan()
-  plan.add_deal(Deal {
-    name: Name("Group"),
-    terms: Terms { price: 2, promise: 1500, minimum: 3000 },
-  })
-
-  plan.add_deal(Deal { name: Name("Spot"), terms: Terms { price: 1 } })
-  for country in ["France", "Spain"] { plan.add_country(Name(country)) }
-  for (country, network, deal) in [
-    (0, "Alpha", 0),
-    (0, "Beta", 1),
-    (1, "Gamma", 1),
-    (1, "Delta", 0),
-  ] {
-    plan.add_network(country, Network { name: Name(network), deal })
+  france = CountrySketch {
+    name: "France",
+    deals: [0, 1],
+    network_names: ["Alpha", "Beta"],
+    regions: [
+      RegionSketch { ..steady_region(100, [0, 1]), name: "Paris" },
+      RegionSketch { ..steady_region(10, [1]), name: "Alps" },
+    ],
   }
 
-  add_region(edit plan, 0, "Paris", 100, [0, 1])
-  add_region(edit plan, 0, "Alps", 10, [1])
-  add_region(edit plan, 1, "Madrid", 50, [0, 1])
-  add_region(edit plan, 1, "Sierra", 5, [])
-  plan
-}
+  spain = CountrySketch {
+    name: "Spain",
+    deals: [1, 0],
+    network_names: ["Gamma", "Delta"],
+    regions: [
+      RegionSketch { ..steady_region(50, [0, 1]), name: "Madrid" },
+      RegionSketch { ..steady_region(5, []), name: "Sierra" },
+    ],
+  }
 
-fn add_region(edit plan: Plan, country: Size, name: Str, demand: Int, networks: [Size]) {
-  region = plan.countries[country].regions.size
-  plan.add_region(country, Name(name))
-  plan.set_demand(country, region, 0, [demand; 12])
-  for network in networks { plan.set_coverage(country, region, 0, network, true) }
+  deals = [Terms { price: 2, promise: 1500, minimum: 3000 }, Terms { price: 1 }]
+  sketched_plan(deals, [france, spain], deal_names: ["Group", "Spot"])
 }
 
 pub fn closed_for(months: Int) -> Plan {
@@ -71,61 +135,42 @@ pub fn closed_for(months: Int) -> Plan {
 
 // Countries that share three deals. The figures are few and small, so that spells often tie.
 pub fn drawn_plan(seed: u64, countries: Size = 3) -> Plan {
-  var rng = random.new(seed), plan = Plan()
-  for deal in 0..3 {
-    terms = Terms {
-      price: amounts.TenThousandths(1 + rng.below(3)),
-      steps: [Step { above: rng.below(40), price: amounts.TenThousandths(1 + rng.below(3)) }],
-      stepping: if rng.below(2) == 0 { :retroactive } else { :graduated },
-      promise: rng.below(2) * rng.below(40),
-      minimum: amounts.Hundredths(rng.below(2) * rng.below(60)),
+  var rng = random.new(seed)
+  deals = List.filled_by(3, _ => drawn_terms(edit rng))
+  sketches = List.filled_by(countries, at => drawn_country(2 + (at + 1) % 3, edit rng))
+  var plan = sketched_plan(deals, sketches)
+  for country, sketch in sketches {
+    count = sketch.deals.size
+    for region in 0..2 {
+      plan.set_coverage(country, region, rng.below(12), rng.below(count), rng.below(2) == 0)
     }
 
-    plan.add_deal(Deal { name: Name("{deal}"), terms })
-  }
-
-  for country in 0..countries {
-    add_drawn_country(edit plan, 2 + (country + 1) % 3, edit rng)
+    for _ in 0..4 {
+      swap = Swap { rising: rng.below(count), falling: rng.below(count) }
+      plan.reorder(country, swap, rng.below(12))
+    }
   }
 
   for _ in 0..rng.below(13) { plan.close_month() }
   plan
 }
 
-fn add_drawn_country(edit plan: Plan, count: Size, edit rng: random.Rng) {
-  country = plan.countries.size
-  plan.add_country(Name("{country}"))
-  for id in 0..count {
-    plan.add_network(country, Network { name: Name("{id}"), deal: rng.below(3) })
-  }
-
-  for region in 0..2 {
-    plan.add_region(country, Name("{region}"))
-    plan.set_demand(country, region, 0, List.filled_by(12, _ => rng.below(3)))
-    for id in 0..count { plan.set_coverage(country, region, 0, id, rng.below(3) > 0) }
-    plan.set_coverage(country, region, rng.below(12), rng.below(count), rng.below(2) == 0)
-  }
-
-  for _ in 0..4 {
-    plan.reorder(
-      country,
-      Swap { rising: rng.below(count), falling: rng.below(count) },
-      rng.below(12),
-    )
+fn drawn_terms(edit rng: random.Rng) -> Terms {
+  Terms {
+    price: amounts.TenThousandths(1 + rng.below(3)),
+    steps: [Step { above: rng.below(40), price: amounts.TenThousandths(1 + rng.below(3)) }],
+    stepping: if rng.below(2) == 0 { :retroactive } else { :graduated },
+    promise: rng.below(2) * rng.below(40),
+    minimum: amounts.Hundredths(rng.below(2) * rng.below(60)),
   }
 }
 
-// The country has a network in each of these deals. Each region has 10 GB, in January alone.
-pub fn add_country(edit plan: Plan, deals: [Size], coverage: [List<Size>]) {
-  country = plan.countries.size
-  plan.add_country(Name("{country}"))
-  for id, deal in deals {
-    plan.add_network(country, Network { name: Name("{id}"), deal })
-  }
-
-  for region, covering in coverage {
-    plan.add_region(country, Name("{region}"))
-    plan.set_demand(country, region, 0, [10])
-    for id in covering { plan.set_coverage(country, region, 0, id, true) }
+fn drawn_country(networks: Size, edit rng: random.Rng) -> CountrySketch {
+  CountrySketch {
+    deals: List.filled_by(networks, _ => rng.below(3)),
+    regions: List.filled_by(2, _ => RegionSketch {
+      demand: List.filled_by(12, _ => rng.below(3)),
+      covered_by: List.filled_by(networks, id => Size(id)).filter(_ => rng.below(3) > 0),
+    }),
   }
 }

@@ -1,8 +1,7 @@
 // Compares the search with a slow model, which makes every spell and prices the whole year again.
-import ./amounts
 import ./deal { Deal, Terms }
 import ./name { Name }
-import ./samples { add_country, closed_for, drawn_plan, summer, two_countries }
+import ./samples { closed_for, drawn_plan, january_country, sketched_plan, summer, two_countries }
 
 fn every_spell(plan: Plan, country: Size) -> List<Spell> {
   var spells = List<Spell>()
@@ -100,25 +99,20 @@ test "there's nothing to suggest with no open month, no country or no second net
   expect spells_for(each(closed_for(12), Plan(), lonely)).is_empty()
 }
 
-// Dear costs 2 and has promised 10 GB. Cheap and Promised cost 1, and the second has promised 10.
-fn three_deals() -> Plan {
-  var plan = Plan()
-  for (name, price, promise) in [("Dear", 2, 10), ("Cheap", 1, 0), ("Promised", 1, 10)] {
-    terms = Terms { price: amounts.TenThousandths(price), promise }
-    plan.add_deal(Deal { name: Name(name), terms })
-  }
-
-  plan
-}
+// A dear deal that has a promise, a cheap one, and a cheap one that has a promise.
+const three_deals = [
+  Terms { price: 2, promise: 10 },
+  Terms { price: 1 },
+  Terms { price: 1, promise: 10 },
+]
 
 fn in_january(country: Size, rising: Size, falling: Size) -> Spell {
   Spell { country, swap: Swap { rising, falling }, first: 0, last: 0 }
 }
 
 test "of two pairs that are equally close, the higher one is suggested" {
-  // Dear's promise can spare only one of the two regions.
-  var plan = three_deals()
-  add_country(edit plan, [0, 1, 0, 1], [[0, 1], [2, 3]])
+  // The dear deal's promise can spare only one of the two regions.
+  var plan = sketched_plan(three_deals, [january_country([0, 1, 0, 1], [[0, 1], [2, 3]])])
   expect spells_for(plan) == [in_january(0, 1, 0)]
 
   plan.reorder(0, Swap { rising: 2, falling: 0 }, 0)
@@ -127,9 +121,8 @@ test "of two pairs that are equally close, the higher one is suggested" {
 }
 
 test "of equal bills, fewer missed promises come first, and then the earlier country" {
-  var plan = three_deals()
-  add_country(edit plan, [0, 1], [[0, 1]])
-  add_country(edit plan, [0, 1, 2], [[0, 1, 2]])
-  add_country(edit plan, [0, 1], [[0, 1]])
+  two_networks = january_country([0, 1], [[0, 1]])
+  three_networks = january_country([0, 1, 2], [[0, 1, 2]])
+  plan = sketched_plan(three_deals, [two_networks, three_networks, two_networks])
   expect spells_for(plan) == [in_january(1, 2, 0), in_january(0, 1, 0), in_january(2, 1, 0)]
 }

@@ -1,13 +1,15 @@
 // Reads the lower panels of List, Regions and Deals as the manager would, on plans of any size.
 import /src/amounts { Demand }
 import /src/country { Network, Swap, periods }
-import /src/deal { Deal, Step, Terms }
+import /src/deal { Step, Terms }
 import /src/forecast { Forecast }
 import /src/keyboard { Desk, down, left, right, up }
 import /src/month { Month, short_name }
 import /src/name { Name }
 import /src/plan { Plan }
-import /src/samples { summer }
+import /src/samples {
+  CountrySketch, RegionSketch, sketched_plan, steady_region, summer, with_name_ending,
+}
 
 const hint = "(Tab, then ↑↓)"
 
@@ -24,35 +26,26 @@ data Shape {
 }
 
 // Every country is the same, and has two regions. Its networks take the two deals in turn.
-fn plan_of(shape: Shape) -> Plan {
-  var plan = Plan()
+fn shaped_plan(shape: Shape) -> Plan {
   tail = List.filled_by(shape.name_words - 2, word => " 長{word}").join("")
   steps = List.filled_by(shape.steps - 2, at => Step { above: 100 + at, price: 1 })
-  for deal in 0..2 {
-    plan.add_deal(Deal { name: Name("D{deal}{tail}"), terms: Terms { price: 2, steps } })
+  covered = steady_region(shape.demand, List.filled_by(shape.networks, id => id))
+  sketch = CountrySketch {
+    deals: List.filled_by(shape.networks, id => id % 2),
+    // A region's name is its panel's title, so it's made longer still.
+    regions: List.filled_by(2, at => RegionSketch { ..covered, name: "R{at}{tail.repeat(2)}" }),
   }
 
+  terms = Terms { price: 2, steps }
+  var plan = sketched_plan([terms, terms], List.filled(shape.countries, sketch))
   for country in 0..shape.countries {
-    plan.add_country(Name("C{country}{tail}"))
-    for id in 0..shape.networks {
-      plan.add_network(country, Network { name: Name("N{id}{tail}"), deal: id % 2 })
-    }
-
     for month in 1..=shape.last_change {
       plan.reorder(country, Swap { rising: month % 2, falling: 1 - month % 2 }, month)
-    }
-
-    for region in 0..2 {
-      plan.add_region(country, Name("R{region}{tail.repeat(3)}"))
-      plan.set_demand(country, region, 0, [shape.demand; 12])
-      for id in 0..shape.networks { plan.set_coverage(country, region, 0, id, true) }
-      for month in 1..=shape.last_change {
-        plan.set_coverage(country, region, month, 1, month % 2 == 0)
-      }
+      for region in 0..2 { plan.set_coverage(country, region, month, 1, month % 2 == 0) }
     }
   }
 
-  plan
+  with_name_ending(plan, tail)
 }
 
 // What the panel has to say about the first row of the first country.
@@ -114,7 +107,7 @@ fn selection(desk: Desk) -> List<Size> {
 }
 
 fn expect_readable(shape: Shape, screen: Str, size: (Int, Int)) {
-  plan = plan_of(shape)
+  plan = shaped_plan(shape)
   var desk = Desk(plan)
   desk.session.resize(size)
   desk.press(screen)
@@ -174,7 +167,7 @@ test "another row or country starts at the top, however quickly the keys arrive"
     ("3", "dy", "u"),
   )
 
-  plan = plan_of(large)
+  plan = shaped_plan(large)
   var unscrolled = Desk(plan)
   unscrolled.press(screen + "\t")
   top = panel_rows(unscrolled)
@@ -196,7 +189,7 @@ test "another row or country starts at the top, however quickly the keys arrive"
 
 test "the arrows select a row on the next screen, even if they were scrolling" {
   (first, second) = each(("2", "3"), ("3", "4"), ("4", "2"))
-  var desk = Desk(plan_of(large))
+  var desk = Desk(shaped_plan(large))
   desk.press("{first}\t{down}{second}{down}")
   expect selection(desk).sum() == 1
 }
@@ -210,7 +203,7 @@ test "the arrows go back to the table once the panel fits" {
 }
 
 test "the arrows select a network again after a month that lists none" {
-  var plan = plan_of(large)
+  var plan = shaped_plan(large)
   plan.close_month()
   plan.add_country(Name("Late"))
   for id in 0..2 {

@@ -1,11 +1,13 @@
 import /src/amounts { money_change }
-import /src/country { Network, Swap }
+import /src/country { Swap }
 import /src/deal { Deal, Step, Terms }
 import /src/forecast { Forecast }
 import /src/keyboard { Desk, clear, down, escape, left, right, up }
 import /src/name { Name }
 import /src/plan { Plan }
-import /src/samples { drawn_plan, summer }
+import /src/samples {
+  CountrySketch, RegionSketch, drawn_plan, sketched_plan, steady_region, summer, with_name_ending,
+}
 
 // Whether the screen has just these rows, in this order.
 fn Desk.has_rows(self, rows: [Str]) -> Bool {
@@ -177,31 +179,18 @@ test "a rescue stays with its deal when undo renames it or moves it" {
 
 // Each country has a network in each deal, and the first deal is the dearest. Its network shares a
 // region with each of the others, so putting it last changes every deal.
-fn wide_plan(countries: Size, deals: Size, name_ending: Str) -> Plan {
-  var plan = Plan()
-  for deal in 0..deals {
-    terms = Terms { price: if deal == 0 { 2 } else { 1 } }
-    plan.add_deal(Deal { name: Name("D{deal}{name_ending}"), terms })
+fn wide_plan(countries: Size, deals: Size) -> Plan {
+  terms = List.filled_by(deals, deal => Terms { price: if deal == 0 { 2 } else { 1 } })
+  country = CountrySketch {
+    deals: List.filled_by(deals, deal => deal),
+    regions: List.filled_by(deals - 1, region => steady_region(1000, [0, region + 1])),
   }
 
-  for country in 0..countries {
-    plan.add_country(Name("C{country}{name_ending}"))
-    for deal in 0..deals {
-      plan.add_network(country, Network { name: Name("N{deal}{name_ending}"), deal })
-    }
-
-    for region in 0..deals - 1 {
-      plan.add_region(country, Name("R{region}"))
-      plan.set_demand(country, region, 0, [1000; 12])
-      for id in [0, region + 1] { plan.set_coverage(country, region, 0, id, true) }
-    }
-  }
-
-  plan
+  sketched_plan(terms, List.filled(countries, country))
 }
 
 test "long names leave room for both networks and every figure" {
-  var desk = Desk(wide_plan(20, 5, each(" long", "長").repeat(400)))
+  var desk = Desk(with_name_ending(wide_plan(20, 5), each(" long", "長").repeat(400)))
   desk.press("5")
   expect desk.shows("… N4") and desk.shows("over N0") and desk.shows("Jan-Dec -48,000.00 0")
   for deal in 0..5 { expect desk.shows("│D{deal}") }
@@ -209,7 +198,7 @@ test "long names leave room for both networks and every figure" {
 }
 
 test "every row and every changed deal can be reached" {
-  var desk = Desk(wide_plan(5, 9, ""))
+  var desk = Desk(wide_plan(5, 9))
   desk.press("5" + down.repeat(4))
   expect desk.shows("C4 N8 over N0 Jan-Dec -96,000.00 0") and desk.shows("9 deals (Tab, then ↑↓)")
   expect desk.shows("D0 384,000 none 768,000.00")
@@ -219,7 +208,7 @@ test "every row and every changed deal can be reached" {
 
 test "no returns to the same row, and yes to the top one" {
   // The planned swap leaves less to save in C2, so its row is the last.
-  var plan = wide_plan(3, 3, "")
+  var plan = wide_plan(3, 3)
   plan.reorder(2, Swap { rising: 2, falling: 1 }, 6)
   var desk = Desk(plan)
   desk.press("5{down}{down}\r")
@@ -347,19 +336,10 @@ test "t skips a row that would now break a promise, and says so" {
 }
 
 test "t skips a row that would now save a cent less, and the next t takes it" {
-  var plan = Plan()
-  plan.add_deal(Deal { name: Name("Dear"), terms: Terms { price: 2 } })
-  plan.add_deal(Deal { name: Name("Cheap"), terms: Terms { price: 1.0004 } })
-  for country, name in ["North", "South"] {
-    plan.add_country(Name(name))
-    plan.add_region(country, Name("R0"))
-    plan.set_demand(country, 0, 11, [10_010])
-    for id in 0..2 {
-      plan.add_network(country, Network { name: Name("N{id}"), deal: id })
-      plan.set_coverage(country, 0, 0, id, true)
-    }
-  }
-
+  region = RegionSketch { demand: List.filled(11, 0) + [10_010], covered_by: [0, 1] }
+  north = CountrySketch { name: "North", deals: [0, 1], regions: [region] }
+  deals = [Terms { price: 2 }, Terms { price: 1.0004 }]
+  var plan = sketched_plan(deals, [north, CountrySketch { ..north, name: "South" }])
   for _ in 0..11 { plan.close_month() }
   var desk = Desk(plan)
   desk.press("5")
@@ -374,7 +354,7 @@ test "t skips a row that would now save a cent less, and the next t takes it" {
 
 test "t takes the rows that are out of sight, and asks once about all of their passes" {
   // The planned swaps leave less to save, so their rows are the last, with C30's above C7's.
-  var plan = wide_plan(40, 3, "")
+  var plan = wide_plan(40, 3)
   plan.reorder(7, Swap { rising: 2, falling: 1 }, 6)
   plan.reorder(30, Swap { rising: 2, falling: 1 }, 9)
   var desk = Desk(plan)
@@ -389,7 +369,7 @@ test "t takes the rows that are out of sight, and asks once about all of their p
 
 test "t doesn't ask about a row that it skips, and returns to the top row" {
   // D1's price rises after C0's traffic, so the other rows would save less than they show.
-  var plan = wide_plan(3, 3, "")
+  var plan = wide_plan(3, 3)
   terms = Terms { price: 1, steps: [Step { above: 12_000, price: 1.5 }] }
   plan.replace_deal(1, Deal { name: Name("D1"), terms })
   plan.reorder(2, Swap { rising: 2, falling: 1 }, 6)
@@ -403,7 +383,8 @@ test "t doesn't ask about a row that it skips, and returns to the top row" {
 
 test "t's question fits 80 by 24, however long the names are" {
   // Words of half a line waste the most room.
-  var plan = wide_plan(2, 3, each(" long", "長", " " + "w".repeat(31)).repeat(100))
+  var plan =
+    with_name_ending(wide_plan(2, 3), each(" long", "長", " " + "w".repeat(31)).repeat(100))
   plan.reorder(1, Swap { rising: 2, falling: 1 }, 6)
   var desk = Desk(plan)
   desk.press("5t")
