@@ -1,6 +1,7 @@
 // Types into the view, with no terminal.
 import extra/term_ui as ui
 import ./app { App }
+import ./month { Month }
 import ./plan { Plan }
 import ./view
 
@@ -34,6 +35,11 @@ pub fn Desk.draw(edit self) {
 pub fn Desk.press(edit self, keys: Str) {
   @session.send_keys(keys, uses_alt: false)
   @draw()
+}
+
+// The keys that choose an open month in the dialog of `b`, whichever is selected there.
+pub fn Desk.month_keys(self, month: Month) -> Text {
+  up.repeat(11) + down.repeat(month - @app.plan.closed) + "\r"
 }
 
 // Whether a line has this text, with each run of spaces taken as one.

@@ -12,7 +12,7 @@ import ./plan { Plan, Spell }
 import ./saved
 
 // With so few of each thing, random changes often meet.
-type Pick = Int where 0 <= it < 3
+pub type Pick = Int where 0 <= it < 3
 
 // A country starts without its fourth network, which may join after months have closed.
 type NetworkPick = Int where 0 <= it < 4

@@ -108,7 +108,7 @@ fn try_reorders(plan: Plan, selected: Month, upper: Rank, lower: Rank, start: Mo
   moved.schedule(0, swap, chosen)
   desk.app.network = swap.rising
   partner = up.repeat(3) + down.repeat(upper)
-  keys = "b{partner}\r{up.repeat(11)}{down.repeat(chosen - plan.closed)}\r"
+  keys = "b{partner}\r{desk.month_keys(chosen)}"
   added = added_by_move(plan, moved, swap, chosen)
   expect_asked_first(edit desk, keys, moved, [chosen, moved_from(plan, swap)], added)
 }

@@ -1,5 +1,5 @@
 import ./forecast { Forecast }
-import ./model { Change, plan_after }
+import ./model { Change, Pick, plan_after }
 import ./samples { summer }
 
 fn quote_for(plan: Plan, spell: Spell) -> Quote {
@@ -41,8 +41,6 @@ test "a network that's between the two can take the traffic" {
   expect quote_for(summer(), spell).changes.map(change => change.deal) == [0, 1]
   expect_exact(summer(), spell)
 }
-
-type Pick = Int where 0 <= it < 3
 
 test "a quote is what making the spell would give" (
   changes: List<Change>,

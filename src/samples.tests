@@ -78,6 +78,14 @@ pub fn with_name_ending(plan: Plan, ending: Str) -> Plan {
   renamed
 }
 
+// Tries the plan with each kind of name that's far too long for the screen. Words of about half a
+// question's row waste the most room, or those of nearly a whole one.
+pub fn with_long_names(plan: Plan) -> Plan {
+  half_rows = List.filled_by(4, extra => " " + "w".repeat(30 + extra))
+  words = half_rows + [" long", "長", " w " + "w".repeat(61)]
+  with_name_ending(plan, words[each(0..words.size)].repeat(100))
+}
+
 pub const summer_file: [u8] = embed "../examples/summer.json"
 
 // README.md's example. Its bill is 645,370.00, and April is its first open month.

@@ -1,13 +1,11 @@
 import ./keyboard { Desk, clear, down, escape, left, right, up }
 import ./advice { advise }
 import ./forecast { Forecast }
-import ./country { Network, Swap }
-import ./deal { Deal, Terms }
+import ./country { Swap }
 import ./month { MonthCount }
-import ./name { Name }
 import ./plan { Plan }
 import ./quotes { Quote }
-import ./samples { closed_for, summer, two_countries }
+import ./samples { closed_for, summer, two_countries, with_long_names }
 import ./saved
 import ./suggestions as search
 import ./traffic { route }
@@ -240,7 +238,7 @@ test "no key changes a closed month while a question about planned work is open"
 
   // Beta leads in April alone, and Alpha stops covering Paris in May.
   desk.press("2{right}-{right}+3v \r{left}{left}")
-  desk.press(each("2-", "2b\r{up.repeat(9)}\r", "3v ", "2e{down}\r"))
+  desk.press(each("2-", "2b\r{desk.month_keys(2)}", "3v ", "2e{down}\r"))
   expect desk.shows("Are you sure?")
   press_and_check(edit desk, keystrokes[each(0..keystrokes.size)])
 }
@@ -262,12 +260,7 @@ test "every screen and dialog can be drawn at any size" (columns: u8, rows: u8, 
 }
 
 test "the questions about planned work fit 80 by 24, however long the names are" {
-  long = each("Long ", "長").repeat(400)
-  var plan = closed_for(1)
-  plan.replace_network(0, 0, Network { name: Name("A{long}"), deal: 0 })
-  plan.replace_network(0, 1, Network { name: Name("B{long}"), deal: 1 })
-  plan.replace_deal(1, Deal { name: Name(long), terms: Terms { price: 1 } })
-  plan.rename_region(0, 0, Name(long))
+  var plan = with_long_names(closed_for(1))
   plan.reorder(0, Swap { rising: 1, falling: 0 }, 6)
   plan.set_coverage(0, 0, 6, 0, false)
 

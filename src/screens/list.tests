@@ -48,7 +48,7 @@ test "a reorder asks before it undoes a later one" {
   planned = copy desk.app.plan.value
   expect desk.shows("Jul-Dec Brio Mobile > Cimes > Aurora FR")
 
-  reorder = each("+", "b\r{up.repeat(9)}\r")
+  reorder = each("+", "b\r{desk.month_keys(3)}")
   desk.press(reorder)
   expect desk.shows("Cimes is planned to pass Aurora FR in July.")
   desk.press("n")

@@ -13,15 +13,15 @@ import /src/samples {
 
 const hint = "(Tab, then ↑↓)"
 
-type Few = Int where 2 <= it <= 12
+type Several = Int where 2 <= it <= 12
 
 data Shape {
-  countries: Few,
-  networks: Few,
-  steps: Few,
+  countries: Several,
+  networks: Several,
+  steps: Several,
   // The lists and the coverage change in every month up to this one.
   last_change: Month,
-  name_words: Few,
+  name_words: Several,
   demand: Demand,
 }
 

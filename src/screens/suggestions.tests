@@ -6,7 +6,8 @@ import /src/keyboard { Desk, clear, down, escape, left, right, up }
 import /src/name { Name }
 import /src/plan { Plan }
 import /src/samples {
-  CountrySketch, RegionSketch, drawn_plan, sketched_plan, steady_region, summer, with_name_ending,
+  CountrySketch, RegionSketch, drawn_plan, sketched_plan, steady_region, summer, with_long_names,
+  with_name_ending,
 }
 
 // Whether the screen has just these rows, in this order.
@@ -382,9 +383,7 @@ test "t doesn't ask about a row that it skips, and returns to the top row" {
 }
 
 test "t's question fits 80 by 24, however long the names are" {
-  // Words of half a line waste the most room.
-  var plan =
-    with_name_ending(wide_plan(2, 3), each(" long", "長", " " + "w".repeat(31)).repeat(100))
+  var plan = with_long_names(wide_plan(2, 3))
   plan.reorder(1, Swap { rising: 2, falling: 1 }, 6)
   var desk = Desk(plan)
   desk.press("5t")

@@ -1,10 +1,8 @@
-import /src/country { Network }
 import /src/keyboard { Desk, down, escape, left, right, up }
-import /src/model { Change, plan_after }
+import /src/model { Change, Pick, plan_after }
 import /src/month { Month, month_names }
-import /src/name { Name }
 import /src/plan { Plan }
-import /src/samples { closed_for, summer, two_countries }
+import /src/samples { closed_for, summer, two_countries, with_long_names }
 
 test "a swap is compared in every open month, and made in the best" {
   var desk = Desk(closed_for(2))
@@ -101,18 +99,15 @@ fn july_order() -> Desk {
   desk
 }
 
-// The keys that choose a month among the example's open ones.
-fn choose(month: Month) -> Text { up.repeat(8) + down.repeat(month - 3) + "\r" }
-
 test "putting off a swap asks before it has a third network pass in the old month" {
   var desk = july_order()
   planned = copy desk.app.plan.value
-  desk.press("{left}b\r{choose(9)}")
+  desk.press("{left}b\r{desk.month_keys(9)}")
   expect desk.shows("Cimes would pass Aurora FR in July.") and desk.app.plan.value == planned
   desk.press(each("n", escape))
   expect desk.app.plan.value == planned and desk.app.dialog is none and desk.shows("list in June")
 
-  desk.press("b\r{choose(9)}y")
+  desk.press("b\r{desk.month_keys(9)}y")
   expect desk.shows("Jul-Sep Brio Mobile > Cimes > Aurora FR")
   expect desk.shows("Oct-Dec Aurora FR > Cimes > Brio Mobile") and desk.shows("bill 596,190.00")
   desk.press("u")
@@ -121,13 +116,13 @@ test "putting off a swap asks before it has a third network pass in the old mont
 
 test "bringing that swap forward asks nothing" {
   var desk = july_order()
-  desk.press("{left}b\r{choose(4)}")
+  desk.press("{left}b\r{desk.month_keys(4)}")
   expect desk.app.dialog is none and desk.shows("bill 630,910.00")
 }
 
 test "one question names both the pass that's added and the one that's removed" {
   var desk = july_order()
-  desk.press("{right}+{left}{left}b\r{choose(9)}")
+  desk.press("{right}+{left}{left}b\r{desk.month_keys(9)}")
   expect desk.shows("Cimes would pass Aurora FR in July.")
   expect desk.shows("Brio Mobile is planned to pass Cimes in August.")
   desk.press("y")
@@ -135,40 +130,30 @@ test "one question names both the pass that's added and the one that's removed" 
 }
 
 test "the question about putting off a swap fits 80 by 24, however long the names are" {
-  // Words of just over half a row waste the most room.
-  long = each(" long", "長", " " + "w".repeat(each(30..34)), " w " + "w".repeat(61)).repeat(100)
   loses_pass = each(false, true)
   var july = july_order()
   if loses_pass { july.press("{right}+") }
-  var plan = copy july.app.plan.value
-  for id, network in july.app.plan.countries[0].networks {
-    plan.replace_network(0, id, Network { ..network, name: Name(network.name.text + long) })
-  }
-
-  var desk = Desk(plan)
-  desk.press("2b\r{choose(9)}")
+  var desk = Desk(with_long_names(july.app.plan.value))
+  desk.press("2b\r{desk.month_keys(9)}")
   expect desk.shows("│ Cimes") and desk.shows("July.") and desk.shows("August.") == loses_pass
   expect desk.shows("ahead?") and desk.shows("y yes n no")
 }
 
 test "putting off a swap asks nothing if the order before it just lasts longer" {
   var desk = Desk(summer())
-  desk.press("2b{down}\r{choose(6)}")
+  desk.press("2b{down}\r{desk.month_keys(6)}")
   expect desk.shows("Jul-Dec Cimes > Aurora FR > Brio Mobile") and desk.shows("bill 635,960.00")
-  desk.press("{left}b{down}\r{choose(9)}")
+  desk.press("{left}b{down}\r{desk.month_keys(9)}")
   expect desk.app.dialog is none and desk.shows("Jan-Sep Brio Mobile > Aurora FR > Cimes")
   expect desk.shows("bill 612,600.00")
 }
-
-// Each country in a drawn plan has at least three networks.
-type NetworkPick = Int where 0 <= it < 3
 
 // Compares the months for a swap, and makes it in `start`. Returns the advice that was given.
 fn take_month(edit desk: Desk, swap: Swap, start: Month) -> Advice {
   desk.app.propose(swap)
   desk.draw()
   some(:best_month(_, advice, _)) = copy desk.app.dialog else panic("a month is open")
-  desk.press(up.repeat(11) + down.repeat(start - desk.app.plan.closed) + "\r")
+  desk.press(desk.month_keys(start))
   if desk.app.dialog is some(:confirm(:reorder(:scheduled(..), _))) { desk.press("y") }
 
   shown = advice.choices[start - desk.app.plan.closed]
@@ -189,8 +174,8 @@ fn expect_same_as_first_choice(take plan: Plan, swap: Swap, first: Month, second
 
 test "a change of mind about the month gives the advice and the plan of a first choice" (
   changes: List<Change>,
-  rising: NetworkPick,
-  falling: NetworkPick,
+  rising: Pick,
+  falling: Pick,
   first: Month,
   second: Month,
 ) {
