@@ -13,3 +13,6 @@ pub const month_names: [Str; 12] = [
 ]
 
 pub fn short_name(month: Month) -> Str { month_names[month].first_bytes(3) }
+
+// A run of months, such as "Jan-Mar".
+pub fn short_span(first: Month, last: Month) -> Text { "{short_name(first)}-{short_name(last)}" }

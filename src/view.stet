@@ -10,7 +10,9 @@ import ./screens/dialogs
 import ./screens/list
 import ./screens/regions
 import ./screens/suggestions
-import ./screens/widgets { bad, good, muted, plain, selected, strong, uncovered_style }
+import ./screens/widgets {
+  bad, good, months_style, muted, plain, selected, strong, uncovered_style,
+}
 
 // This runs again after every key or timer, so change the state only inside a handler, such as
 // `if ui.is_pressed(…)` or `if ui.every(…)`.
@@ -51,14 +53,7 @@ fn month_bar(app: App) {
   var runs = List<Run>()
   for month in 0..12 {
     if month == app.plan.closed and month > 0 { runs.push(Run { text: "│" }) }
-    style = if month == app.month {
-      selected
-    } else if app.plan.is_closed(month) {
-      muted
-    } else {
-      plain
-    }
-
+    style = months_style(app, month, month, highlight: selected)
     runs.push(Run { text: " {short_name(month)} ", style })
   }
 

@@ -5,7 +5,7 @@ import /src/app { App }
 import /src/deal { Deal, Terms }
 import /src/forecast { Outcome, volumes_by_country }
 import /src/forms { DealDraft }
-import ./panels { lower_panel, month_figures, wrapped }
+import ./panels { Subject, lower_panel, month_figures, wrapped }
 import ./widgets { hint, number, number_column, promise_status, text_column }
 
 pub fn show(edit app: App) {
@@ -51,10 +51,10 @@ fn details(app: App) {
     .map(((country, gb)) => "{app.plan.countries[country].name.text} {gb.with_commas()} GB")
   countries = if shares.is_empty() { "No network is in this deal." } else { shares.join(", ") }
   by_month = app.year.months.map(month => month.by_deal[app.deal])
-  lower_panel("terms", deal.name.text, subject: deal.name.text, most_rows: 8, columns => {
+  lower_panel("terms", deal.name.text, Subject { row: deal.name.text }, most_rows: 8, columns => {
     wrapped(prices(deal.terms), columns)
       + wrapped(bill_parts(deal.terms, app.year.deals[app.deal]), columns)
-      + month_figures(app.month, app.plan.closed, columns, month => by_month[month])
+      + month_figures(app, columns, month => by_month[month])
       + wrapped(countries, columns)
   })
 }

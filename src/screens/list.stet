@@ -3,12 +3,12 @@ import extra/term_ui as ui
 import /src/app { App }
 import /src/country { Country, Swap, periods }
 import /src/forms { NetworkDraft }
-import /src/month { month_names, short_name }
+import /src/month { month_names, short_name, short_span }
 import /src/traffic { Traffic, route_year }
-import ./panels { lower_panel, wrapped }
+import ./panels { Subject, lower_panel, wrapped }
 import ./widgets {
-  hint, list_text, muted, no_country, number, number_column, plain, promise_status, strong,
-  text_column, uncovered_style,
+  hint, list_text, months_style, no_country, number, number_column, promise_status, text_column,
+  uncovered_style,
 }
 
 pub fn show(edit app: App) {
@@ -68,19 +68,11 @@ fn ranking(edit app: App, country: Country, traffic: [Traffic]) {
 }
 
 fn lists_through_year(app: App, country: Country) {
-  subject = "{country.name.text}\n{app.network}"
+  subject = Subject { country: country.name.text, row: "{app.network}" }
   lower_panel("year", "Through the year", subject, most_rows: 6, columns => {
     periods(country.lists).flat_map(period => {
-      months = "{short_name(period.first)}-{short_name(period.last)}"
-      style = if period.first <= app.month <= period.last {
-        strong
-      } else if app.plan.is_closed(period.last) {
-        muted
-      } else {
-        plain
-      }
-
-      wrapped("{months}  {list_text(country, period.networks)}", columns, style)
+      text = "{short_span(period.first, period.last)}  {list_text(country, period.networks)}"
+      wrapped(text, columns, months_style(app, period.first, period.last))
     })
   })
 }

@@ -1,11 +1,16 @@
 // The lower panel of List, Regions and Deals, which scrolls when its rows don't fit.
 import extra/term_ui as ui
 import extra/tui { Run, Style }
+import /src/app { App }
 import /src/month { Month, short_name }
-import ./widgets { muted, plain, strong }
+import ./widgets { months_style, plain }
 
 // One row of the screen, whose cells share its width equally.
 pub type Row = List<Run>
+
+// What a panel is about: the selected row, and its country if it has one. The country is needed
+// because rows in different countries may go by the same name.
+pub data Subject { country: Text = "", row: Text }
 
 const more_hint = ": there's more (Tab, then ↑↓)"
 
@@ -14,12 +19,14 @@ const more_hint = ": there's more (Tab, then ↑↓)"
 pub fn lower_panel(
   name: Str,
   title: Str,
-  subject: Str,
+  subject: Subject,
   most_rows: Size,
   rows_for: fn(Size) -> List<Row>,
 ) {
   ui.with_size(height: :fit, (width, height) => {
-    if ui.has_changed(name, subject) { ui.scroll_to(name, 0) }
+    // `has_changed` compares one text. No name holds a line break, so no two subjects give the
+    // same.
+    if ui.has_changed(name, "{subject.country}\n{subject.row}") { ui.scroll_to(name, 0) }
 
     // The border takes a cell on each side, and a scrollbar one more column.
     whole = rows_for(max(width - 2, 1))
@@ -52,15 +59,10 @@ pub fn wrapped(take text: Text, columns: Size, style: Style = plain) -> List<Row
 }
 
 // A figure for each month, in rows that have room for them.
-pub fn month_figures(
-  current: Month,
-  closed: Int,
-  columns: Size,
-  figure: fn(Month) -> Int,
-) -> List<Row> {
+pub fn month_figures(app: App, columns: Size, figure: fn(Month) -> Int) -> List<Row> {
   cells = List.filled_by(12, month => Run {
     text: "{short_name(month)} {figure(month).with_commas()}",
-    style: if month == current { strong } else if month < closed { muted } else { plain },
+    style: months_style(app, month, month),
   })
 
   widest = cells.map(cell => cell.text.size).max() else panic("a year has months")

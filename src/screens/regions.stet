@@ -3,9 +3,9 @@ import extra/term_ui as ui
 import /src/app { App }
 import /src/country { Country, NetworkId, Region, periods }
 import /src/demand { DemandDraft }
-import /src/month { Month, month_names, short_name }
+import /src/month { Month, month_names, short_name, short_span }
 import /src/traffic { landing }
-import ./panels { lower_panel, month_figures, wrapped }
+import ./panels { Subject, lower_panel, month_figures, wrapped }
 import ./widgets { hint, no_country, number, number_column, text_column, warning }
 
 pub fn show(edit app: App) {
@@ -55,11 +55,11 @@ fn coverage_text(country: Country, covering: [NetworkId]) -> Text {
 }
 
 fn details(app: App, country: Country, region: Region) {
-  subject = "{country.name.text}\n{region.name.text}"
+  subject = Subject { country: country.name.text, row: region.name.text }
   lower_panel("region", region.name.text, subject, most_rows: 7, columns => {
-    demand = month_figures(app.month, app.plan.closed, columns, month => region.demand[month])
+    demand = month_figures(app, columns, month => region.demand[month])
     demand + periods(region.covered_by).flat_map(period => {
-      months = "{short_name(period.first)}-{short_name(period.last)}"
+      months = short_span(period.first, period.last)
       wrapped("{months}  covered by {coverage_text(country, period.networks)}", columns)
     })
   })

@@ -1,13 +1,14 @@
 // Each country's best spell, and what the selected one would do to the deals.
 import extra/term_ui as ui
-import /src/amounts { money, money_change }
+import /src/amounts { money }
 import /src/app { App }
-import /src/month { short_name }
+import /src/month { short_name, short_span }
 import /src/plan { Refusal }
 import /src/quotes { DealChange, Quote }
 import /src/reorder { Reorder }
 import ./widgets {
-  bad, good, hint, muted, number, number_column, plain, promise_status, shortened, text_column,
+  bill_change, hint, muted, number, number_column, problem_count, promise_status, shortened,
+  text_column,
 }
 
 // As many as leave room for a few suggestions in 24 rows.
@@ -68,10 +69,6 @@ fn shortfall_after(app: App, quote: Quote) -> Int {
   app.year.deals[deal].shortfall + quote.shortfall_change(deal)
 }
 
-fn problem_count(count: Int) {
-  number(count, if count > 0 { bad } else { plain })
-}
-
 // Each network has its own column, so that a long name can't hide the other.
 fn cell(app: App, quote: Quote, column: Size) {
   spell = quote.spell
@@ -81,11 +78,8 @@ fn cell(app: App, quote: Quote, column: Size) {
     1 => ui.label(country.networks[spell.swap.rising].name.text)
     2 => ui.label("over {country.networks[spell.swap.falling].name.text}")
     3 if spell.first == spell.last => ui.label(short_name(spell.first))
-    3 => ui.label("{short_name(spell.first)}-{short_name(spell.last)}")
-    4 => {
-      change = quote.bill_change()
-      ui.label(money_change(change), style: if change < 0 { good } else { plain }, align: :right)
-    }
+    3 => ui.label(short_span(spell.first, spell.last))
+    4 => bill_change(quote.bill_change())
     5 => problem_count(missed_after(app, quote))
     else => problem_count(shortfall_after(app, quote))
   }

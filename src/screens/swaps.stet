@@ -1,11 +1,11 @@
 // The two dialogs of a proposed swap: which networks, and from which month.
 import extra/term_ui as ui
 import /src/advice { Advice }
-import /src/amounts { Cents, money, money_change }
+import /src/amounts { Cents, money }
 import /src/app { App }
 import /src/country { Swap }
 import /src/month { month_names }
-import ./widgets { bad, good, muted, number, number_column, plain, strong, text_column }
+import ./widgets { bill_change, muted, number_column, problem_count, strong, text_column }
 
 pub fn partner_dialog(edit app: App, selected: Size) {
   country = app.plan.countries[app.country]
@@ -85,11 +85,8 @@ fn cell(advice: Advice, at: Size, unswapped: Cents, column: Size) {
   match column {
     0 => ui.label(month_names[choice.start])
     1 => ui.label(money(choice.bill), align: :right)
-    2 => {
-      style = if choice.bill < unswapped { good } else { plain }
-      ui.label(money_change(choice.bill - unswapped), style: style, align: :right)
-    }
-    3 => number(choice.missed_promises, if choice.missed_promises > 0 { bad } else { plain })
+    2 => bill_change(choice.bill - unswapped)
+    3 => problem_count(choice.missed_promises)
     _ if at == advice.best => ui.label("best", style: strong)
     _ if at == advice.safest => ui.label("keeps more promises", style: strong)
     else => ui.label("")

@@ -1,9 +1,12 @@
 // Styles and small pieces that the screens share.
 import extra/term_ui as ui
 import extra/tui { Style }
+import /src/amounts { Cents, money_change }
+import /src/app { App }
 import /src/country { Country, NetworkId }
 import /src/deal { Terms }
 import /src/forecast { Outcome }
+import /src/month { Month }
 import /src/name { Name }
 
 pub const plain = Style {}
@@ -28,6 +31,21 @@ pub fn number_column(title: Str) -> ui.TableColumn {
 
 pub fn number(amount: Int, style: Style = plain) {
   ui.label(amount.with_commas(), style: style, align: :right)
+}
+
+// A count of missed promises, or of the GB that one is short.
+pub fn problem_count(count: Int) {
+  number(count, if count > 0 { bad } else { plain })
+}
+
+pub fn bill_change(change: Cents) {
+  ui.label(money_change(change), style: if change < 0 { good } else { plain }, align: :right)
+}
+
+// A run of months is highlighted if it has the selected one, and is otherwise muted if it's closed.
+pub fn months_style(app: App, first: Month, last: Month, highlight: Style = strong) -> Style {
+  if first <= app.month <= last { return highlight }
+  if app.plan.is_closed(last) { muted } else { plain }
 }
 
 pub fn uncovered_style(gb: Int) -> Style {
