@@ -61,7 +61,7 @@ pub type App {
   pub suggestion: Size = 0,
   // Among the deals that the selected suggestion would change.
   pub changed_deal: Size = 0,
-  pub dialog: Dialog? = none,
+  pub readonly dialog: Dialog? = none,
   pub notice: Notice = Notice {},
   // Why the last save failed, until one succeeds.
   pub save_problem: Text? = none,
@@ -140,10 +140,17 @@ pub fn App.open_unless_all_closed(edit self, take dialog: Dialog) {
   if @plan.closed == 12 { @refuse(Refusal.all_closed.message) } else { @open(dialog) }
 }
 
-pub fn App.cancel(edit self) {
+// Keeps what's been typed or selected in the open dialog. Unlike `open`, this leaves the notice.
+pub fn App.update_dialog(edit self, take dialog: Dialog) { @dialog = dialog }
+
+// Closes a dialog that's being given up, and clears any refusal that it left in the notice.
+pub fn App.cancel_dialog(edit self) {
   @notice = Notice {}
   @dialog = none
 }
+
+// Closes a dialog that has done its work, and leaves the notice, which says what came of that.
+pub fn App.finish_dialog(edit self) { @dialog = none }
 
 pub fn App.refuse(edit self, reason: Str) { @notice = Notice { text: reason, is_problem: true } }
 

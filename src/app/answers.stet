@@ -31,7 +31,7 @@ pub fn App.confirm(edit self, question: Question) {
 
   claim if question is :savings(_, _, _) { @has_taken_savings(old self) }
 
-  @dialog = none
+  @finish_dialog()
   closed = @plan.closed
   (country, network, region, deal) = (@country, @network, @region, @deal)
   match question {
@@ -51,6 +51,8 @@ pub fn App.confirm(edit self, question: Question) {
     :savings(_, _, _) => @take_savings()
     :toggle_coverage(ticked, _) => {
       @toggle_coverage(ticked)
+
+      // Back to the ticks, with the notice of this one, which `open` would clear.
       @dialog = :coverage(ticked)
     }
     :move_network(moved, draft, _) => @enter(:network(country, moved, draft))
@@ -65,6 +67,6 @@ pub fn App.decline(edit self, question: Question) {
   match question {
     :toggle_coverage(network, _) => @open(:coverage(network))
     :move_network(network, draft, _) => @open(:form(:network(@country, network, draft)))
-    else => @cancel()
+    else => @cancel_dialog()
   }
 }

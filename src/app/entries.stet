@@ -19,7 +19,7 @@ fn App.enter(edit self, form: Form) {
   var summary = Summary {}
   changed = @attempt((edit plan) => summary = form.apply(edit plan)) else return
   @accept(changed, summary)
-  @dialog = none
+  @finish_dialog()
   match form {
     :country(at, _) => @country = at else @plan.countries.size - 1
     :network(country, at, _) => @network = at else @plan.countries[country].networks.size - 1

@@ -36,10 +36,12 @@ fn coverage_dialog(edit app: App, selected: NetworkId) {
         ui.label("{mark} {country.networks[id].name.text}")
       })
 
-      app.dialog = :coverage(network)
+      app.update_dialog(:coverage(network))
       ui.label("↑↓ choose  Space tick  Enter done", style: muted)
       if ui.is_pressed(:char(' ')) { app.request_toggle(network) }
-      if ui.is_pressed(:enter) or ui.is_pressed(:escape) { app.dialog = none }
+
+      // Each tick has been made already, so Esc has nothing to give up.
+      if ui.is_pressed(:enter) or ui.is_pressed(:escape) { app.finish_dialog() }
     },
   )
 }
@@ -48,11 +50,11 @@ fn form_dialog(edit app: App, take form: Form) {
   ui.dialog("form", title(form), width: :fixed(72), gap: 1, () => {
     var is_entered = false
     ui.column(() => is_entered = fields(edit form, app.plan.deals))
-    app.dialog = :form(form)
+    app.update_dialog(:form(form))
     if app.notice.is_problem { ui.text(app.notice.text, style: bad) }
     ui.label("Enter accept  Esc cancel  {other_keys(form)}", style: muted)
     if is_entered { app.submit(form) }
-    if ui.is_pressed(:escape) { app.cancel() }
+    if ui.is_pressed(:escape) { app.cancel_dialog() }
   })
 }
 

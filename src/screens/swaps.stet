@@ -17,9 +17,9 @@ pub fn partner_dialog(edit app: App, selected: Size) {
       ui.label(country.networks[others[at]].name.text)
     })
 
-    app.dialog = :swap_partner(row)
+    app.update_dialog(:swap_partner(row))
     ui.label("↑↓ choose  Enter compare months  Esc cancel", style: muted)
-    if ui.is_pressed(:escape) { app.cancel() }
+    if ui.is_pressed(:escape) { app.cancel_dialog() }
     if ui.is_pressed(:enter) {
       pair = list.filter(id => id == network or id == others[row])
       app.propose(Swap { rising: pair[1], falling: pair[0] })
@@ -58,11 +58,11 @@ pub fn month_dialog(edit app: App, swap: Swap, advice: Advice, selected: Size) {
       (at, column) => { cell(advice, at, unswapped, column) },
     )
 
-    app.dialog = :best_month(swap, advice, row)
+    app.update_dialog(:best_month(swap, advice, row))
     ui.label("↑↓ choose  Enter make the swap  Esc cancel", style: muted)
-    if ui.is_pressed(:escape) { app.cancel() }
+    if ui.is_pressed(:escape) { app.cancel_dialog() }
     if ui.is_pressed(:enter) {
-      app.dialog = none
+      app.finish_dialog()
       app.request_reorder(:scheduled(app.country, swap, advice.choices[row].start))
     }
   })
