@@ -1,4 +1,4 @@
-import ./keyboard { Desk, clear, down, escape, left, right, up }
+import ./keyboard { Desk, clear, down, escape, left, pasted, right, up }
 import ./advice { advise }
 import ./forecast { Forecast }
 import ./country { Swap }
@@ -24,6 +24,12 @@ test "a country is added, but not twice" {
   desk.press("{clear}Spain\r")
   expect desk.app.plan.countries.map(country => country.name.text) == ["France", "Spain"]
   expect desk.app.country == 1 and desk.app.dialog is none
+}
+
+test "a zero-width space makes another name, though it looks the same" {
+  var desk = Desk(Plan())
+  desk.press("aFrance\ra" + pasted("France\u{200b}") + "\r")
+  expect desk.app.plan.countries.size == 2
 }
 
 test "a country is removed only after y, and undo brings it back" {

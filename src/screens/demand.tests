@@ -253,3 +253,9 @@ test "a refused column is shown as a row, which Ctrl-U empties" {
   desk.press("{clear}7\r")
   expect desk.shows("Jan 7 Feb 100")
 }
+
+test "Ctrl-W deletes a whole pasted column" {
+  var desk = Desk(two_countries())
+  desk.press("3\r" + pasted("1\r2\r3") + "\x177\r")
+  expect desk.shows("Jan 7 Feb 100 Mar 100")
+}

@@ -178,6 +178,14 @@ test "a rescue stays with its deal when undo renames it or moves it" {
   expect desk.shows("Late is no longer in the plan.") and desk.app.plan.value == summer()
 }
 
+test "a rescue whose deal is gone passes to one that undo gives the same name" {
+  var desk = Desk(summer())
+  desk.press("4eX\raAurora Group\t1\t\t5\rsu")
+  expect desk.shows("Aurora Group is no longer in the plan.")
+  desk.press("u")
+  expect desk.shows("Suggestions: rescue Aurora Group") and desk.has_rows(["{autumn_row} 0"])
+}
+
 // Each country has a network in each deal, and the first deal is the dearest. Its network shares a
 // region with each of the others, so putting it last changes every deal.
 fn wide_plan(countries: Size, deals: Size) -> Plan {
