@@ -31,87 +31,101 @@ There are none.
 13. The saved bills are those of the saved lists, and saving never destroys a plan.
 
 ## Other rules
-- A file holds one year, January to December, in one currency. Volumes are whole GB.
-- A region's demand is at most 1,000,000,000 GB in a month. Prices have up to four decimals, and
-  payments two. Numbers are typed without commas, so that 2,50 can't be read as 250.
-- A payment that's typed with more than two digits after the point is refused, even if they're zeros,
-  so that 345.000 can't be read as 345. A price, or a number in the file, may end in more zeros.
-- Whatever is typed or pasted in the demand field goes in at the cursor, and leaves the cursor just
-  after it.
-- In demand, the Tab key counts as a pasted tab. Where there are no tabs, a space at the start is an
-  empty cell, and so is a second space in a row. Where there are, a line break before the last figure
-  is refused, so two rows aren't read as one. The field shows a line break as ↵.
-- A partner with no agreement gets a deal at its standard rate.
+### Numbers and names
+- A file holds one year, January to December, in one currency. Volumes are whole GB, and a region's
+  demand is at most 1,000,000,000 GB in a month.
+- Prices have up to four decimals, and payments two. Numbers are typed without commas, so that 2,50
+  can't be read as 250. A typed payment can't have a third decimal even if it's a zero, so that 345.000
+  can't be read as 345.
+- Names that differ only in case are the same name.
+
+### The demand field
+- Whatever is typed or pasted goes in at the cursor, and leaves the cursor just after it. The Tab key
+  counts as a pasted tab, and a line break is shown as ↵.
+- Where there are tabs, only they separate the months. A space inside a figure is then refused, and so
+  is a line break before the last figure, so that two rows aren't read as one.
+- Where there are none, each space or line break separates the months. So a space at the start is an
+  empty cell, and so is a second space in a row.
+- An empty cell is refused, unless it comes after the last figure.
+
+### Deals, networks and coverage
+- A partner with no agreement gets a deal at its standard rate. Uncovered demand costs nothing.
 - Each deal says whether a price step applies to the traffic above it, or to all of it.
 - A step is passed when the year's volume is above it, and a promise is met at exactly its volume.
 - A deal's charge is rounded once, for the year, and half a cent goes up.
-- Uncovered demand costs nothing.
+- A deal is for the whole year, so a network can't change deals in mid-year. Moving one that carried
+  traffic in closed months asks first, since those move too. Correcting a deal's terms asks nothing.
+- A new network goes to the bottom of each open month's list, and covers nothing. It joins a closed
+  month's list only if that month is reopened. So one that's added when every month is closed isn't
+  shown until December is reopened.
 - A network can't cover part of a region. To model that, split the region.
-- A reorder puts one network ahead of another: from the chosen month on, the two trade places in each
-  month where it isn't ahead yet. Every other network keeps the rank that was planned for it, so the
-  two pass any that's between them. Start with A > B > C, put C over B from July, and then B over A
-  from March: after a yes, July goes from A > C > B to B > C > A. A plan holds each month's list, and
-  not the swaps that led to it.
-- If a reorder would remove several passes from the earliest month, its question names one of them.
-  So it does if putting off a swap would add several.
-  Saying no to a choice in `b` goes back to the list, with the same month selected.
-- The questions about a reorder, a tick or a move cut a name at 200 columns, so that they fit 80 by 24.
-  So does the reason why a rescue has no rows. `t`'s question cuts its country's name at 60, and
-  one that names both an added and a removed pass cuts each network's at 100.
-- `b` is refused when all twelve months are closed.
-- The best month for a swap is the open month that gives the lowest bill for the whole year, over all
-  deals. A tie goes to fewer missed promises, and then to the earlier month. A missed promise costs
-  only what the deal's minimum payment makes it cost, so if a dearer month keeps more promises, that
-  month is pointed out too.
+- A tick or an untick replaces what was set for that network and region in later months, and asks first
+  if the coverage starts or stops in one. Unticking doesn't bring back what a tick replaced, though `u` does.
+
+### Reordering
+- A plan holds each month's list, and not the swaps that led to it. So the two networks of a reorder
+  pass any that's between them. Start with A > B > C, put C over B from July, and then B over A from
+  March: after a yes, July goes from A > C > B to B > C > A.
+- Bringing a pass forward counts as removing it.
+- `b` proposes trading two networks' places in the selected month's list, and is refused when all twelve
+  months are closed.
+- The best month goes by the whole year's bill, over all deals. A tie goes to fewer missed promises, and
+  then to the earlier month. A missed promise costs only what the deal's minimum payment makes it cost.
 - A swap is already planned if the rising network is ahead from some open month to December. Then the
-  months are compared as if it weren't, and choosing one moves the swap there. So a later choice puts
-  the old order back in the months between. A spell that ends before December, such as one for the
-  summer, is a separate decision: `b` never shortens it, and "With no swap" includes it.
-- If no month's list has the old order, `b` proposes only the opposite swap. That's so for a swap
-  that's planned from January, or for a network that was added after the last month closed. To move
-  it, put the old order back with `-` in the swap's first month, and then press `b`.
-- A country's best spell gives the lowest bill, and then the fewest missed promises. Further ties go
-  to fewer months, the earlier start, the pair that's closer together on the list of the spell's first
+  months are compared as if it weren't, "With no swap" leaves it out, and choosing a month moves it there.
+  So a later choice puts the old order back in the months between. A spell that ends before December is
+  a separate decision: `b` never shortens it, and "With no swap" includes it.
+- If no month's list has the old order, `b` proposes only the opposite swap. That's so for a swap that's
+  planned from January, or for a network that was added after the last month closed. To move it, put
+  the old order back with `-` in the swap's first month, and then press `b`.
+
+### Suggestions
+- A country's best spell gives the lowest bill, and then the fewest missed promises. Further ties go to
+  fewer months, the earlier start, the pair that's closer together on the list of the spell's first
   month, and then the higher pair. Rows go by bill, then missed promises, and then in the order of the
-  Countries screen. In a rescue, the smallest remaining shortfall comes before all of those.
-- A suggestion's missed promises are counted over all deals, including those that it doesn't touch.
-- The rows follow every change at once, and the top one is then selected. The selected country and
-  month never affect them, and move to a spell's own only once it's made.
+  Countries screen.
+- A row shows the change in the bill, and the promises that would be missed over all deals. Below it are
+  the deals whose GB would change, which scroll if there are more than seven.
+- The rows follow every change at once, and the top one is then selected. The selected country and month
+  never affect them. Enter selects its spell's country and first month, and `t` leaves both alone.
 - Rows are priced alone, so together they could break rule 11. So `t` goes down the savings once, and
   takes each row that still *holds* after those taken above it: it leaves no deal further short, changes
   the bill by what it showed, to the cent, and leaves the promise of each deal that it changes met or
-  missed as it showed. The top row always holds. The notice says how many rows were skipped.
-- `t`'s question counts and names only the rows that it would take.
-- In a rescue that has no rows, `t` does nothing, and gives no refusal.
+  missed as it showed. The notice says how many rows were skipped, and another `t` takes the new list.
+- A rescue lists the safe spells that reduce its deal's shortfall, even if they cost money. The smallest
+  remaining shortfall counts before the bill. It lasts until a screen's number is pressed.
+- In a rescue, `t` is refused, or does nothing if there are no rows.
 - A rescue stays with its deal when `u` renames that deal or brings back another. If `u` takes back the
   adding of its deal, it stays open, has no rows, and says that the deal is no longer in the plan.
 - If every month is closed and the rescued promise is met, the screen gives the first as its reason.
 - With 250 countries of five networks and 50 regions each, and 400 deals, the rows are ready within a
   second, and `t` is done within two. Moving among them, opening a plan and editing on other screens
   never wait for a search. Suggestions aren't saved.
-- In the lower panel of List, Regions and Deals, a line that's too long wraps. Scrolling changes
-  neither the plan nor the selected row, and another row or country starts at the panel's top.
-- Names that differ only in case are the same name. Networks and regions need be unique only within
-  their country.
-- A new network goes to the bottom of each open month's list, and covers nothing. It joins a closed
-  month's list only if that month is reopened. So one that's added when every month is closed
-  isn't shown until December is reopened.
-- Setting coverage from a month replaces what was set for that network and region in later months. So
-  unticking doesn't bring back what a tick replaced, though `u` does.
-- Months close in order, and reopen in reverse, each after a question.
-- A closed month's lists, demand and coverage are fixed until it's reopened, though a new name shows
-  there. A deal is for the whole year, so a network can't change deals in mid-year. Correcting a deal's
-  terms reprices the closed months with no question asked, and moving a network does after a yes.
+
+### Questions
+- Removing something, and closing or reopening a month, ask first. `y` makes one change, and `n` or Esc
+  none. Saying no to a choice in `b` goes back to the list, with the same month selected.
+- A reorder's question names one of the passes that it would remove from the earliest month, and one of
+  those that putting off a swap would add. If it would do both, one question names both.
+- `t` asks once, and counts and names only the rows that it would take.
+- The questions about a reorder, a tick or a move cut a name at 200 columns, so that they fit 80 by 24.
+  So does the reason why a rescue has no rows. `t`'s question cuts its country's name at 60, and one that
+  names both an added and a removed pass cuts each network's at 100.
+
+### Closed months and undo
 - A network that's listed or covers a region in a closed month can't be removed, nor a region with
   demand or coverage in one, nor a country that has either. A deal that has networks can't be removed.
 - Undo goes back as far as the last time that a month was closed or reopened, or the file was opened.
+
+### The screen and the file
 - The figure in brackets after the year's bill is its change since the file was opened.
-- A file that isn't a valid plan is refused and left alone. Its `expected` part is never trusted, and
-  is rewritten at the next change.
-- If a save fails, the screen says so, and it's tried again every two seconds. A file that somebody
-  else has changed isn't overwritten, and saving resumes if it's moved away. A plan that still can't
-  be saved at the end is printed, and the program exits with 1. A plan that's longer than the
-  terminal's scrollback can't be recovered from there, but no second file is written, since the
-  program may touch only the one that it's given.
-- `q` tries to save before it asks. Saving is still tried while the question is open, and if that
-  works, the question says so and yes exits with 0.
+- In the lower panel of List, Regions and Deals, a line that's too long wraps, and the title says when
+  some is hidden. Another row or country starts at the panel's top.
+- A file that isn't a valid plan is refused and left alone. Its `expected` part is never trusted, and is
+  rewritten at the next change.
+- If a save fails, the screen says so, and it's tried again every two seconds. A file that somebody else
+  has changed isn't overwritten, and saving resumes if it's moved away.
+- `q` tries to save, and asks if it can't. Saving is still tried while the question is open, and if that
+  works, the question says so and yes exits with 0. Ctrl-C and signals never ask.
+- A plan that still can't be saved at the end is printed, and the program exits with 1. No second file
+  is written, so what's beyond the terminal's scrollback is lost, as is all of it if the terminal closes.
